@@ -5,7 +5,7 @@ import ./recipes { Recipe, Stage, changeover, longest_ride, stay_limits, trays_p
 // A ride along the cells of `route`, and then a stay in one slot of a station, such as an oven's
 // deck. The first tray goes in at `from` and is out again at `to`. Each of the others does
 // everything one tick after the tray ahead of it.
-pub data Step { route: List<Int>, station: Int, slot: Int, from: Int, to: Int }
+pub data Step { route: List<Int>, station: Int, slot: Int, from: Size, to: Size }
 
 // When the first tray is on the first cell of the route.
 pub fn Step.departure(self) -> Int { @from - @route.size }
@@ -42,6 +42,10 @@ pub fn can_coexist(a: Batch, b: Batch) -> Bool {
   agree_on_heat(a, b)
     and a.steps.all(first => b.steps.all(second => stay_apart(first, second)))
     and a.steps.all(first => b.steps.all(second => ride_apart(first, second)))
+}
+
+pub proof fn coexisting_is_mutual(a: Batch, b: Batch) {
+  claim can_coexist(a, b) == can_coexist(b, a)
 }
 
 fn agree_on_heat(a: Batch, b: Batch) -> Bool {

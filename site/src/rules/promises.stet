@@ -1,0 +1,52 @@
+// What the schedule's rules mean for a single tray at a single moment. These are worded as the
+// harms that must never happen, so they'd catch a rule that was stated wrongly.
+import ./batch { Tray }
+import ./clock { minute }
+import ./recipes { stay_limits }
+import ./schedule { Schedule }
+
+pub proof fn one_heat_in_an_oven(schedule: Schedule, time: Size, first: Tray, second: Tray) {
+  claim every _, a in schedule.batches {
+    every _, b in schedule.batches {
+      if a.step(:bake).holds(first, time)
+          and b.step(:bake).holds(second, time)
+          and a.step(:bake).station == b.step(:bake).station {
+        a.recipe.heat.celsius == b.recipe.heat.celsius
+      }
+    }
+  }
+}
+
+pub proof fn batches_never_collide(schedule: Schedule, time: Size, first: Tray, second: Tray) {
+  claim every i, a in schedule.batches {
+    every j, b in schedule.batches {
+      every ride in a.steps {
+        every other in b.steps {
+          if i != j and ride.cell_under(first, time) is some(cell) {
+            other.cell_under(second, time) != cell
+          }
+        }
+      }
+    }
+  }
+}
+
+// From the mixer to the van, a tray is always in exactly one station or on exactly one ride.
+pub proof fn no_tray_is_lost(schedule: Schedule, time: Size, tray: Tray) {
+  claim every _, batch in schedule.batches {
+    if batch.start() <= time - tray < batch.step(:ship).to {
+      batch.steps.count(step => step.holds(tray, time))
+          + batch.steps.count(step => step.cell_under(tray, time) is not none)
+        == 1
+    }
+  }
+}
+
+// The time from leaving the mixer to entering the oven is all rising time, wherever it's spent.
+pub proof fn dough_never_waits_long(schedule: Schedule) {
+  claim every _, batch in schedule.batches {
+    spec rising = batch.step(:bake).from - batch.step(:mix).to
+    spec limits = stay_limits(batch.recipe, :rise)
+    limits.least <= rising <= limits.most + 32 * minute
+  }
+}

@@ -1,0 +1,150 @@
+// The book of every batch that's planned or on its way. Other modules can only change it through
+// these methods, so its rules hold whatever the planner proposes.
+import ./batch { Batch, can_coexist, coexisting_is_mutual }
+import ./recipes { Recipe }
+
+pub type Refusal = not_ordered | too_late | breaks_recipe | clashes
+
+// These count the batches of one recipe. `waiting` ones have no booking yet, and `missed` ones were
+// given up before they had one.
+pub data Tally { ordered: Int = 0, waiting: Int = 0, delivered: Int = 0, missed: Int = 0 }
+
+pub type Schedule {
+  pub readonly now: Int = 0,
+  pub readonly batches: Map<Int, Batch> = Map(),
+  pub readonly next_id: Int = 0,
+  tallies: [Tally; 6] = [Tally {}; 6],
+}
+  // Every step of every batch is booked within its recipe's limits.
+  claim every _, batch in @batches { batch.keeps_recipe() }
+  // No two batches need the same slot or the same bit of belt at once, or two heats of one oven.
+  claim every i, a in @batches {
+    every j, b in @batches { i == j or can_coexist(a, b) }
+  }
+  // All that was ever ordered of a recipe is waiting, booked, delivered or missed.
+  claim every recipe: Recipe {
+    is_balanced(@tallies[Int(recipe)], count_of(@batches, recipe))
+  }
+  claim every id, _ in @batches { id < @next_id }
+
+spec fn is_balanced(tally: Tally, booked: Int) -> Bool {
+  tally.ordered == tally.waiting + booked + tally.delivered + tally.missed
+    and tally.waiting >= 0
+    and tally.delivered >= 0
+    and tally.missed >= 0
+}
+
+spec fn count_of(batches: Map<Int, Batch>, recipe: Recipe) -> Int {
+  batches.values().count(batch => batch.recipe == recipe)
+}
+
+pub fn Schedule.new() -> Schedule { Schedule {} }
+
+pub fn Schedule.tally(self, recipe: Recipe) -> Tally { @tallies[Int(recipe)] }
+
+// A booking is firm once its dough is in the mixer, or from the start if it's a rush order's.
+pub fn Schedule.is_firm(self, batch: Batch) -> Bool { batch.is_rush or batch.start() <= @now }
+
+pub fn Schedule.order(edit self, recipe: Recipe, count: Size) {
+  claim @tally(recipe).waiting == old @tally(recipe).waiting + count
+  claim identical(@batches, old @batches)
+
+  @tallies[Int(recipe)].ordered += count
+  @tallies[Int(recipe)].waiting += count
+}
+
+// Books a batch for an order that's waiting, and returns its id.
+pub fn Schedule.book(edit self, batch: Batch) -> Int {
+  spec has_room = every _, other in old @batches { can_coexist(batch, other) }
+  spec is_wanted = old @tally(batch.recipe).waiting > 0
+  claim succeeds == (is_wanted and batch.start() > old @now and batch.keeps_recipe() and has_room)
+  claim if fails { identical(self, old self) } else { @batches.get(result) == batch }
+  claim every id, other in old @batches { @batches.get(id) == other }
+
+  if @tally(batch.recipe).waiting == 0 { fail Refusal.not_ordered }
+  @check(batch)
+  if @batches.any((_, other) => not can_coexist(batch, other)) { fail Refusal.clashes }
+  prove every _, other in @batches { can_coexist(other, batch) } by {
+    coexisting_is_mutual(batch, other)
+  }
+
+  @tallies[Int(batch.recipe)].waiting -= 1
+  @batches[@next_id] = batch
+  @next_id += 1
+  @next_id - 1
+}
+
+fn Schedule.check(self, batch: Batch) {
+  if batch.start() <= @now { fail Refusal.too_late }
+  if not batch.keeps_recipe() { fail Refusal.breaks_recipe }
+}
+
+// Takes a new order and books it at once. Any batch in its way goes back to waiting, unless that
+// one is firm, and then the rush order is refused.
+pub fn Schedule.rush(edit self, batch: Batch) -> Int {
+  spec has_room = every _, other in old @batches {
+    not old @is_firm(other) or can_coexist(batch, other)
+  }
+
+  claim succeeds == (batch.start() > old @now and batch.keeps_recipe() and has_room)
+  claim if fails { identical(self, old self) } else { @batches.get(result) == batch }
+
+  // Dough that's already mixed keeps every one of its bookings, and so does an earlier rush order.
+  claim every id, other in old @batches {
+    if other.start() <= old @now or other.is_rush { @batches.get(id) == other }
+  }
+
+  @check(batch)
+  if @batches.any((_, other) => @is_firm(other) and not can_coexist(batch, other)) {
+    fail Refusal.clashes
+  }
+
+  for recipe in Recipe.all {
+    @tallies[Int(recipe)].waiting += @batches.count(
+      (_, other) => other.recipe == recipe and not can_coexist(batch, other)
+    )
+  }
+
+  @batches.retain((_, other) => can_coexist(batch, other))
+  @order(batch.recipe, 1)
+  @book(batch)
+}
+
+// Sends a batch back to wait for a new booking. One that's firm stays as it is.
+pub fn Schedule.release(edit self, id: Int) {
+  claim every other_id, other in old @batches {
+    @batches.get(other_id)
+      == (if other_id == id and not old @is_firm(other) { none } else { some(other) })
+  }
+
+  batch = @batches.get(id) else return
+  if @is_firm(batch) { return }
+  @tallies[Int(batch.recipe)].waiting += 1
+  _ = @batches.swap_remove(id)
+}
+
+// Gives up on the orders of a recipe that have no booking.
+pub fn Schedule.give_up(edit self, recipe: Recipe) {
+  claim @tally(recipe).missed == old @tally(recipe).missed + old @tally(recipe).waiting
+  claim identical(@batches, old @batches)
+
+  @tallies[Int(recipe)].missed += @tally(recipe).waiting
+  @tallies[Int(recipe)].waiting = 0
+}
+
+// Moves on by a tick. A batch is delivered once its last tray is in the van.
+pub fn Schedule.tick(edit self) {
+  claim @now == old @now + 1
+  claim every id, batch in old @batches {
+    @batches.get(id) == (if batch.finish() <= @now { none } else { some(batch) })
+  }
+
+  @now += 1
+  for recipe in Recipe.all {
+    @tallies[Int(recipe)].delivered += @batches.count(
+      (_, batch) => batch.recipe == recipe and batch.finish() <= @now
+    )
+  }
+
+  @batches.retain((_, batch) => batch.finish() > @now)
+}
