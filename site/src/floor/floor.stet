@@ -1,0 +1,72 @@
+// The belts and stations, as they're laid out on the floor.
+import ./grid { Direction, opposite }
+import ./station { Station }
+
+// Belts run one way. `exits` has the bit of each Direction in which a tray can leave the cell, and
+// `entries` that of each side from which one can come. A station's doors are links like any other.
+pub data Tile { exits: u32 = 0, entries: u32 = 0, station: Int? = none, is_closed: Bool = false }
+
+pub fn Tile.is_belt(self) -> Bool { @station is none and (@exits | @entries) != 0 }
+
+pub fn Tile.is_bare(self) -> Bool { @station is none and (@exits | @entries) == 0 }
+
+// Whether a search goes the way that the belts run, or against it.
+pub type Flow = downstream | upstream
+
+pub type Floor {
+  pub readonly tiles: List<Tile> = List.filled(grid.cell_count, Tile {}),
+  pub readonly stations: Map<Int, Station> = Map(),
+  next_id: Int = 1,
+}
+
+pub fn Floor.new() -> Floor { Floor {} }
+
+pub fn Floor.station(self, id: Int) -> Station {
+  @stations.get(id) else panic("a station was removed while it was in use")
+}
+
+// The next cell in a direction, if a belt links the two and that cell is open.
+pub fn Floor.follow(self, cell: Int, direction: Direction, flow: Flow) -> Int? {
+  links = if flow == :downstream { @tiles[cell].exits } else { @tiles[cell].entries }
+  if (links & direction.bit) == 0 { return none }
+  next = try grid.neighbor(cell, direction)
+  if @tiles[next].is_closed { none } else { next }
+}
+
+// Lays a belt along neighboring cells. It stops at a station's wall and goes on beyond it, and a
+// stretch that already runs the other way is left as it is.
+pub fn Floor.lay_belt(edit self, cells: [Int]) {
+  for i in 1..cells.size {
+    (from, to) = (cells[i - 1], cells[i])
+    direction = grid.direction_between(from, to) else continue
+    if @tiles[from].station is not none or @tiles[to].station is not none { continue }
+    if (@tiles[from].entries & direction.bit) != 0 { continue }
+    @link(from, to, direction)
+  }
+}
+
+fn Floor.link(edit self, from: Int, to: Int, direction: Direction) {
+  @tiles[from].exits |= direction.bit
+  @tiles[to].entries |= opposite(direction).bit
+  @tiles[from].is_closed = false
+  @tiles[to].is_closed = false
+}
+
+// A station needs bare floor, though its doors may open onto a belt.
+pub fn Floor.has_room_for(self, station: Station) -> Bool {
+  station.is_on_floor()
+    and station.cells().all(cell => @tiles[cell].is_bare())
+    and station.doors().all(cell => @tiles[cell].station is none)
+}
+
+// Returns the station's id, or none if there's no room for it.
+pub fn Floor.add(edit self, station: Station) -> Int? {
+  if not @has_room_for(station) { return none }
+  id = @next_id
+  @next_id += 1
+  @stations[id] = station
+  for cell in station.cells() { @tiles[cell].station = id }
+  if station.inlet() is some(door) { @link(door, door + 1, :east) }
+  if station.outlet() is some(door) { @link(door - 1, door, :east) }
+  id
+}
