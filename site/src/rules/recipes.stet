@@ -13,6 +13,10 @@ pub table Stage | verb: Str | machine: Str {
   ship          | "Ship"    | "van"
 }
 
+pub fn Stage.previous(self) -> Stage? { Stage.all.get(Int(self) - 1) }
+
+pub fn Stage.next(self) -> Stage? { Stage.all.get(Int(self) + 1) }
+
 pub table Heat | celsius: Int {
   gentle       | 180
   medium       | 210

@@ -1,0 +1,102 @@
+// Builds a whole journey around a place in an oven: backward to a rising room and a mixer, and
+// then forward to a spiral and a van.
+import ../floor/floor { Floor }
+import ../rules/batch { Batch, Step }
+import ../rules/recipes { Recipe, Stage, longest_ride, stay_limits }
+import ./diary { Diary }
+import ./routes { Search, Way }
+
+pub data Planner { floor: read Floor, diary: read Diary, recipe: Recipe, now: Int }
+
+// How a batch gets to its oven.
+data Approach { mix: Step, rise: Step, route: List<Int> }
+
+// Dough that's mixed right now couldn't be in any oven sooner than this.
+pub fn Planner.earliest_bake(self) -> Int { @now + 1 + @least(:mix) + @least(:rise) + 2 }
+
+pub fn Planner.has_deck(self, oven: Int, from: Int) -> Bool {
+  @deck(oven, from, from + @least(:bake)) is not none
+}
+
+// A journey that goes into an oven at `from`, if everything that it needs is free.
+pub fn Planner.journey(self, oven: Int, from: Int) -> Batch? {
+  if not @has_deck(oven, from) { return none }
+  Approach { mix, rise, route } = try @approach(oven, from)
+  for to in from + @least(:bake)..=from + @most(:bake) {
+    slot = try @deck(oven, from, to)
+    (cool, ship) = @cooling(oven, to) else continue
+    bake = Step { route, station: oven, slot, from, to }
+    return Batch { recipe: @recipe, steps: [mix, rise, bake, cool, ship] }
+  }
+
+  none
+}
+
+fn Planner.deck(self, oven: Int, from: Int, to: Int) -> Int? {
+  slot = try @free_slot(oven, from, to)
+  if @diary.allows_heat(oven, @recipe.heat, from, to) { slot } else { none }
+}
+
+// The rise is where the slack is. A few more ticks of it can find a gap on the mixers' belts.
+fn Planner.approach(self, oven: Int, baking_from: Int) -> Approach? {
+  (try @search_before(oven, :bake, baking_from)).first(@floor, @diary, way => {
+    to = baking_from - way.route.size
+    for from in reverse to - @most(:rise)..=to - @least(:rise) {
+      slot = try @free_slot(way.station, from, to)
+      (mix, route) = @mixing(way.station, from) else continue
+      rise = Step { route, station: way.station, slot, from, to }
+      return Approach { mix, rise, route: way.route }
+    }
+
+    none
+  })
+}
+
+// Returns the stay in the mixer, and the route from there to the room.
+fn Planner.mixing(self, room: Int, rising_from: Int) -> (Step, List<Int>)? {
+  var search = try @search_before(room, :rise, rising_from)
+
+  // A longer ride would have had to leave a mixer that started in the past.
+  search.longest = min(search.longest, rising_from - @least(:mix) - @now - 1)
+  search.first(@floor, @diary, way => {
+    to = rising_from - way.route.size
+    from = to - @least(:mix)
+    slot = try @free_slot(way.station, from, to)
+    (Step { route: [], station: way.station, slot, from, to }, way.route)
+  })
+}
+
+// Returns the steps to a spiral and to a van.
+fn Planner.cooling(self, oven: Int, leaving: Int) -> (Step, Step)? {
+  (try @search_after(oven, :cool, leaving)).first(@floor, @diary, way => {
+    cool = try @arrive(way, :cool, leaving)
+    search = try @search_after(way.station, :ship, cool.to)
+    (cool, try search.first(@floor, @diary, to_van => @arrive(to_van, :ship, cool.to)))
+  })
+}
+
+fn Planner.arrive(self, way: Way, stage: Stage, leaving: Int) -> Step? {
+  from = leaving + way.route.size
+  to = from + @least(stage)
+  slot = try @free_slot(way.station, from, to)
+  Step { route: way.route, station: way.station, slot, from, to }
+}
+
+fn Planner.search_before(self, station: Int, stage: Stage, time: Int) -> Search? {
+  door = try @floor.station(station).inlet()
+  longest = longest_ride(@recipe.family, stage)
+  Search { door, time, flow: :upstream, stage: try stage.previous(), longest }
+}
+
+fn Planner.search_after(self, station: Int, next: Stage, time: Int) -> Search? {
+  door = try @floor.station(station).outlet()
+  Search { door, time, flow: :downstream, stage: next, longest: longest_ride(@recipe.family, next) }
+}
+
+fn Planner.free_slot(self, station: Int, from: Int, to: Int) -> Int? {
+  @diary.free_slot(station, @floor.station(station).shape().slots, from, to)
+}
+
+fn Planner.least(self, stage: Stage) -> Int { stay_limits(@recipe, stage).least }
+
+fn Planner.most(self, stage: Stage) -> Int { stay_limits(@recipe, stage).most }
