@@ -1,4 +1,5 @@
 // The belts and stations, as they're laid out on the floor.
+import ../rules/recipes { Stage }
 import ./grid { Direction, opposite }
 import ./station { Station }
 
@@ -23,6 +24,10 @@ pub fn Floor.new() -> Floor { Floor {} }
 
 pub fn Floor.station(self, id: Int) -> Station {
   @stations.get(id) else panic("a station was removed while it was in use")
+}
+
+pub fn Floor.open_stations(self, stage: Stage) -> List<Int> {
+  @stations.keys().filter(id => @station(id).stage == stage and not @station(id).is_closed)
 }
 
 // The next cell in a direction, if a belt links the two and that cell is open.

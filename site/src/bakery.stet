@@ -1,0 +1,96 @@
+// The whole bakery: its floor, its schedule, and the orders that come in night after night.
+import ./floor/floor { Floor }
+import ./floor/layout
+import ./planning/diary { Diary }
+import ./planning/ovens
+import ./rules/batch { Batch }
+import ./rules/clock
+import ./rules/demand
+import ./rules/recipes { Recipe }
+import ./rules/schedule { Schedule, Tally }
+
+const bookings_per_tick = 2
+
+// The diary is written afresh this often, to drop what's past.
+const diary_life = 30 * clock.minute
+
+// After a night on which nothing was missed, orders grow by this many percent of the usual amount.
+const growth = 10
+
+pub type Bakery {
+  pub readonly schedule: Schedule = Schedule(),
+  pub readonly floor: Floor,
+  pub readonly demand_percent: Size = 100,
+  diary: Diary = Diary(),
+  tallies_at_dusk: List<Tally> = Recipe.all.map(_ => Tally {}),
+}
+
+pub fn Bakery.new() -> Bakery {
+  var bakery = Bakery { floor: layout.first_floor() }
+  bakery.take_orders()
+  bakery
+}
+
+pub fn Bakery.now(self) -> Int { @schedule.now }
+
+pub fn Bakery.run_until(edit self, time: Int) {
+  while @now() < time { @tick() }
+}
+
+pub fn Bakery.tick(edit self) {
+  @schedule.tick()
+  if clock.since_dusk(@now()) == 0 { @begin_night() }
+  if @now() == clock.dawn_of(@now()) {
+    for recipe in Recipe.all { @schedule.give_up(recipe) }
+  }
+
+  if @now() % diary_life == 0 { @rewrite_diary() }
+  @take_orders()
+  @fill_next_oven()
+}
+
+// ## Orders
+
+fn Bakery.begin_night(edit self) {
+  if Recipe.all.all(recipe => @tonight(recipe).missed == 0) { @demand_percent += growth }
+  @tallies_at_dusk = Recipe.all.map(recipe => @schedule.tally(recipe))
+}
+
+fn Bakery.take_orders(edit self) {
+  for recipe in Recipe.all {
+    @schedule.order(recipe, demand.orders_at(@now(), recipe, @demand_percent))
+  }
+}
+
+// The schedule's tally, but since dusk.
+pub fn Bakery.tonight(self, recipe: Recipe) -> Tally {
+  (total, before) = (@schedule.tally(recipe), @tallies_at_dusk[Int(recipe)])
+  Tally {
+    ordered: total.ordered - before.ordered,
+    waiting: total.waiting,
+    delivered: total.delivered - before.delivered,
+    missed: total.missed - before.missed,
+  }
+}
+
+// ## Booking
+
+// The ovens take turns, one to a tick, so that no frame has much planning to do.
+fn Bakery.fill_next_oven(edit self) {
+  open = @floor.open_stations(:bake)
+  if open.is_empty() { return }
+  oven = open[@now() % open.size]
+  for _ in 0..bookings_per_tick {
+    batch = ovens.propose(@schedule, @floor, @diary, oven) else return
+    _ = @schedule.book(batch) catch refusal {
+      panic("the planner's batch was refused: {refusal.name}")
+    }
+
+    @diary.add(batch)
+  }
+}
+
+fn Bakery.rewrite_diary(edit self) {
+  @diary = Diary()
+  for _, batch in @schedule.batches { @diary.add(batch) }
+}

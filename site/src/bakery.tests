@@ -1,0 +1,63 @@
+import ./floor/grid
+import ./rules/recipes { Stage }
+
+// The schedule knows nothing of the floor, so this checks that each journey can really be ridden.
+fn Bakery.expect_journeys_on_belts(self) {
+  for _, batch in @schedule.batches {
+    for stage in Stage.all {
+      step = batch.step(stage)
+      if step.cleared() <= @now() { continue }
+      station = @floor.station(step.station)
+      expect station.stage == stage and 0 <= step.slot < station.shape().slots
+      previous = batch.step(stage.previous() else continue)
+      expect step.route.last() == station.inlet()
+      if previous.cleared() > @now() {
+        expect step.route.first() == @floor.station(previous.station).outlet()
+      }
+
+      for i in 1..step.route.size {
+        if step.departure() + i + recipes.trays_per_batch <= @now() { continue }
+        (from, to) = (step.route[i - 1], step.route[i])
+        direction = grid.direction_between(from, to) else panic("a route has a gap")
+        expect @floor.tiles[to].is_belt() and (@floor.tiles[from].exits & direction.bit) != 0
+      }
+    }
+  }
+}
+
+fn Bakery.total(self, count: fn(Tally) -> Int) -> Int {
+  Recipe.all.sum(recipe => count(@tonight(recipe)))
+}
+
+test "a night's batches ride real belts, and nearly all of its orders are in the vans by dawn" {
+  set_time_limit(120s)
+  var bakery = Bakery()
+  for hour in 1..=9 {
+    bakery.run_until(hour * clock.hour)
+    bakery.expect_journeys_on_belts()
+  }
+
+  ordered = bakery.total(it => it.ordered)
+  expect bakery.schedule.batches.size == 0
+  expect bakery.total(it => it.delivered + it.missed) == ordered
+  expect ordered * 85 / 100 < bakery.total(it => it.delivered) < ordered
+}
+
+test "different recipes of one heat share an oven, and every heat is in use" {
+  var bakery = Bakery()
+  bakery.run_until(3 * clock.hour)
+  baking = bakery.schedule.batches.values().filter(it => it.step(:bake).holds(0, bakery.now()))
+  expect baking.any(
+    a => baking.any(b => a.step(:bake).station == b.step(:bake).station and a.recipe != b.recipe)
+  )
+  expect recipes.Heat.all.all(heat => baking.any(batch => batch.recipe.heat == heat))
+}
+
+test "orders grow only after a night on which none was missed" {
+  set_time_limit(120s)
+  (percent, next) = each((20, 30), (150, 150))
+  var bakery = Bakery { floor: layout.first_floor(), demand_percent: percent }
+  bakery.run_until(clock.day)
+  expect bakery.demand_percent == next
+  expect bakery.total(it => it.delivered + it.missed) == 0
+}

@@ -1,0 +1,62 @@
+// Chooses what goes into an oven. Changing its heat means emptying it, so an oven keeps to the
+// recipes of one heat until those of another need it much more.
+import ../rules/batch { Batch }
+import ../rules/clock { minute }
+import ../rules/recipes { Heat, Recipe, stay_limits }
+import ../rules/schedule { Schedule }
+import ./diary { Diary }
+import ./journey { Planner }
+import ../floor/floor { Floor }
+
+// Ovens are booked this far ahead, which is enough for the slowest dough to get to one.
+pub const horizon = 110 * minute
+
+// An oven with nothing booked beyond this will take any heat, sooner than stand idle.
+const idle_within = 70 * minute
+
+// Proposes a batch for one oven, from the orders that are waiting, to be in its van by dawn.
+pub fn propose(schedule: Schedule, floor: Floor, diary: Diary, oven: Int) -> Batch? {
+  is_idle = (diary.last_stay(oven)?.cleared else 0) < schedule.now + idle_within
+  for heat in heats_by_need(schedule, floor, diary, oven) {
+    wanted = Recipe.all.filter(recipe => recipe.heat == heat and backlog(schedule, recipe) > 0)
+    for recipe in wanted.sorted_by(it => -backlog(schedule, it)) {
+      planner = Planner { floor, diary, recipe, now: schedule.now }
+      batch = earliest(planner, oven, schedule.now + horizon) else continue
+      if batch.finish() <= clock.dawn_of(schedule.now) { return batch }
+    }
+
+    if not is_idle { break }
+  }
+
+  none
+}
+
+// The time on an oven's deck that the waiting orders of a recipe will take.
+fn backlog(schedule: Schedule, recipe: Recipe) -> Int {
+  schedule.tally(recipe).waiting * stay_limits(recipe, :bake).least
+}
+
+// A heat's need is its backlog for each oven that would be at that heat, if this one were.
+fn heats_by_need(schedule: Schedule, floor: Floor, diary: Diary, oven: Int) -> List<Heat> {
+  Heat.all.sorted_by(heat => {
+    work = Recipe.all.filter(recipe => recipe.heat == heat).sum(it => backlog(schedule, it))
+    others = floor.stations.count(
+      (id, station) => station.stage == :bake and id != oven and diary.last_stay(id)?.heat == heat
+    )
+    loyalty = if diary.last_stay(oven)?.heat == heat { 3 } else { 1 }
+    -(work * loyalty / (others + 1))
+  })
+}
+
+// The first journey that's found through an oven. The search takes longer strides the longer it
+// fails, so an oven that no belt reaches costs little.
+pub fn earliest(planner: Planner, oven: Int, latest: Int) -> Batch? {
+  var from = planner.earliest_bake(), failures = 0
+  while from <= latest {
+    if planner.journey(oven, from) is some(batch) { return batch }
+    failures = if planner.has_deck(oven, from) { failures + 1 } else { 0 }
+    from += 1 + failures / 4
+  }
+
+  none
+}
