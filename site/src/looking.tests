@@ -1,0 +1,49 @@
+// Helpers for tests that open the page on a GPU and look at it.
+import test_tabs { BrowserTab, TestColor, css, open_blank_tab, wait }
+
+// Drawing in software is slow, so the tab only draws when it's asked to `look`.
+pub fn open_bakery() -> BrowserTab {
+  tab = open_blank_tab()
+  tab.add_gpu()
+  tab.resize(1280, 800)
+  tab.set_frame_rate(4)
+  tab.visit("/")
+  tab.set_gpu_drawing(false)
+  tab
+}
+
+pub fn look(tab: BrowserTab) {
+  tab.set_gpu_drawing(true)
+  wait(500ms)
+  tab.set_gpu_drawing(false)
+}
+
+// Where a point of the floor is on the canvas. The first view is 111 cells by 56, about (54, 26.5).
+fn on_canvas(tab: BrowserTab, x: F64, y: F64) -> (F64, F64) {
+  canvas = tab.bounding_box(css("canvas"))
+  scale = min(canvas.width / 111.0, canvas.height / 56.0)
+  (canvas.width / 2.0 + (x - 54.0) * scale, canvas.height / 2.0 + (y - 26.5) * scale)
+}
+
+pub fn color_at(tab: BrowserTab, x: F64, y: F64) -> TestColor {
+  (across, down) = on_canvas(tab, x, y)
+  tab.color_at(css("canvas"), across, down)
+}
+
+pub fn point_at(tab: BrowserTab, x: F64, y: F64) {
+  (across, down) = on_canvas(tab, x, y)
+  tab.point_at(css("canvas"), across, down)
+}
+
+pub fn drag(tab: BrowserTab, from: (F64, F64), to: (F64, F64)) {
+  point_at(tab, from.0, from.1)
+  tab.pointer_down()
+  point_at(tab, to.0, to.1)
+  tab.pointer_up()
+}
+
+pub fn is_cream(color: TestColor) -> Bool {
+  color.r > 200 and color.g > 175 and color.b > 120 and color.r >= color.b
+}
+
+pub fn is_rubber(color: TestColor) -> Bool { color.r < 100 and color.g < 110 and 40 < color.b < 125 }

@@ -1,0 +1,66 @@
+// Which part of the bakery the canvas shows.
+import shading { Camera2d, Vec2, vec2 }
+import extra/gestures { Motion, Placement }
+import ../floor/grid
+
+// The floor, its walls and the vans' yard, in cells.
+const left = -1.5
+const top = -1.5
+const width = F64(grid.width) + 11.0
+const height = F64(grid.height) + 3.0
+
+// In pixels to a cell.
+const closest = 90.0
+
+// Until someone moves it, the camera has no placement of its own, and fits the canvas.
+pub type Camera { canvas_width: F64 = 1.0, canvas_height: F64 = 1.0, moved: Placement? = none }
+
+pub fn Camera.new() -> Camera { Camera {} }
+
+pub fn Camera.resize(edit self, canvas_width: F64, canvas_height: F64) {
+  (@canvas_width, @canvas_height) = (max(canvas_width, 1.0), max(canvas_height, 1.0))
+}
+
+pub fn Camera.placement(self) -> Placement { @moved else @fitted() }
+
+fn Camera.farthest(self) -> F64 { min(@canvas_width / width, @canvas_height / height) }
+
+// An upright phone would make the whole floor too small to see, so it starts on the ovens.
+fn Camera.fitted(self) -> Placement {
+  scale = if @canvas_width < @canvas_height { @canvas_height / height } else { @farthest() }
+  Placement {
+    x: @canvas_width / 2.0 - (left + width / 2.0) * scale,
+    y: @canvas_height / 2.0 - (top + height / 2.0) * scale,
+    scale,
+  }
+}
+
+// The middle of the canvas stays over the bakery, so it can't be lost.
+pub fn Camera.follow(edit self, motion: Motion) {
+  var place = @placement()
+  place.follow(motion, min_scale: min(@farthest(), closest), max_scale: closest)
+  (middle_x, middle_y) = (@canvas_width / 2.0, @canvas_height / 2.0)
+  place.x = place.x.clamp(middle_x - (left + width) * place.scale, middle_x - left * place.scale)
+  place.y = place.y.clamp(middle_y - (top + height) * place.scale, middle_y - top * place.scale)
+  @moved = place
+}
+
+pub fn Camera.show_all(edit self) { @moved = none }
+
+pub fn Camera.point_under(self, x: F64, y: F64) -> Vec2 {
+  (across, down) = @placement().point_under(x, y)
+  vec2(F32(across), F32(down))
+}
+
+pub fn Camera.rectangle(self) -> Camera2d {
+  top_left = @point_under(0.0, 0.0)
+  Camera2d { top_left, size: @point_under(@canvas_width, @canvas_height) - top_left }
+}
+
+test "however far it's dragged, the camera still looks at the bakery" {
+  var camera = Camera()
+  camera.resize(1110.0, 560.0)
+  expect camera.point_under(15.0, 15.0) == vec2(0, 0)
+  camera.follow(Motion { x: 0.0, y: 0.0, dx: 9000.0, dy: -9000.0 })
+  expect camera.point_under(555.0, 280.0) == vec2(-1.5, 54.5)
+}

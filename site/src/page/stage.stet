@@ -1,0 +1,61 @@
+// The canvas: it draws a frame whenever the browser wants one, and passes on what the pointer does.
+import browser
+import gpu
+import graphics
+import extra/gestures
+import ../drawing/scene
+import ./camera { Camera }
+import ./game
+
+pub var camera = Camera()
+
+var screen: HTMLCanvasElement? = none
+var has_gpu: Bool? = none
+var pointers = gestures.Pointers.new()
+
+// A browser may take its GPU away, as after a long sleep, and then have none for a while.
+task find_gpu {
+  loop {
+    @has_gpu = await gpu.start()
+    if @has_gpu == true {
+      await gpu.lost()
+      @has_gpu = none
+    }
+
+    await sleep(2s)
+  }
+}
+
+task play {
+  run while @has_gpu == true and @screen is some(canvas)
+
+  var last_frame = await Window.next_frame()
+  loop {
+    now = await Window.next_frame()
+
+    // A hidden tab gets no frames, so the gap is limited.
+    game.advance(min(now - last_frame, 250.0) / 1000.0)
+    last_frame = now
+    graphics.resize_to_display(canvas)
+    @camera.resize(F64(canvas.client_width), F64(canvas.client_height))
+    scene.draw(canvas, @camera.rectangle(), game.bakery, game.time())
+  }
+}
+
+pub view Stage() {
+  <div class="stage">
+    <canvas
+      role="img"
+      aria-label="A bakery from above. Trays ride belts from mixers through rising rooms, ovens and cooling spirals to vans."
+      on.mount={@screen = element}
+      on.pointerdown={@pointers.press(event)}
+      on.pointermove={if @pointers.move(event) is some(motion) { @camera.follow(motion) }}
+      on.pointerup={@pointers.lift(event)}
+      on.pointercancel={@pointers.cancel(event)}
+      on.wheel.prevent={@camera.follow(gestures.wheel(event, always_zooms: true))}
+    ></canvas>
+    if @has_gpu == false {
+      <p class="no-gpu">"This page needs a browser that has WebGPU."</p>
+    }
+  </div>
+}
