@@ -14,6 +14,11 @@ const bookings_per_tick = 2
 // The diary is written afresh this often, to drop what's past.
 const diary_life = 30 * clock.minute
 
+const room_celsius = 20
+
+// This is a little quicker than a changeover allows for.
+const degrees_per_tick = 4
+
 // After a night on which nothing was missed, orders grow by this many percent of the usual amount.
 const growth = 10
 
@@ -22,6 +27,7 @@ pub type Bakery {
   pub readonly floor: Floor,
   pub readonly demand_percent: Size = 100,
   diary: Diary = Diary(),
+  thermometers: Map<Int, Int> = Map(),
   tallies_at_dusk: List<Tally> = Recipe.all.map(_ => Tally {}),
 }
 
@@ -47,6 +53,21 @@ pub fn Bakery.tick(edit self) {
   if @now() % diary_life == 0 { @rewrite_diary() }
   @take_orders()
   @fill_next_oven()
+  @heat_ovens()
+}
+
+// ## Ovens
+
+pub fn Bakery.celsius(self, oven: Int) -> Int { @thermometers.get(oven) else room_celsius }
+
+// Each oven heads for the heat of its next batch, or cools if it has none.
+fn Bakery.heat_ovens(edit self) {
+  for id, station in @floor.stations {
+    if station.stage != :bake { continue }
+    wanted = @diary.next_stay(id, @now())?.heat.celsius else room_celsius
+    change = (wanted - @celsius(id)).clamp(-degrees_per_tick, degrees_per_tick)
+    @thermometers[id] = @celsius(id) + change
+  }
 }
 
 // ## Orders

@@ -53,6 +53,20 @@ test "different recipes of one heat share an oven, and every heat is in use" {
   expect recipes.Heat.all.all(heat => baking.any(batch => batch.recipe.heat == heat))
 }
 
+test "an oven has reached the recipe's heat whenever a tray is in it" {
+  set_time_limit(120s)
+  var bakery = Bakery()
+  for _ in 0..6 * clock.hour {
+    bakery.tick()
+    for _, batch in bakery.schedule.batches {
+      bake = batch.step(:bake)
+      if bake.from <= bakery.now() < bake.cleared() {
+        expect bakery.celsius(bake.station) == batch.recipe.heat.celsius
+      }
+    }
+  }
+}
+
 test "orders grow only after a night on which none was missed" {
   set_time_limit(120s)
   (percent, next) = each((20, 30), (150, 150))

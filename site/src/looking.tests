@@ -46,4 +46,6 @@ pub fn is_cream(color: TestColor) -> Bool {
   color.r > 200 and color.g > 175 and color.b > 120 and color.r >= color.b
 }
 
-pub fn is_rubber(color: TestColor) -> Bool { color.r < 100 and color.g < 110 and 40 < color.b < 125 }
+pub fn is_rubber(color: TestColor) -> Bool {
+  color.r < 100 and color.g < 110 and 40 < color.b < 125
+}

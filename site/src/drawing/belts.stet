@@ -1,11 +1,11 @@
 // The belts. Each cell draws an arm toward every side that it's linked to.
-import shading { Vec2, fract, srgb, vec2 }
+import shading { Quad, Vec2, fract, srgb, vec2 }
 import ../floor/floor { Floor }
-import ./ink { Ink, circle, outline, stroke }
+import ./ink { Figure, Ink, circle, outline, stroke }
 import ./places
 
 const rail = srgb(0x8e9aa3)
-const rubber = srgb(0x333b47)
+pub const rubber = srgb(0x333b47)
 const tread = srgb(0x4e5967)
 
 pub data Belt { at: Vec2, exits: u32, entries: u32 }
@@ -43,17 +43,21 @@ fn Belt.nearest_arm(self, at: Vec2) -> Arm {
   arm
 }
 
-pub fn Belt.paint(self, edit ink: Ink, point: Vec2, ticks: F32) {
-  at = point - @at
-  arm = @nearest_arm(at)
-  ink.fill(arm.distance - 0.42, rail)
-  ink.fill(arm.distance - 0.34, rubber)
+pub Belt is Figure {
+  fn quad(self) -> Quad { Quad.square(@at, 0.5) }
 
-  if arm.count > 2.5 {
-    ink.fill(circle(at, 0.3), tread)
-    ink.fill(outline(circle(at, 0.17), 0.05), rubber)
-  } else {
-    chevron = fract(at.dot(arm.heading) + at.cross(arm.heading).abs() * 0.8 - ticks)
-    ink.fill(max((chevron - 0.5).abs() - 0.09, arm.distance - 0.26), tread)
+  fn paint(self, edit ink: Ink, point: Vec2, ticks: F32) {
+    at = point - @at
+    arm = @nearest_arm(at)
+    ink.fill(arm.distance - 0.42, rail)
+    ink.fill(arm.distance - 0.34, rubber)
+
+    if arm.count > 2.5 {
+      ink.fill(circle(at, 0.3), tread)
+      ink.fill(outline(circle(at, 0.17), 0.05), rubber)
+    } else {
+      chevron = fract(at.dot(arm.heading) + at.cross(arm.heading).abs() * 0.8 - ticks)
+      ink.fill(max((chevron - 0.5).abs() - 0.09, arm.distance - 0.26), tread)
+    }
   }
 }

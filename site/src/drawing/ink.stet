@@ -1,9 +1,15 @@
 // What every shader paints with. A shape is given as the distance to its edge, which is negative
 // inside it, and all lengths are in cells of the floor.
-import shading { Rgb, Rgba, Vec2, black, saturate, smoothstep, srgb, transparent, vec2 }
+import shading { Quad, Rgb, Rgba, Vec2, black, saturate, smoothstep, srgb, transparent, vec2 }
 
 // Layers of paint, premultiplied. `pixel` is how wide a pixel is, and edges fade over that.
 pub data Ink { pixel: F32, paint: Rgba = transparent }
+
+// Something that's drawn inside a quad. `point` is on the floor, and `ticks` are since dusk.
+pub trait Figure {
+  quad(self) -> Quad
+  paint(self, edit ink: Ink, point: Vec2, ticks: F32)
+}
 
 // The color that `artist` leaves, starting from this ink.
 pub inline fn Ink.painted(self, artist: fn(edit Ink)) -> Rgba {

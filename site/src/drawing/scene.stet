@@ -2,12 +2,13 @@
 import browser
 import gpu
 import graphics { Frame, RenderPass }
-import shading { Camera2d, Quad, black }
+import shading { Camera2d, black }
 import ../bakery { Bakery }
 import ../rules/clock
 import ./belts
 import ./ground
-import ./ink { Ink }
+import ./ink { Figure, Ink }
+import ./machines
 
 // `time` is in ticks, and runs smoothly between them.
 pub fn draw(canvas: HTMLCanvasElement, camera: Camera2d, bakery: Bakery, time: F64) {
@@ -19,13 +20,18 @@ pub fn draw(canvas: HTMLCanvasElement, camera: Camera2d, bakery: Bakery, time: F
     pass.fill(
       pixel => blank.painted((edit ink) => ground.paint(edit ink, pixel.position_2d(), 0)).rgb()
     )
-    pass.draw_quads(
-      gpu.Buffer.of(belts.belts_of(bakery.floor)),
-      :premultiplied,
-      belt => Quad.square(belt.at, 0.5),
-      (pixel, belt) => blank.painted(
-        (edit ink) => belt.paint(edit ink, pixel.position_2d(), ticks)
-      ),
-    )
+    draw_all(edit pass, belts.belts_of(bakery.floor), blank, ticks)
+    draw_all(edit pass, machines.machines_of(bakery), blank, ticks)
   })
+}
+
+fn draw_all<T: Figure + Plain>(edit pass: RenderPass, figures: [T], blank: Ink, ticks: F32) {
+  pass.draw_quads(
+    gpu.Buffer.of(figures),
+    :premultiplied,
+    figure => figure.quad(),
+    (pixel, figure) => blank.painted(
+      (edit ink) => figure.paint(edit ink, pixel.position_2d(), ticks)
+    ),
+  )
 }

@@ -46,6 +46,11 @@ pub fn Diary.last_stay(self, station: Int) -> Stay? {
   (try @stays.get(station)).max_by(stay => stay.cleared)
 }
 
+// The stay that's under way at a station, or else the next to begin.
+pub fn Diary.next_stay(self, station: Int, now: Int) -> Stay? {
+  (try @stays.get(station)).filter(stay => stay.cleared > now).min_by(stay => stay.from)
+}
+
 // The first of a station's slots that's free for a batch to go in at `from` and out at `to`.
 pub fn Diary.free_slot(self, station: Int, slot_count: Int, from: Int, to: Int) -> Int? {
   stays = @stays.get(station) else return 0
