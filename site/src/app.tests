@@ -1,5 +1,9 @@
+import shading { vec2 }
 import test_tabs { open_tab, wait }
-import ./looking { color_at, drag, is_cream, is_rubber, look, open_bakery }
+import ./drawing/trays { trays_of }
+import ./looking {
+  color_at, drag, is_cream, is_rubber, look, open_bakery, opening_bakery, tray_color,
+}
 
 with test_tabs
 
@@ -23,12 +27,38 @@ test "each kind of station is drawn in its place, and only an oven that has work
   expect mixer.g > mixer.r + 40 and mixer.g > 130
   expect room.g > room.r + 15 and room.g < 130
 
-  (lit, cold) = (color_at(tab, 40.5, 8.5), color_at(tab, 62.5, 28.5))
+  // Trays pass over the corners of an oven, so this takes the first that has none.
+  in_sight = trays_of(opening_bakery(), 497.0)
+  y = [8.5, 18.5, 28.5].first_where(
+    row => in_sight.all(tray => (tray.pose.at - vec2(40.5, F32(row))).length() > 1.5)
+  ) else panic("every corner is covered")
+  (lit, cold) = (color_at(tab, 40.5, y), color_at(tab, 62.5, 28.5))
   expect lit.r > lit.b + 60 and lit.r > 150
   expect cold.r < 100
 
   spiral = color_at(tab, 91.5, 1.1)
   expect spiral.b > spiral.r + 20 and spiral.b > 150
+}
+
+test "dough is white in the mixers, pale in the rising rooms and brown in the ovens" {
+  set_time_limit(120s)
+  bakery = opening_bakery()
+  batches = bakery.schedule.batches.values()
+  loaves = batches.filter(batch => batch.recipe == :sourdough)
+  rising = loaves.first_where(it => 510 < it.step(:rise).to < 570) else panic("none is rising")
+  baked = loaves.first_where(it => 506 < it.step(:bake).to < 530) else panic("none is baking")
+  mixing = batches.first_where(it => 488 < it.start() < 495) else panic("none is mixing")
+  mixer = bakery.floor.station(mixing.step(:mix).station)
+
+  tab = open_bakery()
+  look(tab)
+  expect is_cream(tray_color(tab, bakery, rising, 497.0))
+  crust = tray_color(tab, bakery, baked, 497.0)
+  expect crust.r > 140 and crust.r > crust.g + 40 and crust.g > crust.b + 20
+
+  bowl_x = F64(mixer.left) + 1.35 + 2.55 * F64(mixing.step(:mix).slot)
+  dough = [-0.4, 0.4].map(dy => color_at(tab, bowl_x, F64(mixer.top) + 1.5 + dy))
+  expect dough.any(is_cream)
 }
 
 test "a browser with no GPU is told so" {

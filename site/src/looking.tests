@@ -1,5 +1,21 @@
 // Helpers for tests that open the page on a GPU and look at it.
 import test_tabs { BrowserTab, TestColor, css, open_blank_tab, wait }
+import ./bakery { Bakery }
+import ./drawing/paths
+import ./rules/batch { Batch }
+
+// The bakery has no randomness, so this is the one that the page opens with, at 23:45.
+pub fn opening_bakery() -> Bakery {
+  var bakery = Bakery()
+  bakery.run_until(495)
+  bakery
+}
+
+// The color of a batch's first tray, a little to the side of its middle, where a loaf is scored.
+pub fn tray_color(tab: BrowserTab, bakery: Bakery, batch: Batch, time: F64) -> TestColor {
+  pose = paths.pose_of(batch, 0, bakery.floor, time) else panic("the tray isn't on the floor")
+  color_at(tab, F64(pose.at.x) + 0.22, F64(pose.at.y))
+}
 
 // Drawing in software is slow, so the tab only draws when it's asked to `look`.
 pub fn open_bakery() -> BrowserTab {

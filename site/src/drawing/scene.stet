@@ -9,6 +9,7 @@ import ./belts
 import ./ground
 import ./ink { Figure, Ink }
 import ./machines
+import ./trays
 
 // `time` is in ticks, and runs smoothly between them.
 pub fn draw(canvas: HTMLCanvasElement, camera: Camera2d, bakery: Bakery, time: F64) {
@@ -22,6 +23,8 @@ pub fn draw(canvas: HTMLCanvasElement, camera: Camera2d, bakery: Bakery, time: F
     )
     draw_all(edit pass, belts.belts_of(bakery.floor), blank, ticks)
     draw_all(edit pass, machines.machines_of(bakery), blank, ticks)
+    draw_all(edit pass, trays.bowls_of(bakery, time), blank, ticks)
+    draw_all(edit pass, trays.trays_of(bakery, time), blank, ticks)
   })
 }
 
