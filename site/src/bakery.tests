@@ -53,6 +53,15 @@ test "different recipes of one heat share an oven, and every heat is in use" {
   expect recipes.Heat.all.all(heat => baking.any(batch => batch.recipe.heat == heat))
 }
 
+test "the work is spread over every rising room and every spiral" {
+  var bakery = Bakery()
+  bakery.run_until(3 * clock.hour)
+  stage = each(Stage.rise, Stage.cool)
+  for id in bakery.floor.open_stations(stage) {
+    expect bakery.schedule.batches.any((_, batch) => batch.step(stage).station == id)
+  }
+}
+
 test "an oven has reached the recipe's heat whenever a tray is in it" {
   set_time_limit(120s)
   var bakery = Bakery()

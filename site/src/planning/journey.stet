@@ -1,12 +1,23 @@
 // Builds a whole journey around a place in an oven: backward to a rising room and a mixer, and
 // then forward to a spiral and a van.
 import ../floor/floor { Floor }
+import ../floor/station { shape_of }
 import ../rules/batch { Batch, Step }
 import ../rules/recipes { Recipe, Stage, longest_ride, stay_limits }
 import ./diary { Diary }
 import ./routes { Search, Way }
 
 pub data Planner { floor: read Floor, diary: read Diary, recipe: Recipe, now: Int }
+
+// Always taking the nearest station would crowd a few and leave the rest empty, so the planner
+// looks for a quiet one first.
+type Choice = quiet | any
+
+table slots_to_use(stage: Stage, choice: Choice) -> Int? {
+  :rise | :quiet => 6
+  :cool | :quiet => 4
+  _     | _      => none
+}
 
 // How a batch gets to its oven.
 data Approach { mix: Step, rise: Step, route: List<Int> }
@@ -21,10 +32,12 @@ pub fn Planner.has_deck(self, oven: Int, from: Int) -> Bool {
 // A journey that goes into an oven at `from`, if everything that it needs is free.
 pub fn Planner.journey(self, oven: Int, from: Int) -> Batch? {
   if not @has_deck(oven, from) { return none }
-  Approach { mix, rise, route } = try @approach(oven, from)
+  approach = @approach(oven, from, :quiet) else @approach(oven, from, :any)
+  Approach { mix, rise, route } = try approach
   for to in from + @least(:bake)..=from + @most(:bake) {
     slot = try @deck(oven, from, to)
-    (cool, ship) = @cooling(oven, to) else continue
+    cooling = @cooling(oven, to, :quiet) else @cooling(oven, to, :any)
+    (cool, ship) = cooling else continue
     bake = Step { route, station: oven, slot, from, to }
     return Batch { recipe: @recipe, steps: [mix, rise, bake, cool, ship] }
   }
@@ -38,11 +51,11 @@ fn Planner.deck(self, oven: Int, from: Int, to: Int) -> Int? {
 }
 
 // The rise is where the slack is. A few more ticks of it can find a gap on the mixers' belts.
-fn Planner.approach(self, oven: Int, baking_from: Int) -> Approach? {
+fn Planner.approach(self, oven: Int, baking_from: Int, choice: Choice) -> Approach? {
   (try @search_before(oven, :bake, baking_from)).first(@floor, @diary, way => {
     to = baking_from - way.route.size
     for from in reverse to - @most(:rise)..=to - @least(:rise) {
-      slot = try @free_slot(way.station, from, to)
+      slot = try @free_slot(way.station, from, to, choice)
       (mix, route) = @mixing(way.station, from) else continue
       rise = Step { route, station: way.station, slot, from, to }
       return Approach { mix, rise, route: way.route }
@@ -67,18 +80,18 @@ fn Planner.mixing(self, room: Int, rising_from: Int) -> (Step, List<Int>)? {
 }
 
 // Returns the steps to a spiral and to a van.
-fn Planner.cooling(self, oven: Int, leaving: Int) -> (Step, Step)? {
+fn Planner.cooling(self, oven: Int, leaving: Int, choice: Choice) -> (Step, Step)? {
   (try @search_after(oven, :cool, leaving)).first(@floor, @diary, way => {
-    cool = try @arrive(way, :cool, leaving)
+    cool = try @arrive(way, :cool, leaving, choice)
     search = try @search_after(way.station, :ship, cool.to)
-    (cool, try search.first(@floor, @diary, to_van => @arrive(to_van, :ship, cool.to)))
+    (cool, try search.first(@floor, @diary, to_van => @arrive(to_van, :ship, cool.to, :any)))
   })
 }
 
-fn Planner.arrive(self, way: Way, stage: Stage, leaving: Int) -> Step? {
+fn Planner.arrive(self, way: Way, stage: Stage, leaving: Int, choice: Choice) -> Step? {
   from = leaving + way.route.size
   to = from + @least(stage)
-  slot = try @free_slot(way.station, from, to)
+  slot = try @free_slot(way.station, from, to, choice)
   Step { route: way.route, station: way.station, slot, from, to }
 }
 
@@ -93,8 +106,9 @@ fn Planner.search_after(self, station: Int, next: Stage, time: Int) -> Search? {
   Search { door, time, flow: :downstream, stage: next, longest: longest_ride(@recipe.family, next) }
 }
 
-fn Planner.free_slot(self, station: Int, from: Int, to: Int) -> Int? {
-  @diary.free_slot(station, @floor.station(station).shape().slots, from, to)
+fn Planner.free_slot(self, station: Int, from: Int, to: Int, choice: Choice = :any) -> Int? {
+  stage = @floor.station(station).stage
+  @diary.free_slot(station, slots_to_use(stage, choice) else shape_of(stage).slots, from, to)
 }
 
 fn Planner.least(self, stage: Stage) -> Int { stay_limits(@recipe, stage).least }

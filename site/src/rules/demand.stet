@@ -9,20 +9,20 @@ const last_orders = 5 * hour + 30 * minute
 type Watch = early | middle | late
 
 table usual_batches(recipe: Recipe, watch: Watch) -> Size {
-  :sourdough | :early  => 11
+  :sourdough | :early  => 14
   :sourdough | :middle => 4
   :sourdough | :late   => 0
-  :baguette  | :early  => 7
+  :baguette  | :early  => 9
   :baguette  | _       => 8
-  :tin_loaf  | :early  => 10
+  :tin_loaf  | :early  => 12
   :tin_loaf  | :middle => 6
   :tin_loaf  | :late   => 2
-  :croissant | :early  => 3
+  :croissant | :early  => 4
   :croissant | :middle => 9
   :croissant | :late   => 15
-  :milk_bun  | :early  => 7
+  :milk_bun  | :early  => 9
   :milk_bun  | _       => 12
-  :swirl     | :early  => 5
+  :swirl     | :early  => 6
   :swirl     | :middle => 9
   :swirl     | :late   => 13
 }
@@ -34,7 +34,7 @@ pub fn orders_at(time: Int, recipe: Recipe, percent: Size) -> Size {
   (usual_batches(recipe, Watch.all[elapsed / (2 * hour)]) * percent + 50) / 100
 }
 
-expect orders_at(0, :sourdough, 100) == 11
+expect orders_at(0, :sourdough, 100) == 14
 expect orders_at(1, :sourdough, 100) == 0
 expect orders_at(clock.day + last_orders, :croissant, 120) == 18
 expect orders_at(last_orders + interval, :croissant, 100) == 0

@@ -53,12 +53,12 @@ pub table stay_limits(recipe: Recipe, stage: Stage) -> Limits {
   :croissant              | :rise => minutes(34, 40)
   :milk_bun               | :rise => minutes(24, 30)
   :swirl                  | :rise => minutes(28, 35)
-  :sourdough              | :bake => minutes(38, 41)
-  :baguette               | :bake => minutes(23, 25)
-  :tin_loaf               | :bake => minutes(33, 36)
-  :croissant              | :bake => minutes(18, 20)
+  :sourdough              | :bake => minutes(33, 36)
+  :baguette               | :bake => minutes(20, 22)
+  :tin_loaf               | :bake => minutes(28, 31)
+  :croissant              | :bake => minutes(16, 18)
   :milk_bun               | :bake => minutes(15, 17)
-  :swirl                  | :bake => minutes(20, 22)
+  :swirl                  | :bake => minutes(17, 19)
   _                       | :cool => minutes(20, 20)
   _                       | :ship => minutes(1, 1)
 }
