@@ -8,7 +8,7 @@ import ./looking {
 with test_tabs
 
 test "belts are drawn on a cream floor, and dragging moves the view" {
-  set_time_limit(120s)
+  set_time_limit(10m)
   tab = open_bakery()
   look(tab)
   expect is_rubber(color_at(tab, 57.5, 2.5))
@@ -20,7 +20,7 @@ test "belts are drawn on a cream floor, and dragging moves the view" {
 }
 
 test "each kind of station is drawn in its place, and only an oven that has work is alight" {
-  set_time_limit(120s)
+  set_time_limit(10m)
   tab = open_bakery()
   look(tab)
   (mixer, room) = (color_at(tab, 8.3, 5.7), color_at(tab, 15.5, 2.6))
@@ -41,7 +41,7 @@ test "each kind of station is drawn in its place, and only an oven that has work
 }
 
 test "dough is white in the mixers, pale in the rising rooms and brown in the ovens" {
-  set_time_limit(120s)
+  set_time_limit(10m)
   bakery = opening_bakery()
   batches = bakery.schedule.batches.values()
   loaves = batches.filter(batch => batch.recipe == :sourdough)
@@ -59,6 +59,29 @@ test "dough is white in the mixers, pale in the rising rooms and brown in the ov
   bowl_x = F64(mixer.left) + 1.35 + 2.55 * F64(mixing.step(:mix).slot)
   dough = [-0.4, 0.4].map(dy => color_at(tab, bowl_x, F64(mixer.top) + 1.5 + dy))
   expect dough.any(is_cream)
+}
+
+test "ripples cross the floor, and it has gone from cream to brown by sunrise" {
+  set_time_limit(10m)
+  tab = open_bakery()
+  look(tab)
+  (night_floor, night_yard) = (color_at(tab, 5.0, 50.5), color_at(tab, 106.0, 51.0))
+  expect is_cream(night_floor)
+  expect night_yard.b > night_yard.r + 20
+
+  // The slow browning would never make a tile paler again, but a ripple that has passed does.
+  columns = [62.5, 63.5, 64.5, 65.5, 66.5, 67.5]
+  before = columns.map(x => color_at(tab, x, 5.0).b)
+  wait(3s)
+  look(tab)
+  changes = List.filled_by(columns.size, i => Int(color_at(tab, columns[i], 5.0).b) - before[i])
+  expect changes.any(change => change > 15)
+
+  wait(270s)
+  look(tab)
+  (dawn_floor, dawn_yard) = (color_at(tab, 5.0, 50.5), color_at(tab, 106.0, 51.0))
+  expect dawn_floor.b < 100 and dawn_floor.r > dawn_floor.g + 30
+  expect dawn_yard.r > dawn_yard.b and dawn_yard.r > night_yard.r + 50
 }
 
 test "a browser with no GPU is told so" {

@@ -39,6 +39,11 @@ pub fn Bakery.new() -> Bakery {
 
 pub fn Bakery.now(self) -> Int { @schedule.now }
 
+// From a little after dawn until dusk, unless there's a rush order to bake.
+pub fn Bakery.is_resting(self) -> Bool {
+  @now() > clock.dawn_of(@now()) + 15 * clock.minute and @schedule.batches.size == 0
+}
+
 pub fn Bakery.run_until(edit self, time: Int) {
   while @now() < time { @tick() }
 }

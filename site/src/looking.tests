@@ -21,7 +21,7 @@ pub fn tray_color(tab: BrowserTab, bakery: Bakery, batch: Batch, time: F64) -> T
 pub fn open_bakery() -> BrowserTab {
   tab = open_blank_tab()
   tab.add_gpu()
-  tab.resize(1280, 800)
+  tab.resize(1000, 660)
   tab.set_frame_rate(4)
   tab.visit("/")
   tab.set_gpu_drawing(false)

@@ -60,10 +60,10 @@ pub fn speckle(point: Vec2) -> F32 {
 
 const cream = srgb(0xfbf0d6)
 const straw = srgb(0xf2cf8a)
-const golden = srgb(0xde9638)
-const crust = srgb(0x93491a)
+const golden = srgb(0xdb8c2e)
+const crust = srgb(0x8a3f14)
 
-// The color of dough, or of the floor, as it goes from raw at 0 to well baked at 1.
+// The color of dough as it goes from raw at 0 to well baked at 1.
 pub fn toasted(amount: F32) -> Rgb {
   cream
     .mix(straw, saturate(amount / 0.33))

@@ -82,6 +82,7 @@ fn paint_room(edit ink: Ink, at: Vec2, mist: F32) {
 
 const iron = srgb(0x2b2428)
 const firebrick = srgb(0x8c3526)
+const embers = srgb(0xff9070)
 const amber = srgb(0xffb02e)
 const orange = srgb(0xff6a1a)
 const crimson = srgb(0xf5233c)
@@ -101,7 +102,11 @@ fn paint_oven(edit ink: Ink, at: Vec2, celsius: F32, flicker: F32) {
   fire = fire_color(celsius) * warmth(celsius)
   chamber = box(at - vec2(0, 0.5), vec2(3.9, 2.02), 0.3)
   ink.fill(chamber - 0.08, iron)
-  ink.fill(chamber, iron * 1.6 + fire * (0.16 + flicker * 0.3 + smoothstep(-0.8, 0, chamber) * 0.3))
+  ink.fill(
+    chamber,
+    iron * 1.2
+      + fire * (embers * (0.1 + flicker * 0.3) + smoothstep(-0.7, 0, chamber).powi(2) * 0.8),
+  )
 
   // A heating element runs along each deck.
   element = (stripes(at.y + sin(at.x * 4 * pi) * 0.16, 1) - 0.06)

@@ -1,30 +1,52 @@
 // Draws the bakery, from the floor up.
 import browser
 import gpu
-import graphics { Frame, RenderPass }
+import graphics { Frame, RenderPass, Texture }
 import shading { Camera2d, black }
 import ../bakery { Bakery }
 import ../rules/clock
 import ./belts
 import ./ground
+import ./heat
 import ./ink { Figure, Ink }
 import ./machines
+import ./places { floor_size }
+import ./sky { Sky, sky_at }
+import ./steam
 import ./trays
 
 // `time` is in ticks, and runs smoothly between them.
 pub fn draw(canvas: HTMLCanvasElement, camera: Camera2d, bakery: Bakery, time: F64) {
-  frame = Frame.new(canvas)
+  var frame = Frame.new(canvas)
   blank = Ink { pixel: camera.size.y / F32(frame.height) }
   ticks = F32(time.floor_mod(F64(clock.day)))
+  heat_map = heat.draw_map(edit frame, bakery, time)
   frame.render_to_screen(black, (edit pass) => {
     pass.camera = camera
-    pass.fill(
-      pixel => blank.painted((edit ink) => ground.paint(edit ink, pixel.position_2d(), 0)).rgb()
-    )
+    draw_ground(edit pass, sky_at(ticks), heat_map, blank)
     draw_all(edit pass, belts.belts_of(bakery.floor), blank, ticks)
     draw_all(edit pass, machines.machines_of(bakery), blank, ticks)
     draw_all(edit pass, trays.bowls_of(bakery, time), blank, ticks)
     draw_all(edit pass, trays.trays_of(bakery, time), blank, ticks)
+    draw_all(edit pass, steam.puffs_of(bakery, time), blank, ticks)
+    draw_light(edit pass, sky_at(ticks), heat_map)
+  })
+}
+
+fn draw_ground(edit pass: RenderPass, sky: Sky, heat_map: Texture, blank: Ink) {
+  pass.fill(pixel => {
+    tile = ground.middle_of_tile(pixel.position_2d())
+    here = heat_map.sample(tile / floor_size)
+    toast = sky.toast(tile, here.r) + min(here.g, 1.2) * 0.3
+    color = blank.painted((edit ink) => ground.paint(edit ink, pixel.position_2d(), toast)).rgb()
+    color + sky.sunbeams(pixel.position_2d()) * (color * 0.9 + 0.22)
+  })
+}
+
+fn draw_light(edit pass: RenderPass, sky: Sky, heat_map: Texture) {
+  pass.fill_with_alpha(:multiply, pixel => {
+    point = pixel.position_2d()
+    sky.light(point, heat_map.sample(point / floor_size).b).opaque()
   })
 }
 
