@@ -38,6 +38,10 @@ test "each kind of station is drawn in its place, and only an oven that has work
 
   spiral = color_at(tab, 91.5, 1.1)
   expect spiral.b > spiral.r + 20 and spiral.b > 150
+
+  // The first dock's awning has a red stripe here, and its first van is green.
+  (awning, van) = (color_at(tab, 100.3, 6.0), color_at(tab, 105.7, 5.5))
+  expect awning.r > awning.g + 50 and van.g > van.r + 25
 }
 
 test "dough is white in the mixers, pale in the rising rooms and brown in the ovens" {

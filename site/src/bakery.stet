@@ -8,6 +8,7 @@ import ./rules/clock
 import ./rules/demand
 import ./rules/recipes { Recipe }
 import ./rules/schedule { Schedule, Tally }
+import ./yard { Yard }
 
 const bookings_per_tick = 2
 
@@ -25,6 +26,7 @@ const growth = 10
 pub type Bakery {
   pub readonly schedule: Schedule = Schedule(),
   pub readonly floor: Floor,
+  pub readonly yard: Yard,
   pub readonly demand_percent: Size = 100,
   diary: Diary = Diary(),
   thermometers: Map<Int, Int> = Map(),
@@ -32,7 +34,8 @@ pub type Bakery {
 }
 
 pub fn Bakery.new() -> Bakery {
-  var bakery = Bakery { floor: layout.first_floor() }
+  floor = layout.first_floor()
+  var bakery = Bakery { floor, yard: Yard(floor.open_stations(:ship)) }
   bakery.take_orders()
   bakery
 }
@@ -49,6 +52,7 @@ pub fn Bakery.run_until(edit self, time: Int) {
 }
 
 pub fn Bakery.tick(edit self) {
+  @yard.load(@schedule)
   @schedule.tick()
   if clock.since_dusk(@now()) == 0 { @begin_night() }
   if @now() == clock.dawn_of(@now()) {

@@ -76,10 +76,26 @@ test "an oven has reached the recipe's heat whenever a tray is in it" {
   }
 }
 
+test "all that's delivered leaves in a van, and no van is overloaded" {
+  set_time_limit(120s)
+  var bakery = Bakery(), carried = List<Recipe>()
+  for _ in 0..10 * clock.hour {
+    bakery.tick()
+    for departure in bakery.yard.leaving.filter(it => it.time == bakery.now()) {
+      expect 1 <= departure.van.load.size <= yard.batches_per_van
+      carried.extend(departure.van.load)
+    }
+  }
+
+  for recipe in Recipe.all {
+    expect 0 < carried.count(it => it == recipe) == bakery.tonight(recipe).delivered
+  }
+}
+
 test "orders grow only after a night on which none was missed" {
   set_time_limit(120s)
   (percent, next) = each((20, 30), (150, 150))
-  var bakery = Bakery { floor: layout.first_floor(), demand_percent: percent }
+  var bakery = Bakery { ..Bakery(), demand_percent: percent }
   bakery.run_until(clock.day)
   expect bakery.demand_percent == next
   expect bakery.total(it => it.delivered + it.missed) == 0

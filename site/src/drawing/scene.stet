@@ -14,12 +14,14 @@ import ./places { floor_size }
 import ./sky { Sky, sky_at }
 import ./steam
 import ./trays
+import ./vans
 
 // `time` is in ticks, and runs smoothly between them.
 pub fn draw(canvas: HTMLCanvasElement, camera: Camera2d, bakery: Bakery, time: F64) {
   var frame = Frame.new(canvas)
   blank = Ink { pixel: camera.size.y / F32(frame.height) }
   ticks = F32(time.floor_mod(F64(clock.day)))
+  traffic = vans.traffic_of(bakery, time)
   heat_map = heat.draw_map(edit frame, bakery, time)
   frame.render_to_screen(black, (edit pass) => {
     pass.camera = camera
@@ -27,7 +29,9 @@ pub fn draw(canvas: HTMLCanvasElement, camera: Camera2d, bakery: Bakery, time: F
     draw_all(edit pass, belts.belts_of(bakery.floor), blank, ticks)
     draw_all(edit pass, machines.machines_of(bakery), blank, ticks)
     draw_all(edit pass, trays.bowls_of(bakery, time), blank, ticks)
-    draw_all(edit pass, trays.trays_of(bakery, time), blank, ticks)
+    draw_all(edit pass, traffic.trucks, blank, ticks)
+    draw_all(edit pass, trays.trays_of(bakery, time) + traffic.loads, blank, ticks)
+    draw_all(edit pass, vans.awnings_of(bakery), blank, ticks)
     draw_all(edit pass, steam.puffs_of(bakery, time), blank, ticks)
     draw_light(edit pass, sky_at(ticks), heat_map)
   })

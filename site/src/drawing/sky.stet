@@ -43,9 +43,9 @@ pub fn Sky.light(self, point: Vec2, glow: F32) -> Rgb {
 
   // There's a lamp over each loading bay.
   nearest_bay = ((point.y - 5.5) / 5).round().clamp(0, 8) * 5 + 5.5
-  from_bay = vec2((point.x - floor_size.x - 2.5) * 0.5, point.y - nearest_bay)
+  from_bay = vec2((point.x - floor_size.x - 3.5) * 0.45, point.y - nearest_bay)
   outside = moonlight.mix(first_light, @sunrise * 0.9)
-    + lamplight * smoothstep(3.4, 0.6, from_bay.length()) * 0.8 * (1 - @sunrise)
+    + lamplight * smoothstep(3.6, 0.9, from_bay.length()) * 0.9 * (1 - @sunrise)
   outside.mix(inside, smoothstep(1, 0.4, ground.indoors(point))).mix(white, @daylight).min(white)
 }
 
