@@ -1,10 +1,38 @@
 @import "stet/look";
 @palette { color: #e9a13b; gray: warm }
 
+:root { --font-heading: "Iowan Old Style", Palatino, Georgia, serif; }
+
 html, body { margin: 0; height: 100%; overflow: hidden; }
 
-.bakery { position: fixed; inset: 0; display: flex; flex-direction: column; }
+.bakery { position: fixed; inset: 0; display: flex; flex-direction: column; color: var(--foreground); background: #211613; }
 
 .stage { position: relative; flex: 1; min-height: 0; overflow: hidden; background: #171a28; }
 .stage canvas { position: absolute; inset: 0; width: 100%; height: 100%; touch-action: none; }
 .no-gpu { position: absolute; inset: 40% 1rem auto; text-align: center; }
+
+.sign {
+  position: absolute; translate: -50% -50%; padding: 0.1em 0.8em; border-radius: 0.3em;
+  font: italic 600 0.85rem/1.3 var(--font-heading); white-space: nowrap; pointer-events: none;
+  color: #fbf0d6; background: #3a2018; box-shadow: 0 0 0 1px #c8964a;
+}
+
+/* The bars above and below the floor. */
+.bar { display: flex; align-items: center; gap: 0.5rem 1.5rem; padding: 0.55rem 1rem; }
+.bar h1 { margin: 0; font-size: 1.35rem; font-style: italic; line-height: 1.2; white-space: nowrap; color: #f6d9a0; }
+.bar hgroup p { margin: 0; font-size: 0.75rem; white-space: nowrap; }
+.clock { margin: 0; font-size: 1.8rem; font-weight: 600; font-variant-numeric: tabular-nums; }
+
+.ledger { flex: 1; min-width: 0; font-size: 0.8rem; font-variant-numeric: tabular-nums; }
+.ledger ul { display: flex; gap: 0 1.1em; margin: 0.35rem 0 0; padding: 0; list-style: none; white-space: nowrap; overflow: hidden; }
+.ledger li { margin: 0; color: var(--muted-foreground); }
+.ledger b { color: var(--tone, var(--foreground)); }
+.ledger .total { margin-left: auto; }
+.shares { display: flex; height: 0.6rem; border-radius: 0.3rem; overflow: hidden; }
+.shares span { background: var(--tone); }
+.is-waiting { --tone: #9289a8; }
+.is-booked { --tone: #74b9ad; }
+.is-dough { --tone: #fbf0d6; }
+.is-baked { --tone: #f0b250; }
+.is-delivered { --tone: #cf7a3a; }
+.is-missed { --tone: #f5566a; }

@@ -1,6 +1,8 @@
 import shading { vec2 }
-import test_tabs { open_tab, wait }
+import test_tabs { BrowserTab, css, open_tab, wait }
 import ./drawing/trays { trays_of }
+import ./ledger { ledger_of }
+import ./rules/clock
 import ./looking {
   color_at, drag, is_cream, is_rubber, look, open_bakery, opening_bakery, tray_color,
 }
@@ -81,11 +83,58 @@ test "ripples cross the floor, and it has gone from cream to brown by sunrise" {
   changes = List.filled_by(columns.size, i => Int(color_at(tab, columns[i], 5.0).b) - before[i])
   expect changes.any(change => change > 15)
 
-  wait(270s)
+  tab.click("Ten times as fast")
+  wait(27s)
   look(tab)
   (dawn_floor, dawn_yard) = (color_at(tab, 5.0, 50.5), color_at(tab, 106.0, 51.0))
   expect dawn_floor.b < 100 and dawn_floor.r > dawn_floor.g + 30
   expect dawn_yard.r > dawn_yard.b and dawn_yard.r > night_yard.r + 50
+
+  var bakery = opening_bakery()
+  bakery.run_until(clock.night_length)
+  (delivered, missed) = (ledger_of(bakery).pieces(:delivered), ledger_of(bakery).pieces(:missed))
+  wait(1s)
+  expect tab.is_visible(
+    "Dawn. {delivered.with_commas()} pieces are on their way, but {missed.with_commas()} found no oven in time. Add ovens or belts before tonight."
+  )
+  expect tab.texts(css("li.is-missed")) == ["{missed.with_commas()} missed"]
+
+  // The day hurries by, and the floor is clean for the second night.
+  wait(14s)
+  look(tab)
+  expect tab.has_text(css("hgroup"), "Night 2")
+  expect is_cream(color_at(tab, 5.0, 50.5))
+}
+
+test "the ledger's figures add up to what was ordered" {
+  tab = open_tab("/")
+  figures =
+    tab.texts(css(".ledger b")).map(text => text.replace(",", "").to_int() else panic("{text}"))
+
+  // By 23:45 there have been four rounds of 798 pieces, and two of 852.
+  expect tab.texts(css(".total")) == ["4,896 pieces ordered"]
+  expect figures.size == 6 and figures[..5].sum() == 4896 and figures.all(figure => figure > 0)
+  expect tab.texts(css(".clock")) == ["23:45"]
+}
+
+test "the clock runs at the chosen speed, and losing the GPU loses nothing" {
+  set_time_limit(10m)
+  tab = open_bakery()
+  wait(1s)
+  tab.click("Pause")
+  paused_at = minutes_shown(tab)
+  wait(3s)
+  expect minutes_shown(tab) == paused_at
+
+  tab.lose_gpu(missing_for: 1s)
+  wait(3s)
+  tab.click("Three times as fast")
+  wait(2s)
+  expect minutes_shown(tab) == paused_at + 8
+}
+
+fn minutes_shown(tab: BrowserTab) -> Int {
+  tab.texts(css(".clock"))[0][3..].to_int() else panic("the clock has no minutes")
 }
 
 test "a browser with no GPU is told so" {

@@ -45,7 +45,15 @@ pub fn Camera.follow(edit self, motion: Motion) {
   @moved = place
 }
 
-pub fn Camera.show_all(edit self) { @moved = none }
+// Zooms about the middle of the canvas. A factor of 0 goes back to the first view.
+pub fn Camera.zoom(edit self, factor: F64) {
+  @follow(Motion { x: @canvas_width / 2.0, y: @canvas_height / 2.0, scale: factor })
+  if factor == 0.0 { @moved = none }
+}
+
+pub fn Camera.can_zoom_in(self) -> Bool { @placement().scale < closest }
+
+pub fn Camera.is_moved(self) -> Bool { @moved is not none }
 
 pub fn Camera.point_under(self, x: F64, y: F64) -> Vec2 {
   (across, down) = @placement().point_under(x, y)

@@ -3,6 +3,7 @@ import browser
 import gpu
 import graphics
 import extra/gestures
+import extra/zoomable/buttons
 import ../drawing/scene
 import ./camera { Camera }
 import ./game
@@ -54,8 +55,39 @@ pub view Stage() {
       on.pointercancel={@pointers.cancel(event)}
       on.wheel.prevent={@camera.follow(gestures.wheel(event, always_zooms: true))}
     ></canvas>
+    <Signs/>
+    <buttons.Buttons
+      can_zoom_in={@camera.can_zoom_in()}
+      can_zoom_out={@camera.is_moved()}
+      on.zoom={@camera.zoom(value)}
+    />
     if @has_gpu == false {
       <p class="no-gpu">"This page needs a browser that has WebGPU."</p>
     }
   </div>
+}
+
+data Sign { key text: Str, column: F64 }
+
+const signs = [
+  Sign { text: "Mixers", column: 6.0 },
+  Sign { text: "Rising rooms", column: 24.0 },
+  Sign { text: "Ovens", column: 55.0 },
+  Sign { text: "Cooling spirals", column: 86.5 },
+  Sign { text: "Vans", column: 104.0 },
+]
+
+// These hang on the north wall.
+view Signs() {
+  live place = @camera.placement()
+
+  for sign in signs {
+    <span
+      class="sign"
+      style.left="{@place.x + sign.column * @place.scale}px"
+      style.top="{@place.y - 0.35 * @place.scale}px"
+    >
+      {sign.text}
+    </span>
+  }
 }

@@ -1,0 +1,48 @@
+// The bar along the top, with the clock, the night's ledger and the speed.
+import icons { Icon }
+import ../ledger { Standing, ledger_of }
+import ../rules/clock
+import ./game { Speed }
+
+pub view Header() {
+  <header class="bar">
+    <hgroup>
+      <h1>"Dough Won't Wait"</h1>
+      <p>"Night {clock.night_of(game.bakery.now()) + 1} · dawn is at 06:00"</p>
+    </hgroup>
+    <p class="clock">{clock.time_of_day(game.bakery.now())}</p>
+    <LedgerBar/>
+    <div class="segmented" role="group" aria-label="Speed">
+      for speed in Speed.all {
+        <button
+          aria-label={speed.label}
+          aria-pressed={game.speed == speed}
+          on.click={game.set_speed(speed)}
+        >
+          if speed == :paused { <Icon name={icons.pause}/> } else { "{speed.factor}×" }
+        </button>
+      }
+    </div>
+  </header>
+}
+
+view LedgerBar() {
+  live ledger = ledger_of(game.bakery)
+
+  <section class="ledger" aria-label="Tonight's pieces">
+    <div class="shares" aria-hidden="true">
+      for standing in Standing.all {
+        <span class="is-{standing.name}" style.flex-grow="{@ledger.pieces(standing)}"></span>
+      }
+    </div>
+    <ul>
+      for standing in Standing.all {
+        if standing == :missed and @ledger.pieces(standing) == 0 { continue }
+        <li class="is-{standing.name}">
+          <b>{@ledger.pieces(standing).with_commas()}</b>" {standing.label}"
+        </li>
+      }
+      <li class="total"><b>{@ledger.ordered.with_commas()}</b>" pieces ordered"</li>
+    </ul>
+  </section>
+}
