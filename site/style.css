@@ -36,3 +36,38 @@ html, body { margin: 0; height: 100%; overflow: hidden; }
 .is-baked { --tone: #f0b250; }
 .is-delivered { --tone: #cf7a3a; }
 .is-missed { --tone: #f5566a; }
+
+/* The card for whatever has been chosen. */
+.subject {
+  position: absolute; left: 0.75rem; bottom: 0.75rem; width: min(21rem, 100% - 1.5rem); max-height: calc(100% - 1.5rem);
+  overflow: auto; box-sizing: border-box; padding: 0.8rem 1rem; font-size: 0.85rem;
+  background: #211613; border: 1px solid #37d6ff88; box-shadow: 0 0.5rem 2rem #0008;
+}
+.subject.east { left: auto; right: 0.75rem; bottom: auto; top: 0.75rem; }
+.subject h2 { margin: 0; font-size: 1.2rem; font-style: italic; color: #f6d9a0; }
+.subject h2::first-letter { text-transform: uppercase; }
+.subject p { margin: 0.1rem 0 0.5rem; }
+.subject small { color: var(--muted-foreground); }
+.subject .close { position: absolute; top: 0.4rem; right: 0.4rem; }
+
+.heat-gentle { --heat: #ffb02e; }
+.heat-medium { --heat: #ff7a33; }
+.heat-fierce { --heat: #f8506a; }
+.subject b { color: var(--heat); }
+
+.ticket { margin: 0; padding: 0; list-style: none; font-variant-numeric: tabular-nums; }
+.ticket li { margin: 0; padding: 0.05rem 0.5rem; border-radius: 0.3rem; }
+.ticket time { display: inline-block; width: 3.2em; }
+.ticket .ride { padding-left: 3.5rem; font-size: 0.75rem; color: var(--muted-foreground); }
+.ticket .done { opacity: 0.55; }
+.ticket .current { background: #37d6ff30; }
+
+.chart { position: relative; overflow: hidden; border-radius: 0.2rem; background: #0005; }
+.chart button {
+  position: absolute; height: 1rem; min-height: 0; min-width: 0; padding: 0 0.2rem; box-sizing: border-box; overflow: hidden;
+  font-size: 0.6rem; line-height: 1; white-space: nowrap; justify-content: start;
+  color: #211613; background: var(--heat); border: 1px solid var(--heat); border-radius: 0.2rem;
+}
+.chart .unmixed { color: var(--heat); background: none; }
+.chart .now { position: absolute; inset-block: 0; width: 2px; background: white; }
+.subject .axis { display: flex; justify-content: space-between; padding-left: 3%; font-size: 0.7rem; }

@@ -23,11 +23,17 @@ const degrees_per_tick = 4
 // After a night on which nothing was missed, orders grow by this many percent of the usual amount.
 const growth = 10
 
+// A booking counts as recent for this long.
+const recent_ticks = 24
+
+pub data Booking { id: Int, time: Int }
+
 pub type Bakery {
   pub readonly schedule: Schedule = Schedule(),
   pub readonly floor: Floor,
   pub readonly yard: Yard,
   pub readonly demand_percent: Size = 100,
+  pub readonly recent_bookings: List<Booking> = [],
   diary: Diary = Diary(),
   thermometers: Map<Int, Int> = Map(),
   tallies_at_dusk: List<Tally> = Recipe.all.map(_ => Tally {}),
@@ -60,6 +66,8 @@ pub fn Bakery.tick(edit self) {
   }
 
   if @now() % diary_life == 0 { @rewrite_diary() }
+  now = @now()
+  @recent_bookings.retain(booking => booking.time + recent_ticks > now)
   @take_orders()
   @fill_next_oven()
   @heat_ovens()
@@ -112,11 +120,12 @@ fn Bakery.fill_next_oven(edit self) {
   oven = open[@now() % open.size]
   for _ in 0..bookings_per_tick {
     batch = ovens.propose(@schedule, @floor, @diary, oven) else return
-    _ = @schedule.book(batch) catch refusal {
+    id = @schedule.book(batch) catch refusal {
       panic("the planner's batch was refused: {refusal.name}")
     }
 
     @diary.add(batch)
+    @recent_bookings.push(Booking { id, time: @now() })
   }
 }
 

@@ -65,3 +65,12 @@ pub fn is_cream(color: TestColor) -> Bool {
 pub fn is_rubber(color: TestColor) -> Bool {
   color.r < 100 and color.g < 110 and 40 < color.b < 125
 }
+
+pub fn tap(tab: BrowserTab, x: F64, y: F64) {
+  point_at(tab, x, y)
+  tab.pointer_down()
+  tab.pointer_up()
+}
+
+// The blue that marks whatever has been chosen.
+pub fn is_marker(color: TestColor) -> Bool { color.b > color.r + 50 and color.b > 170 }

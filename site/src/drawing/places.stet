@@ -9,6 +9,10 @@ pub fn middle_of(cell: Int) -> Vec2 {
   vec2(F32(grid.column_of(cell)) + 0.5, F32(grid.row_of(cell)) + 0.5)
 }
 
+pub fn cell_under(point: Vec2) -> Int? {
+  grid.cell_at(point.x.floor().to_int_clamped(), point.y.floor().to_int_clamped())
+}
+
 pub fn size_of(station: Station) -> Vec2 {
   vec2(F32(station.shape().width), F32(station.shape().height))
 }

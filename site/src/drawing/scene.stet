@@ -10,6 +10,8 @@ import ./ground
 import ./heat
 import ./ink { Figure, Ink }
 import ./machines
+import ./overlay { Overlay }
+import ./threads
 import ./places { floor_size }
 import ./sky { Sky, sky_at }
 import ./steam
@@ -17,7 +19,13 @@ import ./trays
 import ./vans
 
 // `time` is in ticks, and runs smoothly between them.
-pub fn draw(canvas: HTMLCanvasElement, camera: Camera2d, bakery: Bakery, time: F64) {
+pub fn draw(
+  canvas: HTMLCanvasElement,
+  camera: Camera2d,
+  bakery: Bakery,
+  time: F64,
+  overlay: Overlay,
+) {
   var frame = Frame.new(canvas)
   blank = Ink { pixel: camera.size.y / F32(frame.height) }
   ticks = F32(time.floor_mod(F64(clock.day)))
@@ -27,6 +35,7 @@ pub fn draw(canvas: HTMLCanvasElement, camera: Camera2d, bakery: Bakery, time: F
     pass.camera = camera
     draw_ground(edit pass, sky_at(ticks), heat_map, blank)
     draw_all(edit pass, belts.belts_of(bakery.floor), blank, ticks)
+    draw_all(edit pass, threads.sparks_of(bakery, time) + overlay.stitches, blank, ticks)
     draw_all(edit pass, machines.machines_of(bakery), blank, ticks)
     draw_all(edit pass, trays.bowls_of(bakery, time), blank, ticks)
     draw_all(edit pass, traffic.trucks, blank, ticks)
@@ -34,6 +43,7 @@ pub fn draw(canvas: HTMLCanvasElement, camera: Camera2d, bakery: Bakery, time: F
     draw_all(edit pass, vans.awnings_of(bakery), blank, ticks)
     draw_all(edit pass, steam.puffs_of(bakery, time), blank, ticks)
     draw_light(edit pass, sky_at(ticks), heat_map)
+    draw_all(edit pass, overlay.halos, blank, ticks)
   })
 }
 

@@ -39,7 +39,8 @@ const sunbeam = srgb(0xffd898)
 // What every color is multiplied by. `glow` is the light from the ovens nearby.
 pub fn Sky.light(self, point: Vec2, glow: F32) -> Rgb {
   from_lamp = vec2(stripes(point.x - 10, 20), stripes(point.y - 9, 17.5)).length()
-  inside = dim_room.mix(white, smoothstep(14, 2, from_lamp) * 0.8).mix(firelight, saturate(glow) * 0.8)
+  inside =
+    dim_room.mix(white, smoothstep(14, 2, from_lamp) * 0.8).mix(firelight, saturate(glow) * 0.8)
 
   // There's a lamp over each loading bay.
   nearest_bay = ((point.y - 5.5) / 5).round().clamp(0, 8) * 5 + 5.5

@@ -1,6 +1,7 @@
 // The bakery that the page shows, and the clock that runs it.
 import widgets/toasts
 import ../bakery { Bakery }
+import ../drawing/overlay { Subject }
 import ../ledger { ledger_of }
 import ../rules/clock
 
@@ -21,6 +22,8 @@ pub table Speed | label: Str            | factor: Int {
 
 pub var bakery = opened()
 pub var speed = Speed.normal
+pub var chosen: Subject? = none
+pub var seconds_since_chosen = 0.0
 
 // How far it is from one tick to the next.
 var fraction = 0.0
@@ -33,9 +36,25 @@ fn opened() -> Bakery {
 
 pub fn time() -> F64 { F64(@bakery.now()) + @fraction }
 
-pub fn set_speed(chosen: Speed) { @speed = chosen }
+pub fn set_speed(wanted: Speed) { @speed = wanted }
+
+pub fn choose(subject: Subject?) {
+  (@chosen, @seconds_since_chosen) = (subject, 0.0)
+  forget_what_has_gone()
+}
+
+fn forget_what_has_gone() {
+  subject = @chosen else return
+  is_there = match subject {
+    :batch(id) => @bakery.schedule.batches.has(id)
+    :station(id) => @bakery.floor.stations.has(id)
+  }
+
+  if not is_there { @chosen = none }
+}
 
 pub fn advance(seconds: F64) {
+  @seconds_since_chosen += seconds
   if @speed == :paused { return }
   pace = if @bakery.is_resting() {
     resting_ticks_per_second
@@ -47,6 +66,7 @@ pub fn advance(seconds: F64) {
   while @fraction >= 1.0 {
     @fraction -= 1.0
     @bakery.tick()
+    forget_what_has_gone()
     if @bakery.now() == clock.dawn_of(@bakery.now()) { report_night() }
   }
 }

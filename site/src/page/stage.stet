@@ -4,7 +4,9 @@ import gpu
 import graphics
 import extra/gestures
 import extra/zoomable/buttons
+import ../drawing/overlay { Overlay, subject_at }
 import ../drawing/scene
+import ./cards { Card }
 import ./camera { Camera }
 import ./game
 
@@ -39,7 +41,22 @@ task play {
     last_frame = now
     graphics.resize_to_display(canvas)
     @camera.resize(F64(canvas.client_width), F64(canvas.client_height))
-    scene.draw(canvas, @camera.rectangle(), game.bakery, game.time())
+    scene.draw(canvas, @camera.rectangle(), game.bakery, game.time(), current_overlay())
+  }
+}
+
+fn current_overlay() -> Overlay {
+  var shown = Overlay {}
+  if game.chosen is some(subject) {
+    shown.point_out(subject, game.bakery, game.time(), F32(game.seconds_since_chosen))
+  }
+
+  shown
+}
+
+fn lift(event: PointerEvent) {
+  if @pointers.lift(event) {
+    game.choose(subject_at(@camera.point_under(event.x, event.y), game.bakery, game.time()))
   }
 }
 
@@ -51,11 +68,12 @@ pub view Stage() {
       on.mount={@screen = element}
       on.pointerdown={@pointers.press(event)}
       on.pointermove={if @pointers.move(event) is some(motion) { @camera.follow(motion) }}
-      on.pointerup={@pointers.lift(event)}
+      on.pointerup={lift(event)}
       on.pointercancel={@pointers.cancel(event)}
       on.wheel.prevent={@camera.follow(gestures.wheel(event, always_zooms: true))}
     ></canvas>
     <Signs/>
+    <Card/>
     <buttons.Buttons
       can_zoom_in={@camera.can_zoom_in()}
       can_zoom_out={@camera.is_moved()}

@@ -1,0 +1,45 @@
+import test_tabs { css, wait }
+import ../drawing/paths
+import ../drawing/places
+import ../drawing/trays { trays_of }
+import ../looking { color_at, is_marker, look, open_bakery, opening_bakery, tap }
+
+test "a tapped tray shows its ticket and its route, and the ticket leads to its oven"
+    with test_tabs {
+  set_time_limit(10m)
+  bakery = opening_bakery()
+  batch = bakery.schedule.batches.values()
+      .first_where(it => it.recipe == :sourdough and 520 < it.step(:rise).to < 600)
+    else panic("no sourdough is rising")
+  pose = paths.pose_of(batch, 0, bakery.floor, 495.0) else panic("it isn't on the floor")
+
+  tab = open_bakery()
+  tab.click("Pause")
+  wait(500ms)
+  tap(tab, F64(pose.at.x), F64(pose.at.y))
+  expect tab.texts(css(".subject h2, .subject p")) == ["Sourdough", "6 pieces on 6 trays, at 240°C"]
+  expect tab.texts(css(".ticket time")) == batch.steps.map(step => time_of_day(step.from))[..]
+  rise = batch.step(:rise)
+  expect tab.texts(css(".ticket .current"))
+    == ["{time_of_day(rise.from)} Rise {(rise.to - rise.from + 2) / 3} min of 50 to 62"]
+
+  wait(3s)
+  look(tab)
+  in_sight = trays_of(bakery, 495.0)
+  uncovered = batch.step(:bake).route
+    .map(places.middle_of)
+    .filter(at => in_sight.all(tray => (tray.pose.at - at).length() > 0.9))
+  for at in uncovered[..4] { expect is_marker(color_at(tab, F64(at.x), F64(at.y))) }
+
+  tab.click("Bake")
+  oven = batch.step(:bake).station
+  booked = bakery.schedule.batches.count(
+    (_, it) => it.step(:bake).station == oven and it.step(:bake).to > 495
+  )
+  expect tab.texts(css(".subject h2")) == ["Oven at {bakery.celsius(oven)}°C"]
+  expect tab.has_text(css(".subject"), "{booked} batches booked")
+  expect tab.count(css(".chart button")) == booked
+
+  tap(tab, 55.0, 51.5)
+  expect tab.count(css(".subject")) == 0
+}
