@@ -71,3 +71,10 @@ html, body { margin: 0; height: 100%; overflow: hidden; }
 .chart .unmixed { color: var(--heat); background: none; }
 .chart .now { position: absolute; inset-block: 0; width: 2px; background: white; }
 .subject .axis { display: flex; justify-content: space-between; padding-left: 3%; font-size: 0.7rem; }
+
+footer.bar { justify-content: space-between; }
+.rush { display: flex; align-items: center; gap: 0.35rem; }
+.rush > span { display: flex; align-items: center; gap: 0.2rem; margin-right: 0.3rem; font-weight: 600; color: #ff6fc5; }
+.rush button { white-space: nowrap; box-shadow: inset 0 -2px var(--heat); }
+.rushed { font: 600 0.7rem var(--font-sans); vertical-align: middle; color: #211613; background: #ff6fc5; }
+.toasts { --toasts-inset: auto 1rem 6.5rem auto; }

@@ -91,7 +91,12 @@ fn Bakery.heat_ovens(edit self) {
 
 fn Bakery.begin_night(edit self) {
   if Recipe.all.all(recipe => @tonight(recipe).missed == 0) { @demand_percent += growth }
-  @tallies_at_dusk = Recipe.all.map(recipe => @schedule.tally(recipe))
+
+  // A rush order that's still on its way counts as one of the new night's.
+  @tallies_at_dusk = Recipe.all.map(recipe => {
+    Tally { delivered, missed, .. } = @schedule.tally(recipe)
+    Tally { ordered: delivered + missed, delivered, missed }
+  })
 }
 
 fn Bakery.take_orders(edit self) {
@@ -112,6 +117,18 @@ pub fn Bakery.tonight(self, recipe: Recipe) -> Tally {
 }
 
 // ## Booking
+
+// `moved` is how many unmixed batches went back to waiting to make way for it.
+pub data Rush { id: Int, moved: Int }
+
+// It's none, and nothing is ordered, if no whole journey can be booked.
+pub fn Bakery.rush(edit self, recipe: Recipe) -> Rush? {
+  batch = try ovens.propose_rush(@schedule, @floor, recipe)
+  booked_before = @schedule.batches.size
+  id = @schedule.rush(batch) catch refusal { panic("a rush order was refused: {refusal.name}") }
+  @rewrite_diary()
+  Rush { id, moved: booked_before + 1 - @schedule.batches.size }
+}
 
 // The ovens take turns, one to a tick, so that no frame has much planning to do.
 fn Bakery.fill_next_oven(edit self) {

@@ -92,6 +92,52 @@ test "all that's delivered leaves in a van, and no van is overloaded" {
   }
 }
 
+test "a flood of rush orders moves only unmixed batches, and all that was mixed is delivered" {
+  set_time_limit(120s)
+  var bakery = Bakery(), moved = 0
+  bakery.run_until(3 * clock.hour)
+  mixed = bakery.schedule.batches.filter((_, batch) => batch.start() <= bakery.now())
+  for i in 0..30 {
+    order = bakery.rush(Recipe.all[i % 6]) else panic("a rush order was refused")
+    moved += order.moved
+  }
+
+  expect moved > 30
+  bakery.expect_journeys_on_belts()
+  for _ in 0..3 * clock.hour {
+    for id, batch in mixed {
+      expect bakery.schedule.batches.get(id)
+        == (if bakery.now() < batch.finish() { some(batch) } else { none })
+    }
+
+    bakery.tick()
+  }
+}
+
+test "a rush order is baked before the standing orders that were booked last" {
+  var bakery = Bakery()
+  bakery.run_until(3 * clock.hour)
+  last = bakery.schedule.batches.values()
+    .filter(it => it.recipe == :milk_bun)
+    .map(it => it.finish())
+    .max()
+  order = bakery.rush(:milk_bun) else panic("refused")
+  expect (bakery.schedule.batches.get(order.id)?.finish() else 9999) + 30 * clock.minute
+    < (last else 0)
+}
+
+test "a rush order that's taken just before dusk is one of the next night's" {
+  set_time_limit(120s)
+  var bakery = Bakery { ..Bakery(), demand_percent: 0 }
+  bakery.run_until(clock.day - 10)
+  expect bakery.is_resting()
+  _ = bakery.rush(:croissant)
+  expect not bakery.is_resting()
+  bakery.run_until(clock.day + 10 * clock.hour)
+  tally = bakery.tonight(:croissant)
+  expect tally.ordered == tally.delivered + tally.missed
+}
+
 test "orders grow only after a night on which none was missed" {
   set_time_limit(120s)
   (percent, next) = each((20, 30), (150, 150))

@@ -11,7 +11,9 @@ import ./places
 const pan = srgb(0x23262e)
 const pan_rim = srgb(0x69737f)
 
-pub data Tray { pose: Pose, dough: Dough }
+const rush_pink = srgb(0xff3fb4)
+
+pub data Tray { pose: Pose, dough: Dough, is_rush: Bool = false }
 
 pub fn trays_of(bakery: Bakery, time: F64) -> List<Tray> {
   var trays = List<Tray>()
@@ -19,7 +21,7 @@ pub fn trays_of(bakery: Bakery, time: F64) -> List<Tray> {
     if batch.start() > bakery.now() { continue }
     for tray in 0..trays_per_batch {
       pose = paths.pose_of(batch, tray, bakery.floor, time) else continue
-      trays.push(Tray { pose, dough: dough_of(batch, time - F64(tray)) })
+      trays.push(Tray { pose, dough: dough_of(batch, time - F64(tray)), is_rush: batch.is_rush })
     }
   }
 
@@ -42,14 +44,19 @@ fn progress(from: Int, to: Int, time: F64) -> F32 {
 
 pub Tray is Figure {
   fn quad(self) -> Quad {
-    Quad.rectangle(@pose.at, vec2(1.1, 1.1) * @pose.scale, @pose.angle)
+    Quad.rectangle(
+      @pose.at,
+      vec2(1, 1) * (@pose.scale * (if @is_rush { 1.6 } else { 1.1 })),
+      @pose.angle,
+    )
   }
 
   fn paint(self, edit ink: Ink, point: Vec2, _: F32) {
     at = (point - @pose.at).rotate(direction(-@pose.angle)) / @pose.scale
     edge = box(at, vec2(0.47, 0.47), 0.1)
-    ink.fill(edge, pan_rim)
-    ink.fill(edge + 0.035, pan)
+    if @is_rush { ink.wash(rush_pink, smoothstep(0.3, 0, edge) * 0.6) }
+    ink.fill(edge, if @is_rush { rush_pink } else { pan_rim })
+    ink.fill(edge + 0.035, if @is_rush { rush_pink * 0.6 } else { pan })
     @dough.paint(edit ink, at)
   }
 }

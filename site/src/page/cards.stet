@@ -39,7 +39,9 @@ fn minutes(ticks: Int) -> Int { ticks.ceil_div(minute) }
 view Ticket(batch: Batch) {
   live now = game.bakery.now()
 
-  <h2>{batch.recipe.title}</h2>
+  <h2>
+    {batch.recipe.title} if batch.is_rush { " " <span class="badge rushed">"Rush"</span> }
+  </h2>
   <p class="muted">
     "{batch.recipe.pieces()} pieces on {trays_per_batch} trays, at "
     <b class="heat-{batch.recipe.heat.name}">"{batch.recipe.heat.celsius}°C"</b>

@@ -4,6 +4,7 @@ import ../bakery { Bakery }
 import ../drawing/overlay { Subject }
 import ../ledger { ledger_of }
 import ../rules/clock
+import ../rules/recipes { Recipe }
 
 const ticks_per_second = 4.0
 
@@ -51,6 +52,20 @@ fn forget_what_has_gone() {
   }
 
   if not is_there { @chosen = none }
+}
+
+pub fn rush(recipe: Recipe) {
+  order = @bakery.rush(recipe) else {
+    toasts.show("There's no way to bake that soon without spoiling other dough.", kind: :warning)
+    return
+  }
+
+  choose(:batch(order.id))
+  batch = @bakery.schedule.batches.get(order.id) else return
+  toasts.show(
+    "{recipe.title} will be in the van by {clock.time_of_day(batch.finish())}. {order.moved.with_noun("unmixed batch", "unmixed batches")} made way.",
+    duration: 4s,
+  )
 }
 
 pub fn advance(seconds: F64) {

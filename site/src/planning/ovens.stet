@@ -9,7 +9,9 @@ import ./journey { Planner }
 import ../floor/floor { Floor }
 
 // Ovens are booked this far ahead, which is enough for the slowest dough to get to one.
-pub const horizon = 110 * minute
+const horizon = 110 * minute
+
+const rush_horizon = 150 * minute
 
 // An oven with nothing booked beyond this will take any heat, sooner than stand idle.
 const idle_within = 70 * minute
@@ -31,6 +33,25 @@ pub fn propose(schedule: Schedule, floor: Floor, diary: Diary, oven: Int) -> Bat
   none
 }
 
+// Proposes a rush order's batch, for whichever oven can take it soonest. It plans around the firm
+// bookings alone, since the others will make way.
+pub fn propose_rush(schedule: Schedule, floor: Floor, recipe: Recipe) -> Batch? {
+  var diary = Diary()
+  for _, batch in schedule.batches {
+    if schedule.is_firm(batch) { diary.add(batch) }
+  }
+
+  planner = Planner { floor, diary, recipe, now: schedule.now }
+  var best: Batch? = none, latest = schedule.now + rush_horizon
+  for oven in floor.open_stations(:bake) {
+    batch = earliest(planner, oven, latest) else continue
+    latest = batch.step(:bake).from - 1
+    best = Batch { ..batch, is_rush: true }
+  }
+
+  best
+}
+
 // The time on an oven's deck that the waiting orders of a recipe will take.
 fn backlog(schedule: Schedule, recipe: Recipe) -> Int {
   schedule.tally(recipe).waiting * stay_limits(recipe, :bake).least
@@ -50,7 +71,7 @@ fn heats_by_need(schedule: Schedule, floor: Floor, diary: Diary, oven: Int) -> L
 
 // The first journey that's found through an oven. The search takes longer strides the longer it
 // fails, so an oven that no belt reaches costs little.
-pub fn earliest(planner: Planner, oven: Int, latest: Int) -> Batch? {
+fn earliest(planner: Planner, oven: Int, latest: Int) -> Batch? {
   var from = planner.earliest_bake(), failures = 0
   while from <= latest {
     if planner.journey(oven, from) is some(batch) { return batch }
