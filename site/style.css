@@ -78,3 +78,14 @@ footer.bar { justify-content: space-between; }
 .rush button { white-space: nowrap; box-shadow: inset 0 -2px var(--heat); }
 .rushed { font: 600 0.7rem var(--font-sans); vertical-align: middle; color: #211613; background: #ff6fc5; }
 .toasts { --toasts-inset: auto 1rem 6.5rem auto; }
+.hint { flex: 1; margin: 0; font-size: 0.8rem; line-height: 1.2; color: var(--muted-foreground); }
+.tools button[aria-pressed="true"] { color: #211613; background: #f0b250; }
+
+.stage canvas { cursor: grab; outline: none; }
+.stage canvas.working { cursor: crosshair; }
+.door {
+  position: absolute; padding: 0.1em 0.5em; border-radius: 0.4em; white-space: nowrap; pointer-events: none;
+  font-size: 0.72rem; font-weight: 600; color: #0c2a1b; background: #6ff0b0; box-shadow: 0 1px 4px #0008;
+}
+.door.inlet { translate: calc(-100% - 0.8rem) -50%; }
+.door.outlet { translate: 0.8rem -50%; }

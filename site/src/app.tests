@@ -31,8 +31,8 @@ test "each kind of station is drawn in its place, and only an oven that has work
 
   // Trays pass over the corners of an oven, so this takes the first that has none.
   in_sight = trays_of(opening_bakery(), 497.0)
-  y = [8.5, 18.5, 28.5].first_where(
-    row => in_sight.all(tray => (tray.pose.at - vec2(40.5, F32(row))).length() > 1.5)
+  y = [8.5, 18.5, 28.5, 38.5, 48.5].first_where(
+    row => in_sight.all(tray => (tray.pose.at - vec2(40.5, F32(row))).length() > 0.95)
   ) else panic("every corner is covered")
   (lit, cold) = (color_at(tab, 40.5, y), color_at(tab, 62.5, 28.5))
   expect lit.r > lit.b + 60 and lit.r > 150
@@ -111,9 +111,9 @@ test "the ledger's figures add up to what was ordered" {
   figures =
     tab.texts(css(".ledger b")).map(text => text.replace(",", "").to_int() else panic("{text}"))
 
-  // By 23:45 there have been four rounds of 798 pieces, and two of 852.
-  expect tab.texts(css(".total")) == ["4,896 pieces ordered"]
-  expect figures.size == 6 and figures[..5].sum() == 4896 and figures.all(figure => figure > 0)
+  // By 23:45 there have been four rounds of 876 pieces, and two of 1,044.
+  expect tab.texts(css(".total")) == ["5,592 pieces ordered"]
+  expect figures.size == 6 and figures[..5].sum() == 5592 and figures.all(figure => figure > 0)
   expect tab.texts(css(".clock")) == ["23:45"]
 }
 

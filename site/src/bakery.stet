@@ -1,9 +1,12 @@
 // The whole bakery: its floor, its schedule, and the orders that come in night after night.
 import ./floor/floor { Floor }
+import ./floor/connections { LooseDoor }
 import ./floor/layout
+import ./floor/station { Station }
 import ./planning/diary { Diary }
 import ./planning/ovens
 import ./rules/batch { Batch }
+import ./rules/batch { Step }
 import ./rules/clock
 import ./rules/demand
 import ./rules/recipes { Recipe }
@@ -31,6 +34,7 @@ pub data Booking { id: Int, time: Int }
 pub type Bakery {
   pub readonly schedule: Schedule = Schedule(),
   pub readonly floor: Floor,
+  pub readonly loose_doors: List<LooseDoor>,
   pub readonly yard: Yard,
   pub readonly demand_percent: Size = 100,
   pub readonly recent_bookings: List<Booking> = [],
@@ -41,7 +45,12 @@ pub type Bakery {
 
 pub fn Bakery.new() -> Bakery {
   floor = layout.first_floor()
-  var bakery = Bakery { floor, yard: Yard(floor.open_stations(:ship)) }
+  var bakery = Bakery {
+    floor,
+    loose_doors: connections.loose_doors(floor),
+    yard: Yard(floor.open_stations(:ship)),
+  }
+
   bakery.take_orders()
   bakery
 }
@@ -71,6 +80,7 @@ pub fn Bakery.tick(edit self) {
   @take_orders()
   @fill_next_oven()
   @heat_ovens()
+  @clear_what_is_closed()
 }
 
 // ## Ovens
@@ -149,4 +159,61 @@ fn Bakery.fill_next_oven(edit self) {
 fn Bakery.rewrite_diary(edit self) {
   @diary = Diary()
   for _, batch in @schedule.batches { @diary.add(batch) }
+}
+
+// ## Changing the floor
+
+pub fn Bakery.lay_belt(edit self, cells: [Int]) {
+  @floor.lay_belt(cells)
+  @loose_doors = connections.loose_doors(@floor)
+}
+
+// Adds a station and joins it to the belts nearby. It's none if there's no room.
+pub fn Bakery.build(edit self, station: Station) -> Int? {
+  belts = connections.feeders(@floor, station)
+  id = try @floor.add(station)
+  for belt in belts { @floor.lay_belt(belt) }
+  @loose_doors = connections.loose_doors(@floor)
+  id
+}
+
+pub fn Bakery.close_belts(edit self, cells: [Int]) {
+  for cell in cells { @floor.close_belt(cell) }
+  @avoid_what_is_closed()
+}
+
+pub fn Bakery.set_closed(edit self, station: Int, is_closed: Bool) {
+  @floor.set_closed(station, is_closed)
+  @avoid_what_is_closed()
+}
+
+// The schedule only releases the bookings that aren't firm, and those are planned again.
+fn Bakery.avoid_what_is_closed(edit self) {
+  affected = @schedule.batches.filter((_, batch) => batch.steps.any(step => @needs_closed(step)))
+  for id, _ in affected { @schedule.release(id) }
+  @rewrite_diary()
+  @clear_what_is_closed()
+  @loose_doors = connections.loose_doors(@floor)
+}
+
+fn Bakery.needs_closed(self, step: Step) -> Bool {
+  @floor.stations.get(step.station)?.is_closed == true
+    or step.route.any(cell => @floor.tiles[cell].is_closed)
+}
+
+fn Bakery.clear_what_is_closed(edit self) {
+  for id in @floor.stations.keys() {
+    if @floor.station(id).is_closed and @diary.next_stay(id, @now()) is none {
+      @floor.remove_station(id)
+      _ = @thermometers.swap_remove(id)
+    }
+  }
+
+  for cell in 0..@floor.tiles.size {
+    if @floor.tiles[cell].is_closed
+        and @floor.tiles[cell].station is none
+        and not @diary.is_belt_booked(cell, @now()) {
+      @floor.clear(cell)
+    }
+  }
 }

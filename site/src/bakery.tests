@@ -1,4 +1,8 @@
+import random
+import ./drawing/steam
+import ./drawing/trays
 import ./floor/grid
+import ./floor/layout { cell }
 import ./rules/recipes { Stage }
 
 // The schedule knows nothing of the floor, so this checks that each journey can really be ridden.
@@ -145,4 +149,97 @@ test "orders grow only after a night on which none was missed" {
   bakery.run_until(clock.day)
   expect bakery.demand_percent == next
   expect bakery.total(it => it.delivered + it.missed) == 0
+}
+
+// ## Changing the floor
+
+fn opened() -> Bakery {
+  var bakery = Bakery()
+  bakery.run_until(3 * clock.hour)
+  bakery
+}
+
+fn Bakery.join_spare_oven(edit self) {
+  @lay_belt(grid.path_between(cell(61, 22), cell(61, 26)))
+  @lay_belt(grid.path_between(cell(70, 26), cell(70, 30)))
+}
+
+test "the spare oven is booked within a few minutes of getting its belts" {
+  var bakery = opened()
+  spare = bakery.floor.tiles[cell(64, 26)].station
+  expect not bakery.schedule.batches.any((_, batch) => batch.step(:bake).station == spare)
+  bakery.join_spare_oven()
+  bakery.run_until(bakery.now() + 5 * clock.minute)
+  expect bakery.schedule.batches.any((_, batch) => batch.step(:bake).station == spare)
+}
+
+test "three more ovens by midnight are enough to fill the first night's orders" {
+  set_time_limit(120s)
+  var bakery = opened()
+  bakery.join_spare_oven()
+  for y in [26, 46] { _ = bakery.build(Station.centered(:bake, 55, y)) }
+  bakery.run_until(clock.night_length)
+  expect bakery.total(it => it.missed) == 0
+}
+
+test "a closed oven bakes the dough that's mixed for it, takes no more, and then goes" {
+  var bakery = opened()
+  oven = bakery.floor.open_stations(:bake)[0]
+  mixed = bakery.schedule.batches.filter(
+    (_, batch) => batch.step(:bake).station == oven and batch.start() <= bakery.now()
+  )
+  bakery.set_closed(oven, true)
+  expect bakery.schedule.batches.filter((_, batch) => batch.step(:bake).station == oven) == mixed
+
+  bakery.run_until((mixed.map((_, batch) => batch.step(:bake).cleared()).max() else 0) - 1)
+  expect bakery.floor.stations.has(oven)
+  bakery.tick()
+  expect not bakery.floor.stations.has(oven) and bakery.floor.tiles[cell(43, 6)].is_bare()
+}
+
+test "with every oven closed, nothing more is mixed and a rush order is refused" {
+  var bakery = opened()
+  for oven in bakery.floor.open_stations(:bake) { bakery.set_closed(oven, true) }
+  bakery.run_until(6 * clock.hour)
+  ordered = bakery.total(it => it.ordered)
+  expect bakery.schedule.batches.size == 0
+  expect bakery.rush(:baguette) is none and bakery.total(it => it.ordered) == ordered
+}
+
+// Does one thing that a person might, anywhere on the floor.
+fn Bakery.meddle(edit self, edit rng: random.Rng) {
+  stroke = grid.path_between(rng.below(grid.cell_count), rng.below(grid.cell_count))
+  id = @floor.stations.keys()[rng.below(@floor.stations.size)]
+  match rng.below(10) {
+    0 | 1 => @lay_belt(stroke)
+    2 => @close_belts(stroke[..min(stroke.size, 12)])
+    3 => {
+      // Most of the floor is taken, so it may need many tries.
+      stage = Stage.all[rng.below(4)]
+      for _ in 0..200 {
+        station = Station.centered(stage, rng.below(grid.width), rng.below(grid.height))
+        if @floor.has_room_for(station) and @build(station) is not none { return }
+      }
+    }
+    4 => @set_closed(id, not @floor.station(id).is_closed)
+    5 => _ = @rush(Recipe.all[rng.below(6)])
+    else => @run_until(@now() + rng.below(40))
+  }
+}
+
+test "whatever is done to the floor, mixed dough keeps its journey and its belts" {
+  set_time_limit(300s)
+  var rng = random.new(each(0..8)), bakery = opened()
+  for _ in 0..80 {
+    firm = bakery.schedule.batches.filter((_, batch) => bakery.schedule.is_firm(batch))
+    bakery.meddle(edit rng)
+    expect firm.all(
+      (id, it) => it.finish() <= bakery.now() or bakery.schedule.batches.get(id) == it
+    )
+    bakery.expect_journeys_on_belts()
+
+    // These would panic if a tray were in a station that had been removed.
+    _ = trays.trays_of(bakery, F64(bakery.now()) + 0.5)
+    _ = steam.puffs_of(bakery, F64(bakery.now()) + 0.5)
+  }
 }

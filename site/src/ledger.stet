@@ -45,8 +45,8 @@ pub fn ledger_of(bakery: Bakery) -> Ledger {
 }
 
 test "the first orders are counted in pieces" {
-  // They're 14 trains of sourdough, 9 of baguettes, 12 of tin loaves, 4 of croissants, 9 of buns
-  // and 6 of swirls, each of six trays.
-  pieces = 6 * (14 * 1 + 9 * 3 + 12 * 2 + 4 * 2 + 9 * 4 + 6 * 4)
+  // They're 14 trains of sourdough, 10 of baguettes, 12 of tin loaves, 5 of croissants, 10 of buns
+  // and 7 of swirls, each of six trays.
+  pieces = 6 * (14 * 1 + 10 * 3 + 12 * 2 + 5 * 2 + 10 * 4 + 7 * 4)
   expect ledger_of(Bakery()) == Ledger { ordered: pieces, counts: [pieces, 0, 0, 0, 0, 0] }
 }

@@ -66,7 +66,7 @@ pub fn is_rubber(color: TestColor) -> Bool {
   color.r < 100 and color.g < 110 and 40 < color.b < 125
 }
 
-pub fn tap(tab: BrowserTab, x: F64, y: F64) {
+pub fn tap_floor(tab: BrowserTab, x: F64, y: F64) {
   point_at(tab, x, y)
   tab.pointer_down()
   tab.pointer_up()

@@ -8,13 +8,18 @@ const rail = srgb(0x8e9aa3)
 pub const rubber = srgb(0x333b47)
 const tread = srgb(0x4e5967)
 
-pub data Belt { at: Vec2, exits: u32, entries: u32 }
+pub data Belt { at: Vec2, exits: u32, entries: u32, is_closed: Bool }
 
 pub fn belts_of(floor: Floor) -> List<Belt> {
   var belts = List<Belt>()
   for cell, tile in floor.tiles {
     if tile.is_belt() {
-      belts.push(Belt { at: places.middle_of(cell), exits: tile.exits, entries: tile.entries })
+      belts.push(Belt {
+        at: places.middle_of(cell),
+        exits: tile.exits,
+        entries: tile.entries,
+        is_closed: tile.is_closed,
+      })
     }
   }
 
@@ -59,5 +64,7 @@ pub Belt is Figure {
       chevron = fract(at.dot(arm.heading) + at.cross(arm.heading).abs() * 0.8 - ticks)
       ink.fill(max((chevron - 0.5).abs() - 0.09, arm.distance - 0.26), tread)
     }
+
+    if @is_closed { ink.tape_off(point) }
   }
 }

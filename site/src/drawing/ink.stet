@@ -34,6 +34,13 @@ pub fn Ink.shadow(edit self, distance: F32, blur: F32, alpha: F32) {
 
 pub fn Ink.glow(edit self, light: Rgb) { @paint += light.with_alpha(0) }
 
+// Stripes whatever has been painted, to show that it's closing.
+pub fn Ink.tape_off(edit self, point: Vec2) {
+  stripe = @coverage(stripes(point.x + point.y, 1) - 0.22)
+  @paint = @paint.mix(tape.opaque() * @paint.a, stripe * 0.55)
+}
+
+const tape = srgb(0xffe14a)
 const shade = srgb(0x24121a)
 
 pub fn circle(at: Vec2, radius: F32) -> F32 { at.length() - radius }

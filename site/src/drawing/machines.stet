@@ -10,7 +10,14 @@ import ./digits
 import ./ink { Figure, Ink, box, circle, stripes }
 import ./places { spiral_pitch, spiral_radius }
 
-pub data Machine { stage: Stage, center: Vec2, half_size: Vec2, celsius: F32 }
+pub data Machine {
+  stage: Stage,
+  center: Vec2,
+  half_size: Vec2,
+  celsius: F32,
+  is_closed: Bool,
+  opacity: F32 = 1,
+}
 
 pub fn machine_of(station: Station, celsius: Int) -> Machine {
   Machine {
@@ -18,6 +25,7 @@ pub fn machine_of(station: Station, celsius: Int) -> Machine {
     center: places.center_of(station),
     half_size: places.size_of(station) / 2,
     celsius: F32(celsius),
+    is_closed: station.is_closed,
   }
 }
 
@@ -40,6 +48,9 @@ pub Machine is Figure {
       :cool => paint_spiral(edit ink, at, ticks)
       :ship => paint_dock(edit ink, at)
     }
+
+    if @is_closed { ink.tape_off(point) }
+    ink.paint = ink.paint * @opacity
   }
 }
 

@@ -1,16 +1,53 @@
 // What's drawn for the person who's looking, and isn't part of the bakery.
-import shading { Vec2, vec2 }
+import shading { Rgb, Vec2, srgb, vec2 }
 import ../bakery { Bakery }
 
 import ../rules/recipes { trays_per_batch }
+import ../floor/connections
+import ../floor/floor { Floor }
+import ../floor/station { Station }
+import ./machines { Machine }
 import ./paths
 import ./places
+import ./trays
 import ./threads { Halo, Stitch, halo_round, marker }
 
 pub type Subject = batch(Int) | station(Int)
 
-// Stitches lie on the belts, under the trays, and halos go over everything.
-pub data Overlay { stitches: List<Stitch> = [], halos: List<Halo> = [] }
+// Stitches lie on the belts, under the trays. The rest goes over everything.
+pub data Overlay {
+  stitches: List<Stitch> = [],
+  sketches: List<Stitch> = [],
+  ghosts: List<Machine> = [],
+  halos: List<Halo> = [],
+}
+
+const allowed = srgb(0x2fe08a)
+const refused = srgb(0xff2f45)
+
+fn cell_halo(cell: Int, color: Rgb) -> Halo {
+  Halo { center: places.middle_of(cell), half_size: vec2(0.55, 0.55), rounding: 0.55, color }
+}
+
+pub fn Overlay.propose_belt(edit self, cells: [Int], is_removal: Bool = false) {
+  color = if is_removal { refused } else { allowed }
+  threads.stitch(edit @sketches, cells, color, _ => 1)
+  if cells.last() is some(end) { @halos.push(cell_halo(end, color)) }
+}
+
+pub fn Overlay.propose_station(edit self, station: Station, floor: Floor) {
+  fits = floor.has_room_for(station)
+  @halos.push(halo_round(station, if fits { allowed } else { refused }))
+  if not fits { return }
+  @ghosts.push(Machine { ..machines.machine_of(station, 0), opacity: 0.88 })
+  for belt in connections.feeders(floor, station) {
+    threads.stitch(edit @sketches, belt, allowed, _ => 1)
+  }
+}
+
+pub fn Overlay.mark_loose_doors(edit self, bakery: Bakery) {
+  for door in bakery.loose_doors { @halos.push(cell_halo(door.cell, allowed)) }
+}
 
 // `seconds` is how long ago it was chosen.
 pub fn Overlay.point_out(edit self, subject: Subject, bakery: Bakery, time: F64, seconds: F32) {
@@ -29,7 +66,7 @@ pub fn Overlay.point_out(edit self, subject: Subject, bakery: Bakery, time: F64,
           center: pose.at,
           half_size: vec2(0.52, 0.52),
           rounding: 0.2,
-          color: marker,
+          color: if batch.is_rush { trays.rush_pink } else { marker },
         })
       }
     }

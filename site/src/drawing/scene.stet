@@ -43,6 +43,8 @@ pub fn draw(
     draw_all(edit pass, vans.awnings_of(bakery), blank, ticks)
     draw_all(edit pass, steam.puffs_of(bakery, time), blank, ticks)
     draw_light(edit pass, sky_at(ticks), heat_map)
+    draw_all(edit pass, overlay.ghosts, blank, ticks)
+    draw_all(edit pass, overlay.sketches, blank, ticks)
     draw_all(edit pass, overlay.halos, blank, ticks)
   })
 }

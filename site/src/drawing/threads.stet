@@ -1,6 +1,6 @@
 // Bookings made visible: a thread along one batch's journey, and a spark for each new booking. Both
 // start at the oven and run backward to the mixer, as the planner does.
-import shading { Quad, Rgb, Vec2, smoothstep, srgb, white }
+import shading { Quad, Rgb, Vec2, smoothstep, srgb }
 import ../bakery { Bakery }
 import ../floor/station { Station }
 import ../rules/batch { Batch }
@@ -35,7 +35,7 @@ fn cells_of(batch: Batch, stages: [Stage]) -> List<Int> {
 }
 
 // `strength` is given the number of cells along. There's no stitch across a station.
-fn stitch(edit stitches: List<Stitch>, cells: [Int], color: Rgb, strength: fn(F32) -> F32) {
+pub fn stitch(edit stitches: List<Stitch>, cells: [Int], color: Rgb, strength: fn(F32) -> F32) {
   for i in 1..cells.size {
     (from, to) = (middle_of(cells[i - 1]), middle_of(cells[i]))
     if (to - from).length() < 1.5 and strength(F32(i)) > 0 {
@@ -88,7 +88,10 @@ pub Halo is Figure {
 
   fn paint(self, edit ink: Ink, point: Vec2, _: F32) {
     edge = box(point - @center, @half_size, @rounding)
-    if edge > 0 { ink.wash(@color, smoothstep(0.75, 0, edge) * 0.5) }
-    ink.fill(edge.abs() - 0.08, @color.mix(white, 0.1))
+    if edge > 0 {
+      ink.wash(@color, smoothstep(min(0.75, @rounding), 0, edge) * 0.5)
+    }
+
+    ink.fill(edge.abs() - 0.08, @color)
   }
 }

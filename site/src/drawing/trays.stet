@@ -11,7 +11,7 @@ import ./places
 const pan = srgb(0x23262e)
 const pan_rim = srgb(0x69737f)
 
-const rush_pink = srgb(0xff3fb4)
+pub const rush_pink = srgb(0xff3fb4)
 
 pub data Tray { pose: Pose, dough: Dough, is_rush: Bool = false }
 

@@ -75,3 +75,37 @@ pub fn Floor.add(edit self, station: Station) -> Int? {
   if station.outlet() is some(door) { @link(door - 1, door, :east) }
   id
 }
+
+// ## Removing things
+// Whatever is removed is closed first, and stays until the trays that are booked on it have passed.
+
+fn Floor.is_door(self, cell: Int) -> Bool {
+  @stations.any((_, station) => station.doors().has(cell))
+}
+
+// The cell outside a door goes with its station, and can't be closed by itself.
+pub fn Floor.close_belt(edit self, cell: Int) {
+  if @tiles[cell].is_belt() and not @is_door(cell) { @tiles[cell].is_closed = true }
+}
+
+// The docks are part of the building.
+pub fn Floor.set_closed(edit self, id: Int, is_closed: Bool) {
+  station = @station(id)
+  if station.stage == :ship { return }
+  @stations[id] = Station { ..station, is_closed }
+  for cell in station.cells() { @tiles[cell].is_closed = is_closed }
+}
+
+pub fn Floor.remove_station(edit self, id: Int) {
+  station = @stations.swap_remove(id) else return
+  for cell in station.cells() { @clear(cell) }
+}
+
+pub fn Floor.clear(edit self, cell: Int) {
+  @tiles[cell] = Tile {}
+  for direction in Direction.all {
+    edit next = @tiles[grid.neighbor(cell, direction) else continue]
+    next.exits &= ~opposite(direction).bit
+    next.entries &= ~opposite(direction).bit
+  }
+}

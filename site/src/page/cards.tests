@@ -2,7 +2,7 @@ import test_tabs { css, wait }
 import ../drawing/paths
 import ../drawing/places
 import ../drawing/trays { trays_of }
-import ../looking { color_at, is_marker, look, open_bakery, opening_bakery, tap }
+import ../looking { color_at, is_marker, look, open_bakery, opening_bakery, tap_floor }
 
 test "a tapped tray shows its ticket and its route, and the ticket leads to its oven"
     with test_tabs {
@@ -16,7 +16,7 @@ test "a tapped tray shows its ticket and its route, and the ticket leads to its 
   tab = open_bakery()
   tab.click("Pause")
   wait(500ms)
-  tap(tab, F64(pose.at.x), F64(pose.at.y))
+  tap_floor(tab, F64(pose.at.x), F64(pose.at.y))
   expect tab.texts(css(".subject h2, .subject p")) == ["Sourdough", "6 pieces on 6 trays, at 240°C"]
   expect tab.texts(css(".ticket time")) == batch.steps.map(step => time_of_day(step.from))[..]
   rise = batch.step(:rise)
@@ -40,6 +40,6 @@ test "a tapped tray shows its ticket and its route, and the ticket leads to its 
   expect tab.has_text(css(".subject"), "{booked} batches booked")
   expect tab.count(css(".chart button")) == booked
 
-  tap(tab, 55.0, 51.5)
+  tap_floor(tab, 55.0, 51.5)
   expect tab.count(css(".subject")) == 0
 }

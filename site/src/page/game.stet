@@ -2,6 +2,7 @@
 import widgets/toasts
 import ../bakery { Bakery }
 import ../drawing/overlay { Subject }
+import ../floor/station { Station }
 import ../ledger { ledger_of }
 import ../rules/clock
 import ../rules/recipes { Recipe }
@@ -66,6 +67,20 @@ pub fn rush(recipe: Recipe) {
     "{recipe.title} will be in the van by {clock.time_of_day(batch.finish())}. {order.moved.with_noun("unmixed batch", "unmixed batches")} made way.",
     duration: 4s,
   )
+}
+
+pub fn lay_belt(cells: [Int]) { @bakery.lay_belt(cells) }
+
+pub fn build(station: Station) -> Bool { @bakery.build(station) is not none }
+
+pub fn close_belts(cells: [Int]) {
+  @bakery.close_belts(cells)
+  forget_what_has_gone()
+}
+
+pub fn set_closed(station: Int, is_closed: Bool) {
+  @bakery.set_closed(station, is_closed)
+  forget_what_has_gone()
 }
 
 pub fn advance(seconds: F64) {

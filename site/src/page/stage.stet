@@ -2,15 +2,18 @@
 import browser
 import gpu
 import graphics
+import shading { Vec2 }
 import extra/gestures
 import extra/zoomable/buttons
-import ../drawing/overlay { Overlay, subject_at }
+import ../drawing/overlay { Overlay }
 import ../drawing/scene
 import ./cards { Card }
 import ./camera { Camera }
 import ./game
+import ./tools
+import ./signs { Signs }
 
-pub var camera = Camera()
+var camera = Camera()
 
 var screen: HTMLCanvasElement? = none
 var has_gpu: Bool? = none
@@ -51,13 +54,51 @@ fn current_overlay() -> Overlay {
     shown.point_out(subject, game.bakery, game.time(), F32(game.seconds_since_chosen))
   }
 
+  shown.mark_loose_doors(game.bakery)
+  tools.preview(edit shown)
   shown
+}
+
+// ## The pointer
+// One finger or the main button works the tool. Anything else moves the camera.
+
+fn point_of(event: PointerEvent) -> Vec2 { @camera.point_under(event.x, event.y) }
+
+fn press(event: PointerEvent) {
+  @pointers.press(event)
+  if @pointers.count() == 1 and event.button == 0 {
+    tools.press(point_of(event))
+  } else {
+    tools.cancel()
+  }
+}
+
+fn move(event: PointerEvent) {
+  if @pointers.move(event) is some(motion) and not tools.is_dragging() { @camera.follow(motion) }
+  tools.move(point_of(event))
 }
 
 fn lift(event: PointerEvent) {
   if @pointers.lift(event) {
-    game.choose(subject_at(@camera.point_under(event.x, event.y), game.bakery, game.time()))
+    if event.button == 0 { tools.tap(point_of(event)) }
+  } else if tools.is_dragging() {
+    tools.finish_drag()
   }
+
+  // Nothing hovers after a tap, so what was just built isn't covered by a preview of another.
+  tools.cancel()
+}
+
+fn cancel(event: PointerEvent) {
+  @pointers.cancel(event)
+  tools.cancel()
+}
+
+fn steer(event: KeyEvent) {
+  canvas = @screen else return
+  motion = gestures.key(event, F64(canvas.client_width), F64(canvas.client_height)) else return
+  event.prevent_default()
+  @camera.follow(motion)
 }
 
 pub view Stage() {
@@ -66,13 +107,18 @@ pub view Stage() {
       role="img"
       aria-label="A bakery from above. Trays ride belts from mixers through rising rooms, ovens and cooling spirals to vans."
       on.mount={@screen = element}
-      on.pointerdown={@pointers.press(event)}
-      on.pointermove={if @pointers.move(event) is some(motion) { @camera.follow(motion) }}
+      tabindex="0"
+      class.working={tools.tool != :look}
+      on.keydown={steer(event)}
+      on.pointerdown={press(event)}
+      on.pointermove={move(event)}
       on.pointerup={lift(event)}
-      on.pointercancel={@pointers.cancel(event)}
+      on.pointercancel={cancel(event)}
+      on.pointerleave={if not tools.is_dragging() { tools.cancel() }}
+      on.contextmenu.prevent={}
       on.wheel.prevent={@camera.follow(gestures.wheel(event, always_zooms: true))}
     ></canvas>
-    <Signs/>
+    <Signs place={@camera.placement()}/>
     <Card/>
     <buttons.Buttons
       can_zoom_in={@camera.can_zoom_in()}
@@ -83,29 +129,4 @@ pub view Stage() {
       <p class="no-gpu">"This page needs a browser that has WebGPU."</p>
     }
   </div>
-}
-
-data Sign { key text: Str, column: F64 }
-
-const signs = [
-  Sign { text: "Mixers", column: 6.0 },
-  Sign { text: "Rising rooms", column: 24.0 },
-  Sign { text: "Ovens", column: 55.0 },
-  Sign { text: "Cooling spirals", column: 86.5 },
-  Sign { text: "Vans", column: 104.0 },
-]
-
-// These hang on the north wall.
-view Signs() {
-  live place = @camera.placement()
-
-  for sign in signs {
-    <span
-      class="sign"
-      style.left="{@place.x + sign.column * @place.scale}px"
-      style.top="{@place.y - 0.35 * @place.scale}px"
-    >
-      {sign.text}
-    </span>
-  }
 }

@@ -1,10 +1,33 @@
-// The bar along the bottom, with the rush orders.
+// The bar along the bottom, with the tools and the rush orders.
 import icons { Icon }
 import ../rules/recipes { Recipe }
 import ./game
+import ./tools { Tool }
+
+table icon_of(tool: Tool) -> icons.Drawing {
+  :look   => icons.hand
+  :belt   => icons.route
+  :oven   => icons.flame
+  :room   => icons.warehouse
+  :spiral => icons.shell
+  :mixer  => icons.cooking_pot
+  :erase  => icons.eraser
+}
 
 pub view Toolbar() {
   <footer class="bar">
+    <div class="segmented tools" role="group" aria-label="Tools">
+      for tool in Tool.all {
+        <button
+          aria-label={tool.label}
+          aria-pressed={tools.tool == tool}
+          on.click={tools.pick_up(tool)}
+        >
+          <Icon name={icon_of(tool)}/><span>{tool.label}</span>
+        </button>
+      }
+    </div>
+    <p class="hint" role="status">{tools.tool.hint}</p>
     <div class="rush" role="group" aria-label="Rush orders">
       <span><Icon name={icons.zap}/>"Rush"</span>
       for recipe in Recipe.all {

@@ -12,7 +12,7 @@ test "a rush order is counted, and its ticket and its promise are shown" {
 
   tab = open_tab("/")
   tab.click("Milk buns")
-  expect tab.texts(css(".total")) == ["4,920 pieces ordered"]
+  expect tab.texts(css(".total")) == ["5,616 pieces ordered"]
   expect tab.texts(css(".subject h2")) == ["Milk buns Rush"]
   expect tab.has_text(
     css(".toast"),

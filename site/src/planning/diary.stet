@@ -38,7 +38,7 @@ pub fn Diary.is_clear(self, cell: Int, time: Int) -> Bool {
 }
 
 pub fn Diary.is_belt_booked(self, cell: Int, now: Int) -> Bool {
-  @passages[cell].last() is some(time) and time + trays_per_batch > now
+  @passages[cell].last() is some(time) and time + trays_per_batch >= now
 }
 
 // The stay that ends last at a station.

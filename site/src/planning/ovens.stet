@@ -2,6 +2,7 @@
 // recipes of one heat until those of another need it much more.
 import ../rules/batch { Batch }
 import ../rules/clock { minute }
+import ../rules/demand
 import ../rules/recipes { Heat, Recipe, stay_limits }
 import ../rules/schedule { Schedule }
 import ./diary { Diary }
@@ -65,7 +66,10 @@ fn heats_by_need(schedule: Schedule, floor: Floor, diary: Diary, oven: Int) -> L
       (id, station) => station.stage == :bake and id != oven and diary.last_stay(id)?.heat == heat
     )
     loyalty = if diary.last_stay(oven)?.heat == heat { 3 } else { 1 }
-    -(work * loyalty / (others + 1))
+
+    // A small backlog isn't worth a changeover while it may yet grow, but it mustn't be left out.
+    is_stranded = others == 0 and work > 0 and demand.has_closed(schedule.now)
+    (not is_stranded, -(work * loyalty / (others + 1)))
   })
 }
 

@@ -3,7 +3,7 @@ import ./clock { hour, minute }
 import ./recipes { Recipe }
 
 const interval = 30 * minute
-const last_orders = 5 * hour + 30 * minute
+const last_orders = 5 * hour
 
 // Loaves keep, so they're wanted first. Pastries are best when they're baked last.
 type Watch = early | middle | late
@@ -12,29 +12,33 @@ table usual_batches(recipe: Recipe, watch: Watch) -> Size {
   :sourdough | :early  => 14
   :sourdough | :middle => 4
   :sourdough | :late   => 0
-  :baguette  | :early  => 9
-  :baguette  | _       => 8
+  :baguette  | :early  => 10
+  :baguette  | :middle => 10
+  :baguette  | :late   => 4
   :tin_loaf  | :early  => 12
-  :tin_loaf  | :middle => 6
-  :tin_loaf  | :late   => 2
-  :croissant | :early  => 4
-  :croissant | :middle => 9
-  :croissant | :late   => 15
-  :milk_bun  | :early  => 9
-  :milk_bun  | _       => 12
-  :swirl     | :early  => 6
-  :swirl     | :middle => 9
-  :swirl     | :late   => 13
+  :tin_loaf  | :middle => 8
+  :tin_loaf  | :late   => 0
+  :croissant | :early  => 5
+  :croissant | :middle => 12
+  :croissant | :late   => 16
+  :milk_bun  | :early  => 10
+  :milk_bun  | :middle => 14
+  :milk_bun  | :late   => 16
+  :swirl     | :early  => 7
+  :swirl     | :middle => 11
+  :swirl     | :late   => 14
 }
+
+pub fn has_closed(time: Int) -> Bool { clock.since_dusk(time) > last_orders }
 
 // How many batches of a recipe are ordered at this very tick. `percent` is of the usual amount.
 pub fn orders_at(time: Int, recipe: Recipe, percent: Size) -> Size {
   elapsed = clock.since_dusk(time)
-  if elapsed % interval != 0 or elapsed > last_orders { return 0 }
+  if elapsed % interval != 0 or has_closed(time) { return 0 }
   (usual_batches(recipe, Watch.all[elapsed / (2 * hour)]) * percent + 50) / 100
 }
 
 expect orders_at(0, :sourdough, 100) == 14
 expect orders_at(1, :sourdough, 100) == 0
-expect orders_at(clock.day + last_orders, :croissant, 120) == 18
+expect orders_at(clock.day + last_orders, :croissant, 120) == 19
 expect orders_at(last_orders + interval, :croissant, 100) == 0

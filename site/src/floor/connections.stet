@@ -1,0 +1,87 @@
+// Which doors lead somewhere, and the short belts that join a new station to the rest.
+import ../rules/recipes { Stage }
+import ./floor { Floor, Flow }
+import ./grid { Direction }
+import ./station { Station }
+
+// A new station joins itself to belts that are no farther than this from its doors.
+const feeder_reach = 6
+
+// The belts that bring trays for a stage, going downstream from the stage before it, or those that
+// take its trays on, going upstream from the stage after it.
+fn belts_serving(floor: Floor, stage: Stage, flow: Flow) -> Set<Int> {
+  other = (if flow == :downstream { stage.previous() } else { stage.next() }) else return Set()
+  var pending = floor.open_stations(other).filter_map(id => if flow == :downstream {
+    floor.station(id).outlet()
+  } else {
+    floor.station(id).inlet()
+  })
+
+  var found = Set.of(pending)
+  while pending.pop() is some(cell) {
+    for direction in Direction.all {
+      next = floor.follow(cell, direction, flow) else continue
+      if floor.tiles[next].is_belt() and not found.has(next) {
+        found.add(next)
+        pending.push(next)
+      }
+    }
+  }
+
+  found
+}
+
+pub data LooseDoor { key cell: Int, is_inlet: Bool }
+
+// The doors that no belt links to the stage before or after.
+pub fn loose_doors(floor: Floor) -> List<LooseDoor> {
+  var doors = List<LooseDoor>()
+  for stage in Stage.all {
+    (supply, outflow) =
+      (belts_serving(floor, stage, :downstream), belts_serving(floor, stage, :upstream))
+    for id in floor.open_stations(stage) {
+      if floor.station(id).inlet() is some(cell) and not supply.has(cell) {
+        doors.push(LooseDoor { cell, is_inlet: true })
+      }
+
+      if floor.station(id).outlet() is some(cell) and not outflow.has(cell) {
+        doors.push(LooseDoor { cell, is_inlet: false })
+      }
+    }
+  }
+
+  doors
+}
+
+// The belts to lay for a station that's about to be added, each in the order that it's ridden.
+pub fn feeders(floor: Floor, station: Station) -> List<List<Int>> {
+  inward = station.inlet().map(
+    door => way_to(belts_serving(floor, station.stage, :downstream), floor, station, door)
+      .reversed()
+  )
+  outward = station.outlet()
+    .map(door => way_to(belts_serving(floor, station.stage, :upstream), floor, station, door))
+  [inward, outward].filter_map(belt => belt)
+}
+
+// The shortest way over bare floor from a door to one of the goals. It's empty if there's none
+// near.
+fn way_to(goals: Set<Int>, floor: Floor, station: Station, door: Int) -> List<Int> {
+  var ways: List<List<Int>> = [[door]], seen = Set.of(station.cells() + [door]), at = 0
+  while at < ways.size {
+    way = copy ways[at]
+    at += 1
+    end = way[way.size - 1]
+    if goals.has(end) { return way }
+    if way.size > feeder_reach or (end != door and not floor.tiles[end].is_bare()) { continue }
+    for direction in Direction.all {
+      next = grid.neighbor(end, direction) else continue
+      if not seen.has(next) {
+        seen.add(next)
+        ways.push(way + [next])
+      }
+    }
+  }
+
+  []
+}

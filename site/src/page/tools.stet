@@ -1,0 +1,93 @@
+// The tool that's in hand, and what it does with a tap or a drag on the floor.
+import shading { Vec2 }
+import widgets/toasts
+import ../drawing/overlay { Overlay, subject_at }
+import ../drawing/places { cell_under }
+import ../floor/grid
+import ../floor/strokes
+import ../rules/recipes { Stage }
+import ./game
+
+pub table Tool | label: Str | builds: Stage? | hint: Str {
+  look         | "Look"     | none           | "Tap a tray to see its bookings. Drag to move, and scroll or pinch to zoom."
+  belt         | "Belt"     | none           | "Drag the way that the trays should go. Belts join wherever they cross."
+  oven         | "Oven"     | :bake          | "Tap bare floor to add an oven. It joins itself to belts nearby."
+  room         | "Room"     | :rise          | "Tap bare floor to add a rising room. You may have to clear a space."
+  spiral       | "Spiral"   | :cool          | "Tap bare floor to add a cooling spiral. You may have to clear a space."
+  mixer        | "Mixer"    | :mix           | "Tap bare floor to add a mixer. It joins itself to belts nearby."
+  erase        | "Remove"   | none           | "Tap a station or drag along a belt. It goes once its mixed dough has passed."
+}
+
+pub var tool = Tool.look
+
+// The cell that the pointer is over, and the one where a drag began.
+var hovered: Int? = none
+var anchor: Int? = none
+
+pub fn pick_up(chosen: Tool) { (@tool, @anchor) = (chosen, none) }
+
+// Whether a drag is the tool's, and not the camera's.
+pub fn is_dragging() -> Bool { @anchor is not none }
+
+pub fn press(point: Vec2) {
+  @hovered = cell_under(point)
+  if @tool is :belt | :erase { @anchor = @hovered }
+}
+
+// A drag that leaves the floor stays at the last cell that it was on.
+pub fn move(point: Vec2) {
+  if cell_under(point) is not none or not is_dragging() { @hovered = cell_under(point) }
+}
+
+pub fn cancel() { (@anchor, @hovered) = (none, none) }
+
+pub fn finish_drag() {
+  cells = dragged_cells()
+  @anchor = none
+  if @tool == :belt { game.lay_belt(cells) } else { game.close_belts(cells) }
+}
+
+fn dragged_cells() -> List<Int> {
+  (some(from), some(to)) = (@anchor, @hovered) else return []
+  if @tool == :erase { return grid.path_between(from, to) }
+  if from == to {
+    []
+  } else {
+    strokes.belt_between(from, to, game.bakery.floor, game.bakery.loose_doors)
+  }
+}
+
+pub fn tap(point: Vec2) {
+  @anchor = none
+  if @tool == :look {
+    return game.choose(subject_at(point, game.bakery, game.time()))
+  }
+
+  cell = cell_under(point) else return
+  if @tool.builds is some(stage) {
+    if not game.build(strokes.station_near(cell, stage, game.bakery.floor)) {
+      toasts.show("There's no room for a new {stage.machine} there.", kind: :warning, duration: 3s)
+    }
+  } else if @tool == :erase {
+    remove(cell)
+  }
+}
+
+// A second tap on a station that's still closing opens it again.
+fn remove(cell: Int) {
+  id = game.bakery.floor.tiles[cell].station else return game.close_belts([cell])
+  game.set_closed(id, not game.bakery.floor.station(id).is_closed)
+}
+
+// Adds a picture of what the tool would do.
+pub fn preview(edit shown: Overlay) {
+  cell = @hovered else return
+  if @tool.builds is some(stage) {
+    shown.propose_station(strokes.station_near(cell, stage, game.bakery.floor), game.bakery.floor)
+  } else if @tool != :look {
+    shown.propose_belt(
+      if is_dragging() { dragged_cells() } else { [cell] },
+      is_removal: @tool == :erase,
+    )
+  }
+}

@@ -1,0 +1,48 @@
+import test_tabs { css, wait }
+import ../looking { color_at, drag, is_rubber, look, open_bakery, point_at, tap_floor }
+
+with test_tabs
+
+test "drawing its two belts lights the spare oven" {
+  set_time_limit(10m)
+  tab = open_bakery()
+  wait(500ms)
+  expect tab.texts(css(".door")) == ["Needs a belt in", "Needs a belt out"]
+
+  tab.click("Belt")
+  drag(tab, (61.5, 22.5), (61.5, 26.5))
+  expect tab.texts(css(".door")) == ["Needs a belt out"]
+  drag(tab, (68.5, 26.5), (70.5, 30.5))
+  expect tab.count(css(".door")) == 0
+
+  wait(16s)
+  look(tab)
+  expect is_rubber(color_at(tab, 61.5, 24.5)) and is_rubber(color_at(tab, 70.5, 28.5))
+  fire = color_at(tab, 62.4, 28.5)
+  expect fire.r > fire.b + 60 and fire.r > 150
+}
+
+test "an oven is previewed, built with its belts, and removed" {
+  set_time_limit(10m)
+  tab = open_bakery()
+  tab.click("Pause")
+  wait(500ms)
+  tab.click("Oven")
+  tap_floor(tab, 19.0, 16.0)
+  expect tab.is_visible("There's no room for a new oven there.")
+
+  point_at(tab, 55.5, 46.5)
+  look(tab)
+  feeder = color_at(tab, 50.5, 44.5)
+  expect feeder.g > feeder.r + 60
+
+  tap_floor(tab, 55.5, 46.5)
+  look(tab)
+  expect color_at(tab, 51.5, 48.5).r < 100 and is_rubber(color_at(tab, 50.5, 44.5))
+
+  tab.click("Remove")
+  tap_floor(tab, 55.5, 46.5)
+  drag(tab, (50.5, 43.5), (50.5, 45.5))
+  look(tab)
+  expect color_at(tab, 51.5, 48.5).r > 180 and color_at(tab, 50.5, 44.5).r > 180
+}
