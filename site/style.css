@@ -72,13 +72,17 @@ html, body { margin: 0; height: 100%; overflow: hidden; }
 .chart .now { position: absolute; inset-block: 0; width: 2px; background: white; }
 .subject .axis { display: flex; justify-content: space-between; padding-left: 3%; font-size: 0.7rem; }
 
-footer.bar { justify-content: space-between; }
+footer.bar { position: relative; justify-content: space-between; }
 .rush { display: flex; align-items: center; gap: 0.35rem; }
 .rush > span { display: flex; align-items: center; gap: 0.2rem; margin-right: 0.3rem; font-weight: 600; color: #ff6fc5; }
 .rush button { white-space: nowrap; box-shadow: inset 0 -2px var(--heat); }
 .rushed { font: 600 0.7rem var(--font-sans); vertical-align: middle; color: #211613; background: #ff6fc5; }
 .toasts { --toasts-inset: auto 1rem 6.5rem auto; }
-.hint { flex: 1; margin: 0; font-size: 0.8rem; line-height: 1.2; color: var(--muted-foreground); }
+.hint {
+  position: absolute; bottom: 100%; left: 50%; translate: -50%; box-sizing: border-box; width: max-content; max-width: 100%;
+  margin: 0; padding: 0.25rem 0.9rem 0.1rem; border-radius: 0.6rem 0.6rem 0 0; pointer-events: none;
+  font-size: 0.8rem; line-height: 1.2; text-align: center; color: #e8d6bc; background: #211613;
+}
 .tools button[aria-pressed="true"] { color: #211613; background: #f0b250; }
 
 .stage canvas { cursor: grab; outline: none; }
@@ -89,3 +93,42 @@ footer.bar { justify-content: space-between; }
 }
 .door.inlet { translate: calc(-100% - 0.8rem) -50%; }
 .door.outlet { translate: 0.8rem -50%; }
+
+.help { width: min(38rem, 100% - 2rem); max-width: none; }
+.help p { color: inherit; }
+.help h2 { font-family: var(--font-heading); font-size: 1.4rem; font-style: italic; color: #f6d9a0; }
+.help .shortcuts { display: block; columns: 10rem; font-size: 0.8rem; }
+
+@media (max-width: 1420px) {
+  .bar { column-gap: 0.8rem; }
+  .ledger { font-size: 0.7rem; }
+  .ledger ul { flex-wrap: wrap; align-content: start; height: 2.6em; line-height: 1.3; margin-top: 0.2rem; }
+}
+
+@media (max-width: 1260px) {
+  .tools span { display: none; }
+}
+
+@media (max-width: 900px) {
+  .bar { flex-wrap: wrap; gap: 0.3rem 0.5rem; padding: 0.4rem 0.6rem; }
+  .bar h1 { font-size: 1rem; }
+  .bar hgroup { flex: 1; min-width: 0; }
+  .bar hgroup p span { display: none; }
+  .clock { font-size: 1.1rem; }
+  header .segmented button { min-width: 0; padding-inline: 0.3rem; }
+  .ledger { order: 1; flex-basis: 100%; }
+  .tools, .rush { width: 100%; }
+  .tools button { flex: 1; }
+  .hint { font-size: 0.7rem; }
+  .rush { display: grid; grid-template-columns: auto repeat(3, 1fr); }
+  .rush > span { grid-row: span 2; }
+  .rush button { padding-inline: 0.2rem; font-size: 0.75rem; }
+  .toasts { --toasts-inset: auto 1rem 11rem auto; }
+}
+
+@media (max-height: 500px) {
+  .ledger ul, .hint { display: none; }
+  .bar { flex-wrap: nowrap; }
+  .ledger { order: 0; flex-basis: 0; }
+  .rush { display: flex; }
+}

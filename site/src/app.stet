@@ -1,14 +1,17 @@
+// The page: a bar with the clock and the ledger, the floor, and a bar of tools.
 import widgets/toasts
 import widgets/tooltips
 import ./page/header { Header }
+import ./page/help { Help }
 import ./page/stage { Stage }
 import ./page/toolbar { Toolbar }
 
 view Page() {
-  <main class="bakery dark">
+  <main class="bakery dark" on.keydown={help.press(event)}>
     <Header/>
     <Stage/>
     <Toolbar/>
+    <Help/>
     <tooltips.Tooltips/>
     <toasts.ToastList/>
   </main>

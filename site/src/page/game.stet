@@ -63,8 +63,10 @@ pub fn rush(recipe: Recipe) {
 
   choose(:batch(order.id))
   batch = @bakery.schedule.batches.get(order.id) else return
+  promise = "{recipe.title} will be in the van by {clock.time_of_day(batch.finish())}"
+  moved = order.moved.with_noun("unmixed batch", "unmixed batches")
   toasts.show(
-    "{recipe.title} will be in the van by {clock.time_of_day(batch.finish())}. {order.moved.with_noun("unmixed batch", "unmixed batches")} made way.",
+    if order.moved == 0 { "{promise}." } else { "{promise}, ahead of {moved}." },
     duration: 4s,
   )
 }

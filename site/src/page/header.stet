@@ -3,12 +3,13 @@ import icons { Icon }
 import ../ledger { Standing, ledger_of }
 import ../rules/clock
 import ./game { Speed }
+import ./help
 
 pub view Header() {
   <header class="bar">
     <hgroup>
       <h1>"Dough Won't Wait"</h1>
-      <p>"Night {clock.night_of(game.bakery.now()) + 1} · dawn is at 06:00"</p>
+      <p>"Night {clock.night_of(game.bakery.now()) + 1}"<span>" · dawn is at 06:00"</span></p>
     </hgroup>
     <p class="clock">{clock.time_of_day(game.bakery.now())}</p>
     <LedgerBar/>
@@ -23,6 +24,9 @@ pub view Header() {
         </button>
       }
     </div>
+    <button class="ghost icon" aria-label="Help" on.click={help.open()}>
+      <Icon name={icons.circle_question_mark}/>
+    </button>
   </header>
 }
 

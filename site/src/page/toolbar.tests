@@ -16,7 +16,7 @@ test "a rush order is counted, and its ticket and its promise are shown" {
   expect tab.texts(css(".subject h2")) == ["Milk buns Rush"]
   expect tab.has_text(
     css(".toast"),
-    "Milk buns will be in the van by {time_of_day(finish)}. {order.moved} unmixed",
+    "Milk buns will be in the van by {time_of_day(finish)}, ahead of {order.moved} unmixed",
   )
 }
 

@@ -8,14 +8,24 @@ import ../floor/strokes
 import ../rules/recipes { Stage }
 import ./game
 
-pub table Tool | label: Str | builds: Stage? | hint: Str {
-  look         | "Look"     | none           | "Tap a tray to see its bookings. Drag to move, and scroll or pinch to zoom."
-  belt         | "Belt"     | none           | "Drag the way that the trays should go. Belts join wherever they cross."
-  oven         | "Oven"     | :bake          | "Tap bare floor to add an oven. It joins itself to belts nearby."
-  room         | "Room"     | :rise          | "Tap bare floor to add a rising room. You may have to clear a space."
-  spiral       | "Spiral"   | :cool          | "Tap bare floor to add a cooling spiral. You may have to clear a space."
-  mixer        | "Mixer"    | :mix           | "Tap bare floor to add a mixer. It joins itself to belts nearby."
-  erase        | "Remove"   | none           | "Tap a station or drag along a belt. It goes once its mixed dough has passed."
+pub table Tool | label: Str | shortcut: Str | builds: Stage? {
+  look         | "Look"     | "l"           | none
+  belt         | "Belt"     | "b"           | none
+  oven         | "Oven"     | "o"           | :bake
+  room         | "Room"     | "r"           | :rise
+  spiral       | "Spiral"   | "s"           | :cool
+  mixer        | "Mixer"    | "m"           | :mix
+  erase        | "Remove"   | "x"           | none
+}
+
+pub table hint_for(tool: Tool) -> Str {
+  :look   => "Tap a tray to see its bookings. Drag to move, and scroll or pinch to zoom."
+  :belt   => "Drag the way that the trays should go. Belts join wherever they cross."
+  :oven   => "Tap bare floor to add an oven. It joins itself to belts nearby."
+  :room   => "Tap bare floor to add a rising room. You may have to clear a space."
+  :spiral => "Tap bare floor to add a cooling spiral. You may have to clear a space."
+  :mixer  => "Tap bare floor to add a mixer. It joins itself to belts nearby."
+  :erase  => "Tap a station or drag along a belt. It goes once its mixed dough has passed."
 }
 
 pub var tool = Tool.look

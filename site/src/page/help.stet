@@ -1,0 +1,58 @@
+// The keyboard's shortcuts, and the dialog that explains the bakery.
+import widgets/dialog
+import widgets/shortcuts { Command }
+import ../rules/recipes { Recipe }
+import ./game
+import ./tools { Tool }
+
+type Wish = tool(Tool) | rush(Recipe) | pause | help
+
+const tool_commands =
+  Tool.all.map(tool => Command { id: Wish.tool(tool), label: tool.label, keys: tool.shortcut })
+
+const rush_commands = Recipe.all.map(recipe => Command {
+  id: Wish.rush(recipe),
+  label: "Rush: {recipe.title}",
+  keys: "{Int(recipe) + 1}",
+})
+
+const commands = tool_commands + rush_commands + [
+  Command { id: Wish.pause, label: "Pause or go on", keys: "p" },
+  Command { id: Wish.help, label: "Help", keys: "?" },
+]
+
+var listener = shortcuts.Listener()
+var is_open = false
+
+pub fn open() { @is_open = true }
+
+pub fn press(event: KeyEvent) {
+  wish = @listener.press(event, commands) else return
+  match wish {
+    :tool(tool) => tools.pick_up(tool)
+    :rush(recipe) => game.rush(recipe)
+    :pause => game.set_speed(if game.speed == :paused { :normal } else { :paused })
+    :help => open()
+  }
+}
+
+pub view Help() {
+  if not @is_open { return }
+  <dialog.Dialog class="help" aria-label="How the bakery works" on.close={@is_open = false}>
+    <h2>"Rising dough can't be paused"</h2>
+    <p>
+      "So nothing is mixed here until its whole journey is booked. The scheduler starts from a free "
+      "deck in an oven at the right heat, and works backward to a rising room and a mixer. Each "
+      "green spark on the belts is one such booking."
+    </p>
+    <p>
+      "The ovens can't quite fill the orders by dawn. Join up the cold oven, add some others, and "
+      "draw belts round the busy stretches. Fill every order, and the next night brings more."
+    </p>
+    <p>"A rush order, in pink, can push aside any standing order that hasn't been mixed yet."</p>
+    <shortcuts.Sheet commands={commands}/>
+    <footer>
+      <button class="primary" on.click={@is_open = false}>"Back to the floor"</button>
+    </footer>
+  </dialog.Dialog>
+}

@@ -1,0 +1,31 @@
+import test_tabs { css, open_tab }
+
+with test_tabs
+
+test "keys pick up tools, place rush orders and open the help" {
+  tab = open_tab("/")
+  tab.press("b")
+  expect tab.attribute("Belt", "aria-pressed") == "true"
+  expect tab.texts(css(".hint"))
+    == ["Drag the way that the trays should go. Belts join wherever they cross."]
+
+  tab.press("4")
+  expect tab.texts(css(".subject h2")) == ["Croissants Rush"]
+
+  tab.press("?")
+  expect tab.is_visible("Rising dough can't be paused")
+  tab.click("Back to the floor")
+  expect not tab.is_visible("Rising dough can't be paused")
+}
+
+test "on a phone, the bars fit and leave most of the screen to the floor" {
+  set_time_limit(2m)
+  tab = open_tab("/")
+  tab.resize(390, 800)
+  for control in ["Help", "Ten times as fast", "Remove", "Cinnamon swirls"] {
+    box = tab.bounding_box(control)
+    expect 0.0 <= box.x and box.x + box.width <= 390.0
+  }
+
+  expect tab.bounding_box(css("canvas")).height > 450.0
+}
