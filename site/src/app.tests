@@ -44,6 +44,9 @@ test "each kind of station is drawn in its place, and only an oven that has work
   // The first dock's awning has a red stripe here, and its first van is green.
   (awning, van) = (color_at(tab, 100.3, 6.0), color_at(tab, 105.7, 5.5))
   expect awning.r > awning.g + 50 and van.g > van.r + 25
+
+  cat = color_at(tab, 43.4, 50.8)
+  expect cat.r > cat.b + 100
 }
 
 test "dough is white in the mixers, pale in the rising rooms and brown in the ovens" {
@@ -71,7 +74,7 @@ test "ripples cross the floor, and it has gone from cream to brown by sunrise" {
   set_time_limit(10m)
   tab = open_bakery()
   look(tab)
-  (night_floor, night_yard) = (color_at(tab, 5.0, 50.5), color_at(tab, 106.0, 51.0))
+  (night_floor, night_yard) = (color_at(tab, 11.0, 50.5), color_at(tab, 106.0, 51.0))
   expect is_cream(night_floor)
   expect night_yard.b > night_yard.r + 20
 
@@ -86,7 +89,7 @@ test "ripples cross the floor, and it has gone from cream to brown by sunrise" {
   tab.click("Ten times as fast")
   wait(27s)
   look(tab)
-  (dawn_floor, dawn_yard) = (color_at(tab, 5.0, 50.5), color_at(tab, 106.0, 51.0))
+  (dawn_floor, dawn_yard) = (color_at(tab, 11.0, 50.5), color_at(tab, 106.0, 51.0))
   expect dawn_floor.b < 100 and dawn_floor.r > dawn_floor.g + 30
   expect dawn_yard.r > dawn_yard.b and dawn_yard.r > night_yard.r + 50
 
@@ -103,7 +106,7 @@ test "ripples cross the floor, and it has gone from cream to brown by sunrise" {
   wait(14s)
   look(tab)
   expect tab.has_text(css("hgroup"), "Night 2")
-  expect is_cream(color_at(tab, 5.0, 50.5))
+  expect is_cream(color_at(tab, 11.0, 50.5))
 }
 
 test "the ledger's figures add up to what was ordered" {

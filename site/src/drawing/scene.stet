@@ -13,6 +13,7 @@ import ./machines
 import ./overlay { Overlay }
 import ./threads
 import ./places { floor_size }
+import ./props
 import ./sky { Sky, sky_at }
 import ./steam
 import ./trays
@@ -34,6 +35,7 @@ pub fn draw(
   frame.render_to_screen(black, (edit pass) => {
     pass.camera = camera
     draw_ground(edit pass, sky_at(ticks), heat_map, blank)
+    draw_all(edit pass, props.props_of(bakery.floor, ticks), blank, ticks)
     draw_all(edit pass, belts.belts_of(bakery.floor), blank, ticks)
     draw_all(edit pass, threads.sparks_of(bakery, time) + overlay.stitches, blank, ticks)
     draw_all(edit pass, machines.machines_of(bakery), blank, ticks)
