@@ -1,8 +1,7 @@
 // What the schedule's rules mean for a single tray at a single moment. These are worded as the
 // harms that must never happen, so they'd catch a rule that was stated wrongly.
 import ./batch { Tray }
-import ./clock { minute }
-import ./recipes { stay_limits }
+import ./recipes { Stage, longest_ride, stay_limits }
 import ./schedule { Schedule }
 
 pub proof fn one_heat_in_an_oven(schedule: Schedule, time: Size, first: Tray, second: Tray) {
@@ -42,11 +41,31 @@ pub proof fn no_tray_is_lost(schedule: Schedule, time: Size, tray: Tray) {
   }
 }
 
-// The time from leaving the mixer to entering the oven is all rising time, wherever it's spent.
-pub proof fn dough_never_waits_long(schedule: Schedule) {
+pub proof fn batches_never_share_a_slot(schedule: Schedule, time: Size, first: Tray, second: Tray) {
+  claim every i, a in schedule.batches {
+    every j, b in schedule.batches {
+      every stay in a.steps {
+        every other in b.steps {
+          if i != j and stay.holds(first, time) and other.holds(second, time) {
+            stay.station != other.station or stay.slot != other.slot
+          }
+        }
+      }
+    }
+  }
+}
+
+// Nothing is cut short or left too long, either in a station or between one and the next.
+pub proof fn nothing_spoils(schedule: Schedule, stage: Stage) {
   claim every _, batch in schedule.batches {
-    spec rising = batch.step(:bake).from - batch.step(:mix).to
-    spec limits = stay_limits(batch.recipe, :rise)
-    limits.least <= rising <= limits.most + 32 * minute
+    spec limits = stay_limits(batch.recipe, stage)
+    limits.least <= batch.step(stage).to - batch.step(stage).from <= limits.most
+  }
+
+  claim every _, batch in schedule.batches {
+    if stage != :mix {
+      spec between = batch.step(stage).from - batch.steps[Int(stage) - 1].to
+      0 <= between <= longest_ride(batch.recipe.family, stage)
+    }
   }
 }

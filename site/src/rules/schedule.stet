@@ -38,6 +38,13 @@ spec fn count_of(batches: Map<Int, Batch>, recipe: Recipe) -> Int {
   batches.values().count(batch => batch.recipe == recipe)
 }
 
+// Whether only what's waiting or booked has changed, apart from `added` new orders.
+spec fn is_rebooked(after: Tally, before: Tally, added: Int) -> Bool {
+  after.ordered == before.ordered + added
+    and after.delivered == before.delivered
+    and after.missed == before.missed
+}
+
 pub fn Schedule.new() -> Schedule { Schedule {} }
 
 pub fn Schedule.tally(self, recipe: Recipe) -> Tally { @tallies[Int(recipe)] }
@@ -46,7 +53,10 @@ pub fn Schedule.tally(self, recipe: Recipe) -> Tally { @tallies[Int(recipe)] }
 pub fn Schedule.is_firm(self, batch: Batch) -> Bool { batch.is_rush or batch.start() <= @now }
 
 pub fn Schedule.order(edit self, recipe: Recipe, count: Size) {
-  claim @tally(recipe).waiting == old @tally(recipe).waiting + count
+  claim every it: Recipe {
+    is_rebooked(@tally(it), old @tally(it), if it == recipe { count } else { 0 })
+  }
+
   claim identical(@batches, old @batches)
 
   @tallies[Int(recipe)].ordered += count
@@ -60,6 +70,7 @@ pub fn Schedule.book(edit self, batch: Batch) -> Int {
   claim succeeds == (is_wanted and batch.start() > old @now and batch.keeps_recipe() and has_room)
   claim if fails { identical(self, old self) } else { @batches.get(result) == batch }
   claim every id, other in old @batches { @batches.get(id) == other }
+  claim every it: Recipe { is_rebooked(@tally(it), old @tally(it), 0) }
 
   if @tally(batch.recipe).waiting == 0 { fail Refusal.not_ordered }
   @check(batch)
@@ -89,6 +100,15 @@ pub fn Schedule.rush(edit self, batch: Batch) -> Int {
   claim succeeds == (batch.start() > old @now and batch.keeps_recipe() and has_room)
   claim if fails { identical(self, old self) } else { @batches.get(result) == batch }
 
+  claim every it: Recipe {
+    is_rebooked(@tally(it), old @tally(it), if succeeds and it == batch.recipe { 1 } else { 0 })
+  }
+
+  // It moves nothing that isn't in its way.
+  claim every id, other in old @batches {
+    if can_coexist(batch, other) { @batches.get(id) == other }
+  }
+
   // Dough that's already mixed keeps every one of its bookings, and so does an earlier rush order.
   claim every id, other in old @batches {
     if other.start() <= old @now or other.is_rush { @batches.get(id) == other }
@@ -112,6 +132,7 @@ pub fn Schedule.rush(edit self, batch: Batch) -> Int {
 
 // Sends a batch back to wait for a new booking. One that's firm stays as it is.
 pub fn Schedule.release(edit self, id: Int) {
+  claim every it: Recipe { is_rebooked(@tally(it), old @tally(it), 0) }
   claim every other_id, other in old @batches {
     @batches.get(other_id)
       == (if other_id == id and not old @is_firm(other) { none } else { some(other) })
@@ -126,6 +147,8 @@ pub fn Schedule.release(edit self, id: Int) {
 // Gives up on the orders of a recipe that have no booking.
 pub fn Schedule.give_up(edit self, recipe: Recipe) {
   claim @tally(recipe).missed == old @tally(recipe).missed + old @tally(recipe).waiting
+  claim @tally(recipe).waiting == 0 and @tally(recipe).ordered == old @tally(recipe).ordered
+  claim every it: Recipe { it == recipe or @tally(it) == old @tally(it) }
   claim identical(@batches, old @batches)
 
   @tallies[Int(recipe)].missed += @tally(recipe).waiting
@@ -135,6 +158,10 @@ pub fn Schedule.give_up(edit self, recipe: Recipe) {
 // Moves on by a tick. A batch is delivered once its last tray is in the van.
 pub fn Schedule.tick(edit self) {
   claim @now == old @now + 1
+  claim every it: Recipe {
+    @tally(it) == Tally { ..old @tally(it), delivered: @tally(it).delivered }
+  }
+
   claim every id, batch in old @batches {
     @batches.get(id) == (if batch.finish() <= @now { none } else { some(batch) })
   }
