@@ -142,7 +142,7 @@ pub fn Bakery.rush(edit self, recipe: Recipe) -> Rush? {
 
 // The ovens take turns, one to a tick, so that no frame has much planning to do.
 fn Bakery.fill_next_oven(edit self) {
-  open = @floor.open_stations(:bake)
+  open = @floor.open_stations(:bake).filter(id => @is_joined_up(@floor.station(id)))
   if open.is_empty() { return }
   oven = open[@now() % open.size]
   for _ in 0..bookings_per_tick {
@@ -154,6 +154,10 @@ fn Bakery.fill_next_oven(edit self) {
     @diary.add(batch)
     @recent_bookings.push(Booking { id, time: @now() })
   }
+}
+
+fn Bakery.is_joined_up(self, station: Station) -> Bool {
+  not @loose_doors.any(door => station.doors().has(door.cell))
 }
 
 fn Bakery.rewrite_diary(edit self) {

@@ -197,6 +197,16 @@ test "a closed oven bakes the dough that's mixed for it, takes no more, and then
   expect not bakery.floor.stations.has(oven) and bakery.floor.tiles[cell(43, 6)].is_bare()
 }
 
+// The planner once took most of a minute over this, searching for mixers that weren't there.
+test "with one mixer left, the bakery goes on" {
+  set_time_limit(60s)
+  var bakery = opened()
+  for mixer in bakery.floor.open_stations(:mix)[1..] { bakery.set_closed(mixer, true) }
+  bakery.run_until(5 * clock.hour)
+  expect bakery.schedule.batches.count((_, batch) => batch.start() > 4 * clock.hour) > 10
+  bakery.expect_journeys_on_belts()
+}
+
 test "with every oven closed, nothing more is mixed and a rush order is refused" {
   var bakery = opened()
   for oven in bakery.floor.open_stations(:bake) { bakery.set_closed(oven, true) }

@@ -15,7 +15,7 @@ pub fn Dough.paint(self, edit ink: Ink, at: Vec2) {
     :sourdough => @sourdough(edit ink, at)
     :baguette => @baguettes(edit ink, at)
     :tin_loaf => @tin_loaves(edit ink, at)
-    :croissant => @croissants(edit ink, at)
+    :croissant => @croissants(edit ink, at * 1.12 + vec2(0, 0.03))
     :milk_bun => @milk_buns(edit ink, at.abs() - 0.21, at)
     :swirl => @swirls(edit ink, at - at.map(x => if x < 0 { -0.21 } else { 0.21 }))
   }

@@ -15,6 +15,8 @@ pub fn number(at: Vec2, value: F32) -> F32 {
 }
 
 fn digit(at: Vec2, value: Int) -> F32 {
+  // A one is drawn in the middle of its place, or 210 would read as two numbers.
+  if value == 1 { return box(at, vec2(0.085, 0.5), 0.07) }
   lit = segments[value]
   var distance: F32 = 9
   for k in 0..3 {

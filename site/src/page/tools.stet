@@ -86,7 +86,12 @@ pub fn tap(point: Vec2) {
 // A second tap on a station that's still closing opens it again.
 fn remove(cell: Int) {
   id = game.bakery.floor.tiles[cell].station else return game.close_belts([cell])
-  game.set_closed(id, not game.bakery.floor.station(id).is_closed)
+  station = game.bakery.floor.station(id)
+  if station.stage == :ship {
+    return toasts.show("The docks are part of the building.", duration: 3s)
+  }
+
+  game.set_closed(id, not station.is_closed)
 }
 
 // Adds a picture of what the tool would do.

@@ -1,22 +1,29 @@
 // Builds a whole journey around a place in an oven: backward to a rising room and a mixer, and
 // then forward to a spiral and a van.
 import ../floor/floor { Floor }
-import ../floor/station { shape_of }
 import ../rules/batch { Batch, Step }
 import ../rules/recipes { Recipe, Stage, longest_ride, stay_limits }
 import ./diary { Diary }
 import ./routes { Search, Way }
 
-pub data Planner { floor: read Floor, diary: read Diary, recipe: Recipe, now: Int }
+// A hasty planner tries fewer times, and so may miss a narrow gap.
+pub data Planner {
+  floor: read Floor,
+  diary: read Diary,
+  recipe: Recipe,
+  now: Int,
+  is_hasty: Bool = false,
+}
 
 // Always taking the nearest station would crowd a few and leave the rest empty, so the planner
 // looks for a quiet one first.
-type Choice = quiet | any
+type Choice = quiet | crowded
 
-table slots_to_use(stage: Stage, choice: Choice) -> Int? {
-  :rise | :quiet => 6
-  :cool | :quiet => 4
-  _     | _      => none
+// Slots are filled in order, so the first that's free shows how busy a station is.
+table crowding(stage: Stage, slot: Int) -> Choice {
+  :rise | 6..=99 => :crowded
+  :cool | 4..=99 => :crowded
+  _     | _      => :quiet
 }
 
 // How a batch gets to its oven.
@@ -25,24 +32,31 @@ data Approach { mix: Step, rise: Step, route: List<Int> }
 // Dough that's mixed right now couldn't be in any oven sooner than this.
 pub fn Planner.earliest_bake(self) -> Int { @now + 1 + @least(:mix) + @least(:rise) + 2 }
 
-pub fn Planner.has_deck(self, oven: Int, from: Int) -> Bool {
-  @deck(oven, from, from + @least(:bake)) is not none
-}
+// With :no_mixer, a rising room could be reached, but no dough could be got to it.
+pub type Obstacle = no_deck | no_room | no_mixer | no_way_out
 
-// A journey that goes into an oven at `from`, if everything that it needs is free.
-pub fn Planner.journey(self, oven: Int, from: Int) -> Batch? {
-  if not @has_deck(oven, from) { return none }
-  approach = @approach(oven, from, :quiet) else @approach(oven, from, :any)
-  Approach { mix, rise, route } = try approach
+// A journey that goes into an oven at `from`. It fails unless everything that it needs is free.
+pub fn Planner.journey(self, oven: Int, from: Int) -> Batch {
+  if @deck(oven, from, from + @least(:bake)) is none { fail Obstacle.no_deck }
+  if not @reaches_room(oven, from) { fail Obstacle.no_room }
+  approach = @approach(oven, from, :quiet) else @approach(oven, from, :crowded)
+  Approach { mix, rise, route } = approach else fail Obstacle.no_mixer
   for to in from + @least(:bake)..=from + @most(:bake) {
-    slot = try @deck(oven, from, to)
-    cooling = @cooling(oven, to, :quiet) else @cooling(oven, to, :any)
+    slot = @deck(oven, from, to) else break
+    cooling = @cooling(oven, to, :quiet) else @cooling(oven, to, :crowded)
     (cool, ship) = cooling else continue
     bake = Step { route, station: oven, slot, from, to }
     return Batch { recipe: @recipe, steps: [mix, rise, bake, cool, ship] }
   }
 
-  none
+  fail Obstacle.no_way_out
+}
+
+// Whether the belts are clear from some room, with time left to mix and rise before the ride.
+fn Planner.reaches_room(self, oven: Int, baking_from: Int) -> Bool {
+  search = @search_before(oven, :bake, baking_from) else return false
+  nearest = search.first(@floor, @diary, way => some(way.route.size)) else return false
+  baking_from - nearest >= @earliest_bake() - 1
 }
 
 fn Planner.deck(self, oven: Int, from: Int, to: Int) -> Int? {
@@ -54,8 +68,10 @@ fn Planner.deck(self, oven: Int, from: Int, to: Int) -> Int? {
 fn Planner.approach(self, oven: Int, baking_from: Int, choice: Choice) -> Approach? {
   (try @search_before(oven, :bake, baking_from)).first(@floor, @diary, way => {
     to = baking_from - way.route.size
-    for from in reverse to - @most(:rise)..=to - @least(:rise) {
-      slot = try @free_slot(way.station, from, to, choice)
+    for rising in @least(:rise)..=@most(:rise) by (if @is_hasty { 6 } else { 1 }) {
+      from = to - rising
+      slot = try @free_slot(way.station, from, to)
+      if crowding(:rise, slot) != choice { continue }
       (mix, route) = @mixing(way.station, from) else continue
       rise = Step { route, station: way.station, slot, from, to }
       return Approach { mix, rise, route: way.route }
@@ -82,16 +98,17 @@ fn Planner.mixing(self, room: Int, rising_from: Int) -> (Step, List<Int>)? {
 // Returns the steps to a spiral and to a van.
 fn Planner.cooling(self, oven: Int, leaving: Int, choice: Choice) -> (Step, Step)? {
   (try @search_after(oven, :cool, leaving)).first(@floor, @diary, way => {
-    cool = try @arrive(way, :cool, leaving, choice)
+    cool = try @arrive(way, :cool, leaving)
+    if crowding(:cool, cool.slot) != choice { return none }
     search = try @search_after(way.station, :ship, cool.to)
-    (cool, try search.first(@floor, @diary, to_van => @arrive(to_van, :ship, cool.to, :any)))
+    (cool, try search.first(@floor, @diary, to_van => @arrive(to_van, :ship, cool.to)))
   })
 }
 
-fn Planner.arrive(self, way: Way, stage: Stage, leaving: Int, choice: Choice) -> Step? {
+fn Planner.arrive(self, way: Way, stage: Stage, leaving: Int) -> Step? {
   from = leaving + way.route.size
   to = from + @least(stage)
-  slot = try @free_slot(way.station, from, to, choice)
+  slot = try @free_slot(way.station, from, to)
   Step { route: way.route, station: way.station, slot, from, to }
 }
 
@@ -106,9 +123,8 @@ fn Planner.search_after(self, station: Int, next: Stage, time: Int) -> Search? {
   Search { door, time, flow: :downstream, stage: next, longest: longest_ride(@recipe.family, next) }
 }
 
-fn Planner.free_slot(self, station: Int, from: Int, to: Int, choice: Choice = :any) -> Int? {
-  stage = @floor.station(station).stage
-  @diary.free_slot(station, slots_to_use(stage, choice) else shape_of(stage).slots, from, to)
+fn Planner.free_slot(self, station: Int, from: Int, to: Int) -> Int? {
+  @diary.free_slot(station, @floor.station(station).shape().slots, from, to)
 }
 
 fn Planner.least(self, stage: Stage) -> Int { stay_limits(@recipe, stage).least }

@@ -19,7 +19,7 @@ fn one_line(gap: Int = 5) -> Floor {
 }
 
 fn plan(floor: Floor, diary: Diary, recipe: Recipe, from: Int) -> Batch? {
-  Planner { floor, diary, recipe, now: 0 }.journey(oven, from)
+  Planner { floor, diary, recipe, now: 0 }.journey(oven, from) catch _ { return none }
 }
 
 test "a journey is timed backward and forward from its oven" {

@@ -11,8 +11,10 @@ import ../floor/floor { Floor }
 
 // Ovens are booked this far ahead, which is enough for the slowest dough to get to one.
 const horizon = 110 * minute
-
 const rush_horizon = 150 * minute
+
+// How many slow searches may fail for one oven and recipe, before the rest are hasty.
+const patience = 6
 
 // An oven with nothing booked beyond this will take any heat, sooner than stand idle.
 const idle_within = 70 * minute
@@ -73,14 +75,19 @@ fn heats_by_need(schedule: Schedule, floor: Floor, diary: Diary, oven: Int) -> L
   })
 }
 
-// The first journey that's found through an oven. The search takes longer strides the longer it
-// fails, so an oven that no belt reaches costs little.
+// The first journey that's found through an oven. A search that finds no mixer is slow, and enough
+// of them would stall the page, so after a few it grows hasty and takes long strides.
 fn earliest(planner: Planner, oven: Int, latest: Int) -> Batch? {
-  var from = planner.earliest_bake(), failures = 0
+  var from = planner.earliest_bake(), failures = 0, slow_failures = 0
   while from <= latest {
-    if planner.journey(oven, from) is some(batch) { return batch }
-    failures = if planner.has_deck(oven, from) { failures + 1 } else { 0 }
-    from += 1 + failures / 4
+    haste = max(slow_failures - patience, 0)
+    attempt = Planner { ..planner, is_hasty: haste > 0 }
+    return attempt.journey(oven, from) catch obstacle {
+      failures = if obstacle == :no_deck { 0 } else { failures + 1 }
+      if obstacle == :no_mixer { slow_failures += 1 }
+      from += 1 + failures / 4 + (if obstacle == :no_mixer { haste * haste } else { 0 })
+      continue
+    }
   }
 
   none
