@@ -40,8 +40,8 @@ The schedule knows cells and stations only as numbers, so these are only tested:
 - that an oven's thermometer has reached the recipe's heat when a tray goes in;
 - that the ledger turns batches into the right number of pieces, and the vans carry them all away;
 - the picture and the page. Tests on a software GPU look for belts, stations, dough, bread, vans,
-  ripples, dawn and the tools' work, and read the text. They don't look for steam, sparks, tape or the
-  bakers, and it hasn't been run on a real GPU.
+  steam, sparks, ripples, dawn and the tools' work, and read the text. It hasn't been run on a real
+  GPU.
 
 ## The code
 It's all in site/src.

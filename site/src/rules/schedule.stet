@@ -138,6 +138,10 @@ pub fn Schedule.release(edit self, id: Int) {
       == (if other_id == id and not old @is_firm(other) { none } else { some(other) })
   }
 
+  claim every other_id, other in old @batches {
+    if other.start() <= old @now or other.is_rush { @batches.get(other_id) == other }
+  }
+
   batch = @batches.get(id) else return
   if @is_firm(batch) { return }
   @tallies[Int(batch.recipe)].waiting += 1
