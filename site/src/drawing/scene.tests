@@ -45,6 +45,13 @@ test "the moving things are drawn where they are, and a closing oven is taped of
   baker = props.props_of(bakery.floor, 495).first_where(it => it.at.x == 1.5) else panic("no baker")
   expect color_of(tab, baker.at).b > color_at(tab, 1.5, 24.5).b + 15
 
+  // A van's bare planks are much darker than the bread on them.
+  loaded = vans.traffic_of(bakery, opening).loads.filter(tray => tray.pose.at.x < 104)
+  expect loaded[..3].any(tray => color_of(tab, tray.pose.at + 0.2).r > 135)
+
+  // Every heat ends in a zero, whose sides are here on the first oven's panel.
+  expect [44.45, 44.55, 44.8, 44.9].any(x => color_at(tab, x, 4.28).r > 170)
+
   // These are on the brick, just above the knobs.
   wall = [40.5, 40.75, 41.0, 41.25]
   expect wall.all(x => color_at(tab, x, 4.03).g < 110)
