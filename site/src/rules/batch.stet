@@ -36,6 +36,29 @@ fn Step.is_within_limits(self, recipe: Recipe, stage: Stage) -> Bool {
   stay.least <= @to - @from <= stay.most and @route.size <= longest_ride(recipe.family, stage)
 }
 
+// Whether there's a belt from each station to the next, on which the train never runs into itself.
+pub fn Batch.can_be_ridden(self) -> Bool {
+  Stage.all.all(stage => stage == :mix or not @step(stage).route.is_empty())
+    and @steps.all(step => step.misses_own_tail())
+}
+
+// A route may come back to a cell, but only once the last tray has left it.
+fn Step.misses_own_tail(self) -> Bool {
+  claim result == every later, cell in @route {
+    every earlier in 0..later {
+      @route[earlier] != cell or later - earlier >= trays_per_batch
+    }
+  }
+
+  for later, cell in @route {
+    for earlier in max(later - trays_per_batch + 1, 0)..later {
+      if @route[earlier] == cell { return false }
+    }
+  }
+
+  true
+}
+
 // ## Two batches
 
 pub fn can_coexist(a: Batch, b: Batch) -> Bool {

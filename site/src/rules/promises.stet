@@ -30,6 +30,27 @@ pub proof fn batches_never_collide(schedule: Schedule, time: Size, first: Tray, 
   }
 }
 
+pub proof fn a_train_never_meets_itself(schedule: Schedule, time: Size, first: Tray, second: Tray) {
+  claim every _, batch in schedule.batches {
+    every ride in batch.steps {
+      every other in batch.steps {
+        if first != second and ride.cell_under(first, time) is some(cell) {
+          other.cell_under(second, time) != cell
+        }
+      }
+    }
+  }
+}
+
+// A tray that comes out of a station is on a belt, and not already in the next one.
+pub proof fn no_tray_skips_a_ride(schedule: Schedule, stage: Stage, tray: Tray) {
+  claim every _, batch in schedule.batches {
+    if stage != :mix {
+      batch.step(stage).cell_under(tray, batch.steps[Int(stage) - 1].to + tray) is not none
+    }
+  }
+}
+
 // From the mixer to the van, a tray is always in exactly one station or on exactly one ride.
 pub proof fn no_tray_is_lost(schedule: Schedule, time: Size, tray: Tray) {
   claim every _, batch in schedule.batches {

@@ -3,7 +3,7 @@
 import ./batch { Batch, can_coexist, coexisting_is_mutual }
 import ./recipes { Recipe }
 
-pub type Refusal = not_ordered | too_late | breaks_recipe | clashes
+pub type Refusal = not_ordered | too_late | breaks_recipe | bad_route | clashes
 
 // These count the batches of one recipe. `waiting` ones have no booking yet, and `missed` ones were
 // given up before they had one.
@@ -17,6 +17,8 @@ pub type Schedule {
 }
   // Every step of every batch is booked within its recipe's limits.
   claim every _, batch in @batches { batch.keeps_recipe() }
+  // Every batch has a belt to each station, and its own trays never meet there.
+  claim every _, batch in @batches { batch.can_be_ridden() }
   // No two batches need the same slot or the same bit of belt at once, or two heats of one oven.
   claim every i, a in @batches {
     every j, b in @batches { i == j or can_coexist(a, b) }
@@ -36,6 +38,10 @@ spec fn is_balanced(tally: Tally, booked: Int) -> Bool {
 
 spec fn count_of(batches: Map<Int, Batch>, recipe: Recipe) -> Int {
   batches.values().count(batch => batch.recipe == recipe)
+}
+
+spec fn is_bookable(batch: Batch, now: Int) -> Bool {
+  batch.start() > now and batch.keeps_recipe() and batch.can_be_ridden()
 }
 
 // Whether only what's waiting or booked has changed, apart from `added` new orders.
@@ -67,7 +73,7 @@ pub fn Schedule.order(edit self, recipe: Recipe, count: Size) {
 pub fn Schedule.book(edit self, batch: Batch) -> Int {
   spec has_room = every _, other in old @batches { can_coexist(batch, other) }
   spec is_wanted = old @tally(batch.recipe).waiting > 0
-  claim succeeds == (is_wanted and batch.start() > old @now and batch.keeps_recipe() and has_room)
+  claim succeeds == (is_wanted and is_bookable(batch, old @now) and has_room)
   claim if fails { identical(self, old self) } else { @batches.get(result) == batch }
   claim every id, other in old @batches { @batches.get(id) == other }
   claim every it: Recipe { is_rebooked(@tally(it), old @tally(it), 0) }
@@ -88,6 +94,7 @@ pub fn Schedule.book(edit self, batch: Batch) -> Int {
 fn Schedule.check(self, batch: Batch) {
   if batch.start() <= @now { fail Refusal.too_late }
   if not batch.keeps_recipe() { fail Refusal.breaks_recipe }
+  if not batch.can_be_ridden() { fail Refusal.bad_route }
 }
 
 // Takes a new order and books it at once. Any batch in its way goes back to waiting, unless that
@@ -97,7 +104,7 @@ pub fn Schedule.rush(edit self, batch: Batch) -> Int {
     not old @is_firm(other) or can_coexist(batch, other)
   }
 
-  claim succeeds == (batch.start() > old @now and batch.keeps_recipe() and has_room)
+  claim succeeds == (is_bookable(batch, old @now) and has_room)
   claim if fails { identical(self, old self) } else { @batches.get(result) == batch }
 
   claim every it: Recipe {

@@ -33,6 +33,33 @@ test "a booking is refused unless it's wanted, in the future, whole and clear of
   expect schedule.book(burnt) fails Refusal.breaks_recipe
 }
 
+// Takes a batch's ride to a stage along other cells, and moves its later steps to suit.
+fn rerouted(take batch: Batch, stage: Int, route: [Int]) -> Batch {
+  delay = route.size - batch.steps[stage].route.size
+  batch.steps[stage].route = route.list()
+  for edit step in batch.steps[stage..] {
+    step.from += delay
+    step.to += delay
+  }
+
+  batch
+}
+
+test "a route is refused if it's empty, or if the train would run into its own tail" {
+  routes: List<List<Int>> = [[], [1, 1], [1, 2, 3, 4, 1], [9, 1, 2, 3, 4, 5, 1, 8]]
+  batch = rerouted(sample(:swirl, 10), each(1..5), routes[each(0..4)])
+  var schedule = Schedule()
+  schedule.order(:swirl, 1)
+  expect schedule.book(batch) fails Refusal.bad_route
+  expect schedule.rush(batch) fails Refusal.bad_route
+}
+
+test "a route may be a single cell, or cross itself just behind its sixth tray" {
+  routes: List<List<Int>> = [[1], [1, 2, 3, 4, 5, 6, 1]]
+  batch = rerouted(sample(:swirl, 10), each(1..5), routes[each(0..2)])
+  expect booked(batch).batches.values() == [batch]
+}
+
 test "a rush order takes the oven from dough that's about to be mixed, but not a tick later" {
   loaves = in_shared_oven(:sourdough, 500, 0)
   buns = Batch { ..in_shared_oven(:milk_bun, 500, 1), is_rush: true }
