@@ -20,6 +20,22 @@ as dawn comes. A night lasts about seven minutes, and the page opens a third of 
 - **Fill the night's orders.** The first floor falls a little short, and what has no booking at dawn
   is missed. After a night with nothing missed, the orders grow. A reload starts over.
 
+## The recipes
+A batch is a train of 6 trays. Times are in minutes, and a tick is 20 seconds, in which a tray rides
+one cell. A stay has a least and a most, and a ride to the next station has only a most. A test reads
+this table, and fails if the code's differs.
+
+| Recipe | Pieces | Heat | Mix | Ride | Rise | Ride | Bake | Ride | Cool | Ride | Load |
+|-|-|-|-|-|-|-|-|-|-|-|-|
+| Sourdough | 6 | 240°C | 6-8 | 12 | 50-62 | 20 | 33-36 | 20 | 20 | 20 | 1 |
+| Baguettes | 18 | 240°C | 4-6 | 12 | 36-44 | 20 | 20-22 | 20 | 20 | 20 | 1 |
+| Tin loaves | 12 | 210°C | 6-8 | 12 | 42-52 | 20 | 28-31 | 20 | 20 | 20 | 1 |
+| Croissants | 12 | 210°C | 4-6 | 9 | 34-40 | 14 | 16-18 | 17 | 20 | 20 | 1 |
+| Milk buns | 24 | 180°C | 4-6 | 9 | 24-30 | 17 | 15-17 | 17 | 20 | 20 | 1 |
+| Cinnamon swirls | 24 | 180°C | 4-6 | 9 | 28-35 | 14 | 17-19 | 17 | 20 | 20 | 1 |
+
+To change its heat, an oven stands empty for a minute for every 10°C.
+
 ## The rules, and what's proved
 These are proved of the schedule, whatever the planner proposes. The planner is only tested: the
 schedule checks each batch that it's offered, and is proved to accept just those that keep the rules.
