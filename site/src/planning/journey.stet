@@ -37,6 +37,10 @@ pub type Obstacle = no_deck | no_room | no_mixer | no_way_out
 
 // A journey that goes into an oven at `from`. It fails unless everything that it needs is free.
 pub fn Planner.journey(self, oven: Int, from: Int) -> Batch {
+  claim if succeeds {
+    result.recipe == @recipe and not result.is_rush and result.step(:bake).from == from
+  }
+
   if @deck(oven, from, from + @least(:bake)) is none { fail Obstacle.no_deck }
   if not @reaches_room(oven, from) { fail Obstacle.no_room }
   approach = @approach(oven, from, :quiet) else @approach(oven, from, :crowded)

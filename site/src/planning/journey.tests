@@ -1,22 +1,7 @@
 import ../floor/grid
 import ../floor/layout { cell }
-import ../floor/station { Station }
 import ../rules/batch { can_coexist }
-
-const oven = 3
-
-// One of each station in a row, with five cells of belt between them, but `gap` before the oven.
-fn one_line(gap: Int = 5) -> Floor {
-  var floor = Floor(), left = 1
-  for stage in Stage.all {
-    station = Station.centered(stage, 0, 10)
-    _ = floor.add(Station { ..station, left })
-    left += station.shape().width + (if stage == :rise { gap } else { 5 })
-  }
-
-  floor.lay_belt(grid.path_between(cell(1, 10), cell(99, 10)))
-  floor
-}
+import ./lines { one_line, oven }
 
 fn plan(floor: Floor, diary: Diary, recipe: Recipe, from: Int) -> Batch? {
   Planner { floor, diary, recipe, now: 0 }.journey(oven, from) catch _ { return none }

@@ -21,6 +21,10 @@ const idle_within = 70 * minute
 
 // Proposes a batch for one oven, from the orders that are waiting, to be in its van by dawn.
 pub fn propose(schedule: Schedule, floor: Floor, diary: Diary, oven: Int) -> Batch? {
+  claim if result is some(batch) {
+    not batch.is_rush and batch.finish() <= clock.dawn_of(schedule.now)
+  }
+
   is_idle = (diary.last_stay(oven)?.cleared else 0) < schedule.now + idle_within
   for heat in heats_by_need(schedule, floor, diary, oven) {
     wanted = Recipe.all.filter(recipe => recipe.heat == heat and backlog(schedule, recipe) > 0)
@@ -39,6 +43,13 @@ pub fn propose(schedule: Schedule, floor: Floor, diary: Diary, oven: Int) -> Bat
 // Proposes a rush order's batch, for whichever oven can take it soonest. It plans around the firm
 // bookings alone, since the others will make way.
 pub fn propose_rush(schedule: Schedule, floor: Floor, recipe: Recipe) -> Batch? {
+  claim if result is some(batch) { batch.recipe == recipe and batch.is_rush }
+
+  // It's in an oven within two and a half hours.
+  claim if result is some(batch) {
+    2 * (batch.step(:bake).from - schedule.now) <= 5 * clock.hour
+  }
+
   var diary = Diary()
   for _, batch in schedule.batches {
     if schedule.is_firm(batch) { diary.add(batch) }
@@ -78,6 +89,10 @@ fn heats_by_need(schedule: Schedule, floor: Floor, diary: Diary, oven: Int) -> L
 // The first journey that's found through an oven. A search that finds no mixer is slow, and enough
 // of them would stall the page, so after a few it grows hasty and takes long strides.
 fn earliest(planner: Planner, oven: Int, latest: Int) -> Batch? {
+  claim if result is some(batch) {
+    batch.recipe == planner.recipe and not batch.is_rush and batch.step(:bake).from <= latest
+  }
+
   var from = planner.earliest_bake(), failures = 0, slow_failures = 0
   while from <= latest {
     haste = max(slow_failures - patience, 0)
