@@ -10,7 +10,7 @@ import ./rules/batch { Step }
 import ./rules/clock
 import ./rules/demand
 import ./rules/recipes { Recipe }
-import ./rules/schedule { Schedule, Tally }
+import ./rules/schedule { Schedule, Tally, mixes_only_what_was_booked, spares_firm_batches }
 import ./yard { Yard }
 
 const bookings_per_tick = 2
@@ -42,6 +42,9 @@ pub type Bakery {
   thermometers: Map<Int, Int> = Map(),
   tallies_at_dusk: List<Tally> = Recipe.all.map(_ => Tally {}),
 }
+  // The page changes a bakery only by its methods, so these hold whatever a person does.
+  claim every method { spares_firm_batches(old @schedule, @schedule) }
+  claim every method { mixes_only_what_was_booked(old @schedule, @schedule) }
 
 pub fn Bakery.new() -> Bakery {
   floor = layout.first_floor()

@@ -28,6 +28,25 @@ pub type Schedule {
     is_balanced(@tallies[Int(recipe)], count_of(@batches, recipe))
   }
   claim every id, _ in @batches { id < @next_id }
+  // These bind any method that's added later, too.
+  claim every method { spares_firm_batches(old self, self) }
+  claim every method { mixes_only_what_was_booked(old self, self) }
+
+// Dough that's mixed, and any rush order, keeps every booking until its last tray is in the van.
+pub spec fn spares_firm_batches(before: Schedule, after: Schedule) -> Bool {
+  before.now <= after.now and every id, batch in before.batches {
+    if (batch.start() <= before.now or batch.is_rush) and batch.finish() > after.now {
+      after.batches.get(id) == batch
+    }
+  }
+}
+
+// No batch is booked, or has its bookings changed, unless its mixing is still to come.
+pub spec fn mixes_only_what_was_booked(before: Schedule, after: Schedule) -> Bool {
+  every id, batch in after.batches {
+    batch.start() > before.now or before.batches.get(id) == batch
+  }
+}
 
 spec fn is_balanced(tally: Tally, booked: Int) -> Bool {
   tally.ordered == tally.waiting + booked + tally.delivered + tally.missed
@@ -175,6 +194,13 @@ pub fn Schedule.tick(edit self) {
 
   claim every id, batch in old @batches {
     @batches.get(id) == (if batch.finish() <= @now { none } else { some(batch) })
+  }
+
+  // Each batch that leaves the book is counted as delivered, and no other is.
+  claim every it: Recipe {
+    @tally(it).delivered
+      == old @tally(it).delivered
+        + (old @batches).values().count(batch => batch.recipe == it and batch.finish() <= @now)
   }
 
   @now += 1
