@@ -5,12 +5,14 @@ import ./floor/layout
 import ./floor/station { Station }
 import ./planning/diary { Diary }
 import ./planning/ovens
-import ./rules/batch { Batch }
-import ./rules/batch { Step }
+import ./rules/batch { Batch, Step, can_coexist }
 import ./rules/clock
 import ./rules/demand
 import ./rules/recipes { Recipe }
-import ./rules/schedule { Schedule, Tally, mixes_only_what_was_booked, spares_firm_batches }
+import ./rules/schedule {
+  Schedule, Tally, count_of, is_balanced, is_rebooked, mixes_only_what_was_booked,
+  spares_firm_batches,
+}
 import ./yard { Yard }
 
 const bookings_per_tick = 2
@@ -40,11 +42,40 @@ pub type Bakery {
   pub readonly recent_bookings: List<Booking> = [],
   diary: Diary = Diary(),
   thermometers: Map<Int, Int> = Map(),
-  tallies_at_dusk: List<Tally> = Recipe.all.map(_ => Tally {}),
+  tallies_at_dusk: [Tally; 6] = [Tally {}; 6],
 }
+  // All that's been ordered tonight is waiting, booked, delivered or missed.
+  claim every recipe: Recipe {
+    is_settled(@tallies_at_dusk[Int(recipe)], @schedule.tally(recipe))
+  }
+  // A standing order that has a booking is in its van by dawn.
+  claim every _, batch in @schedule.batches {
+    batch.is_rush or batch.finish() <= clock.dawn_of(@schedule.now)
+  }
   // The page changes a bakery only by its methods, so these hold whatever a person does.
   claim every method { spares_firm_batches(old @schedule, @schedule) }
   claim every method { mixes_only_what_was_booked(old @schedule, @schedule) }
+  // Only time and rush orders change what's been ordered, delivered or missed.
+  claim every method except [
+    run_until,
+    tick,
+    move_clock,
+    begin_night,
+    end_night,
+    take_orders,
+    rush,
+  ] {
+    @now() == old @now()
+      and @demand_percent == old @demand_percent
+      and every it: Recipe { is_rebooked(@tonight(it), old @tonight(it), 0) }
+  }
+
+// Whether `earlier` counts only orders that are over and done with, and which `total` has too.
+spec fn is_settled(earlier: Tally, total: Tally) -> Bool {
+  earlier.ordered == earlier.delivered + earlier.missed
+    and 0 <= earlier.delivered <= total.delivered
+    and 0 <= earlier.missed <= total.missed
+}
 
 pub fn Bakery.new() -> Bakery {
   floor = layout.first_floor()
@@ -70,17 +101,21 @@ pub fn Bakery.run_until(edit self, time: Int) {
 }
 
 pub fn Bakery.tick(edit self) {
-  @yard.load(@schedule)
-  @schedule.tick()
-  if clock.since_dusk(@now()) == 0 { @begin_night() }
-  if @now() == clock.dawn_of(@now()) {
-    for recipe in Recipe.all { @schedule.give_up(recipe) }
+  claim @now() == old @now() + 1
+  claim every it: Recipe { counts_a_tick(old self, self, it) }
+  claim @demand_percent == next_demand(old self)
+
+  // At dawn, nothing is left waiting, and only rush orders are still on their way.
+  claim if is_dawn(@now()) {
+    (every it: Recipe { @tonight(it).waiting == 0 })
+      and every _, batch in @schedule.batches { batch.is_rush }
   }
 
+  @yard.load(@schedule)
+  @move_clock()
   if @now() % diary_life == 0 { @rewrite_diary() }
   now = @now()
   @recent_bookings.retain(booking => booking.time + recent_ticks > now)
-  @take_orders()
   @fill_next_oven()
   @heat_ovens()
   @clear_what_is_closed()
@@ -102,17 +137,87 @@ fn Bakery.heat_ovens(edit self) {
 
 // ## Orders
 
+spec fn is_dusk(time: Int) -> Bool { time % clock.day == 0 }
+
+spec fn is_dawn(time: Int) -> Bool { time % clock.day == 9 * clock.hour }
+
+// What a tick does to tonight's count of a recipe. A new night starts with the orders that are
+// still unfinished, and with nothing else from the last.
+spec fn counts_a_tick(before: Bakery, after: Bakery, recipe: Recipe) -> Bool {
+  (was, now) = (before.tonight(recipe), after.tonight(recipe))
+  new_orders = demand.orders_at(after.now(), recipe, after.demand_percent)
+  finished = before.schedule.batches.values()
+    .count(batch => batch.recipe == recipe and batch.finish() <= after.now())
+  if is_dusk(after.now()) {
+    now.ordered == was.ordered - was.delivered - finished - was.missed + new_orders
+      and now.delivered == 0
+      and now.missed == 0
+  } else {
+    now.ordered == was.ordered + new_orders
+      and now.delivered == was.delivered + finished
+      and now.missed == was.missed + (if is_dawn(after.now()) { was.waiting } else { 0 })
+  }
+}
+
+// Orders grow only at dusk, and only after a night on which nothing was missed.
+spec fn next_demand(before: Bakery) -> Int {
+  before.demand_percent + (if is_dusk(before.now() + 1) and is_filled(before) { 10 } else { 0 })
+}
+
+spec fn is_filled(bakery: Bakery) -> Bool {
+  every it: Recipe { bakery.tonight(it).missed == 0 }
+}
+
+// The part of a tick that changes the count of orders.
+fn Bakery.move_clock(edit self) {
+  claim @now() == old @now() + 1
+  claim every it: Recipe { counts_a_tick(old self, self, it) }
+  claim @demand_percent == next_demand(old self)
+  claim if is_dawn(@now()) {
+    every it: Recipe { @tonight(it).waiting == 0 }
+  }
+
+  @schedule.tick()
+  if clock.since_dusk(@now()) == 0 { @begin_night() }
+  if @now() == clock.dawn_of(@now()) { @end_night() }
+  @take_orders()
+}
+
 fn Bakery.begin_night(edit self) {
+  claim identical(@schedule, old @schedule)
+  claim every it: Recipe { @tonight(it).delivered == 0 and @tonight(it).missed == 0 }
+  claim @demand_percent == old @demand_percent + (if is_filled(old self) { 10 } else { 0 })
+
   if Recipe.all.all(recipe => @tonight(recipe).missed == 0) { @demand_percent += growth }
 
   // A rush order that's still on its way counts as one of the new night's.
-  @tallies_at_dusk = Recipe.all.map(recipe => {
+  for recipe in Recipe.all {
     Tally { delivered, missed, .. } = @schedule.tally(recipe)
-    Tally { ordered: delivered + missed, delivered, missed }
-  })
+    @tallies_at_dusk[Int(recipe)] = Tally { ordered: delivered + missed, delivered, missed }
+  }
+}
+
+fn Bakery.end_night(edit self) {
+  claim @now() == old @now() and @demand_percent == old @demand_percent
+  claim every it: Recipe {
+    spec was = old @tonight(it)
+    @tonight(it).waiting == 0
+      and @tonight(it).missed == was.missed + was.waiting
+      and @tonight(it).ordered == was.ordered
+      and @tonight(it).delivered == was.delivered
+  }
+
+  for recipe in Recipe.all { @schedule.give_up(recipe) }
 }
 
 fn Bakery.take_orders(edit self) {
+  claim @now() == old @now() and @demand_percent == old @demand_percent
+  claim every it: Recipe {
+    spec added = demand.orders_at(@now(), it, @demand_percent)
+    is_rebooked(@tonight(it), old @tonight(it), added)
+      and @tonight(it).waiting == old @tonight(it).waiting + added
+  }
+
   for recipe in Recipe.all {
     @schedule.order(recipe, demand.orders_at(@now(), recipe, @demand_percent))
   }
@@ -120,6 +225,8 @@ fn Bakery.take_orders(edit self) {
 
 // The schedule's tally, but since dusk.
 pub fn Bakery.tonight(self, recipe: Recipe) -> Tally {
+  claim is_balanced(result, count_of(@schedule.batches, recipe))
+
   (total, before) = (@schedule.tally(recipe), @tallies_at_dusk[Int(recipe)])
   Tally {
     ordered: total.ordered - before.ordered,
@@ -136,6 +243,28 @@ pub data Rush { id: Int, moved: Int }
 
 // It's none, and nothing is ordered, if no whole journey can be booked.
 pub fn Bakery.rush(edit self, recipe: Recipe) -> Rush? {
+  claim if result is none { identical(self, old self) }
+  claim @now() == old @now()
+  claim every it: Recipe {
+    is_rebooked(
+      @tonight(it),
+      old @tonight(it),
+      if result is not none and it == recipe { 1 } else { 0 },
+    )
+  }
+
+  // It's booked as what was asked for, to reach an oven within two and a half hours, and it moves
+  // only what's in its way.
+  claim if result is some(order) {
+    @schedule.batches.get(order.id) is some(batch)
+      and batch.recipe == recipe
+      and batch.is_rush
+      and 2 * (batch.step(:bake).from - @now()) <= 5 * clock.hour
+      and every id, other in old @schedule.batches {
+        if can_coexist(batch, other) { @schedule.batches.get(id) == other }
+      }
+  }
+
   batch = try ovens.propose_rush(@schedule, @floor, recipe)
   booked_before = @schedule.batches.size
   id = @schedule.rush(batch) catch refusal { panic("a rush order was refused: {refusal.name}") }
@@ -145,6 +274,8 @@ pub fn Bakery.rush(edit self, recipe: Recipe) -> Rush? {
 
 // The ovens take turns, one to a tick, so that no frame has much planning to do.
 fn Bakery.fill_next_oven(edit self) {
+  claim every it: Recipe { @tonight(it).waiting <= old @tonight(it).waiting }
+
   open = @floor.open_stations(:bake).filter(id => @is_joined_up(@floor.station(id)))
   if open.is_empty() { return }
   oven = open[@now() % open.size]

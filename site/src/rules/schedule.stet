@@ -10,7 +10,7 @@ pub type Refusal = not_ordered | too_late | breaks_recipe | bad_route | clashes
 pub data Tally { ordered: Int = 0, waiting: Int = 0, delivered: Int = 0, missed: Int = 0 }
 
 pub type Schedule {
-  pub readonly now: Int = 0,
+  pub readonly now: Size = 0,
   pub readonly batches: Map<Int, Batch> = Map(),
   pub readonly next_id: Int = 0,
   tallies: [Tally; 6] = [Tally {}; 6],
@@ -28,6 +28,7 @@ pub type Schedule {
     is_balanced(@tallies[Int(recipe)], count_of(@batches, recipe))
   }
   claim every id, _ in @batches { id < @next_id }
+  claim every _, batch in @batches { batch.finish() > @now }
   // These bind any method that's added later, too.
   claim every method { spares_firm_batches(old self, self) }
   claim every method { mixes_only_what_was_booked(old self, self) }
@@ -48,14 +49,14 @@ pub spec fn mixes_only_what_was_booked(before: Schedule, after: Schedule) -> Boo
   }
 }
 
-spec fn is_balanced(tally: Tally, booked: Int) -> Bool {
+pub spec fn is_balanced(tally: Tally, booked: Int) -> Bool {
   tally.ordered == tally.waiting + booked + tally.delivered + tally.missed
     and tally.waiting >= 0
     and tally.delivered >= 0
     and tally.missed >= 0
 }
 
-spec fn count_of(batches: Map<Int, Batch>, recipe: Recipe) -> Int {
+pub spec fn count_of(batches: Map<Int, Batch>, recipe: Recipe) -> Int {
   batches.values().count(batch => batch.recipe == recipe)
 }
 
@@ -64,7 +65,7 @@ spec fn is_bookable(batch: Batch, now: Int) -> Bool {
 }
 
 // Whether only what's waiting or booked has changed, apart from `added` new orders.
-spec fn is_rebooked(after: Tally, before: Tally, added: Int) -> Bool {
+pub spec fn is_rebooked(after: Tally, before: Tally, added: Int) -> Bool {
   after.ordered == before.ordered + added
     and after.delivered == before.delivered
     and after.missed == before.missed
@@ -129,6 +130,8 @@ pub fn Schedule.rush(edit self, batch: Batch) -> Int {
   claim every it: Recipe {
     is_rebooked(@tally(it), old @tally(it), if succeeds and it == batch.recipe { 1 } else { 0 })
   }
+
+  claim every id, other in @batches { other == batch or (old @batches).get(id) == other }
 
   // It moves nothing that isn't in its way.
   claim every id, other in old @batches {
