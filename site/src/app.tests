@@ -3,6 +3,7 @@ import test_tabs { BrowserTab, css, open_tab, wait }
 import ./drawing/trays { trays_of }
 import ./ledger { ledger_of }
 import ./rules/clock
+import ./rules/recipes { Recipe }
 import ./looking {
   color_at, drag, is_cream, is_rubber, look, open_bakery, opening_bakery, tray_color,
 }
@@ -118,6 +119,33 @@ test "the ledger's figures add up to what was ordered" {
   expect tab.texts(css(".total")) == ["5,592 pieces ordered"]
   expect figures.size == 6 and figures[..5].sum() == 5592 and figures.all(figure => figure > 0)
   expect tab.texts(css(".clock")) == ["23:45"]
+}
+
+test "each of the ledger's figures is shown with its own label" {
+  bakery = opening_bakery()
+  var booked = 0, dough = 0, baked = 0, waiting = 0, delivered = 0
+  for _, batch in bakery.schedule.batches {
+    match batch.steps.count(step => step.from <= bakery.now()) {
+      0 => booked += batch.recipe.pieces()
+      1 | 2 => dough += batch.recipe.pieces()
+      else => baked += batch.recipe.pieces()
+    }
+  }
+
+  for recipe in Recipe.all {
+    waiting += bakery.schedule.tally(recipe).waiting * recipe.pieces()
+    delivered += bakery.schedule.tally(recipe).delivered * recipe.pieces()
+  }
+
+  expect Set.of([booked, dough, baked, waiting, delivered]).size == 5
+  expect open_tab("/").texts(css(".ledger li")) == [
+    "{waiting.with_commas()} waiting for an oven",
+    "{booked.with_commas()} booked",
+    "{dough.with_commas()} dough",
+    "{baked.with_commas()} baking or cooling",
+    "{delivered.with_commas()} in the vans",
+    "5,592 pieces ordered",
+  ]
 }
 
 test "the clock runs at the chosen speed, and losing the GPU loses nothing" {

@@ -42,3 +42,12 @@ expect orders_at(0, :sourdough, 100) == 14
 expect orders_at(1, :sourdough, 100) == 0
 expect orders_at(clock.day + last_orders, :croissant, 120) == 19
 expect orders_at(last_orders + interval, :croissant, 100) == 0
+
+test "a night has four rounds of early orders, four of middle ones and three of late ones" {
+  var batches = [0; 6]
+  for time in 0..clock.day {
+    for recipe in Recipe.all { batches[Int(recipe)] += orders_at(time, recipe, 100) }
+  }
+
+  expect batches == [72, 92, 80, 116, 144, 114]
+}
