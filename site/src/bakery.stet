@@ -5,7 +5,7 @@ import ./floor/layout
 import ./floor/station { Station }
 import ./planning/diary { Diary }
 import ./planning/ovens
-import ./rules/batch { Batch, Step, can_coexist }
+import ./rules/batch { Batch, Step, Tray, can_coexist }
 import ./rules/clock
 import ./rules/demand
 import ./rules/recipes { Recipe }
@@ -13,17 +13,13 @@ import ./rules/schedule {
   Schedule, Tally, count_of, is_balanced, is_rebooked, mixes_only_what_was_booked,
   spares_firm_batches,
 }
+import ./rules/thermometers { Thermometers }
 import ./yard { Yard }
 
 const bookings_per_tick = 2
 
 // The diary is written afresh this often, to drop what's past.
 const diary_life = 30 * clock.minute
-
-const room_celsius = 20
-
-// This is a little quicker than a changeover allows for.
-const degrees_per_tick = 4
 
 // After a night on which nothing was missed, orders grow by this many percent of the usual amount.
 const growth = 10
@@ -41,7 +37,7 @@ pub type Bakery {
   pub readonly demand_percent: Size = 100,
   pub readonly recent_bookings: List<Booking> = [],
   diary: Diary = Diary(),
-  thermometers: Map<Int, Int> = Map(),
+  thermometers: Thermometers = Thermometers(),
   tallies_at_dusk: [Tally; 6] = [Tally {}; 6],
 }
   // All that's been ordered tonight is waiting, booked, delivered or missed.
@@ -52,6 +48,8 @@ pub type Bakery {
   claim every _, batch in @schedule.batches {
     batch.is_rush or batch.finish() <= clock.dawn_of(@schedule.now)
   }
+  // Every oven will be at the right heat for each batch that's booked in it.
+  claim @thermometers.are_in_time(@schedule.batches, @schedule.now)
   // The page changes a bakery only by its methods, so these hold whatever a person does.
   claim every method { spares_firm_batches(old @schedule, @schedule) }
   claim every method { mixes_only_what_was_booked(old @schedule, @schedule) }
@@ -117,21 +115,16 @@ pub fn Bakery.tick(edit self) {
   now = @now()
   @recent_bookings.retain(booking => booking.time + recent_ticks > now)
   @fill_next_oven()
-  @heat_ovens()
   @clear_what_is_closed()
 }
 
-// ## Ovens
+pub fn Bakery.celsius(self, oven: Int) -> Int { @thermometers.celsius(oven) }
 
-pub fn Bakery.celsius(self, oven: Int) -> Int { @thermometers.get(oven) else room_celsius }
-
-// Each oven heads for the heat of its next batch, or cools if it has none.
-fn Bakery.heat_ovens(edit self) {
-  for id, station in @floor.stations {
-    if station.stage != :bake { continue }
-    wanted = @diary.next_stay(id, @now())?.heat.celsius else room_celsius
-    change = (wanted - @celsius(id)).clamp(-degrees_per_tick, degrees_per_tick)
-    @thermometers[id] = @celsius(id) + change
+pub proof fn no_tray_bakes_at_the_wrong_heat(bakery: Bakery, tray: Tray) {
+  claim every _, batch in bakery.schedule.batches {
+    if batch.step(:bake).holds(tray, bakery.now()) {
+      bakery.celsius(batch.step(:bake).station) == batch.recipe.heat.celsius
+    }
   }
 }
 
@@ -168,7 +161,7 @@ spec fn is_filled(bakery: Bakery) -> Bool {
   every it: Recipe { bakery.tonight(it).missed == 0 }
 }
 
-// The part of a tick that changes the count of orders.
+// The part of a tick that changes the count of orders, and the ovens' heat.
 fn Bakery.move_clock(edit self) {
   claim @now() == old @now() + 1
   claim every it: Recipe { counts_a_tick(old self, self, it) }
@@ -178,6 +171,7 @@ fn Bakery.move_clock(edit self) {
   }
 
   @schedule.tick()
+  @thermometers.follow(@schedule)
   if clock.since_dusk(@now()) == 0 { @begin_night() }
   if @now() == clock.dawn_of(@now()) { @end_night() }
   @take_orders()
@@ -343,7 +337,6 @@ fn Bakery.clear_what_is_closed(edit self) {
   for id in @floor.stations.keys() {
     if @floor.station(id).is_closed and @diary.next_stay(id, @now()) is none {
       @floor.remove_station(id)
-      _ = @thermometers.swap_remove(id)
     }
   }
 

@@ -29,6 +29,15 @@ fn Bakery.expect_journeys_on_belts(self) {
   }
 }
 
+fn Bakery.expect_ovens_at_heat(self) {
+  for _, batch in @schedule.batches {
+    bake = batch.step(:bake)
+    if bake.from <= @now() < bake.cleared() {
+      expect @celsius(bake.station) == batch.recipe.heat.celsius
+    }
+  }
+}
+
 fn Bakery.total(self, count: fn(Tally) -> Int) -> Int {
   Recipe.all.sum(recipe => count(@tonight(recipe)))
 }
@@ -71,12 +80,7 @@ test "an oven has reached the recipe's heat whenever a tray is in it" {
   var bakery = Bakery()
   for _ in 0..6 * clock.hour {
     bakery.tick()
-    for _, batch in bakery.schedule.batches {
-      bake = batch.step(:bake)
-      if bake.from <= bakery.now() < bake.cleared() {
-        expect bakery.celsius(bake.station) == batch.recipe.heat.celsius
-      }
-    }
+    bakery.expect_ovens_at_heat()
   }
 }
 
@@ -191,7 +195,12 @@ test "a closed oven bakes the dough that's mixed for it, takes no more, and then
   bakery.set_closed(oven, true)
   expect bakery.schedule.batches.filter((_, batch) => batch.step(:bake).station == oven) == mixed
 
-  bakery.run_until((mixed.map((_, batch) => batch.step(:bake).cleared()).max() else 0) - 1)
+  emptied = mixed.map((_, batch) => batch.step(:bake).cleared()).max() else panic("none is mixed")
+  while bakery.now() < emptied - 1 {
+    bakery.tick()
+    bakery.expect_ovens_at_heat()
+  }
+
   expect bakery.floor.stations.has(oven)
   bakery.tick()
   expect not bakery.floor.stations.has(oven) and bakery.floor.tiles[cell(43, 6)].is_bare()
