@@ -206,6 +206,59 @@ test "a closed oven bakes the dough that's mixed for it, takes no more, and then
   expect not bakery.floor.stations.has(oven) and bakery.floor.tiles[cell(43, 6)].is_bare()
 }
 
+// Whether a journey uses a station or a cell that's taped off.
+fn Bakery.crosses_tape(self, batch: Batch) -> Bool {
+  batch.steps.any(step => @floor.stations.get(step.station)?.is_closed == true)
+    or batch.steps.flat_map(step => step.route).any(cell => @floor.tiles[cell].is_closed)
+}
+
+// Expects that a removal has sent back the unmixed standing orders that needed it, and no others.
+fn Bakery.expect_released(self, before: Schedule, is_affected: fn(Batch) -> Bool) {
+  kept = before.batches.filter((_, batch) => before.is_firm(batch) or not is_affected(batch))
+  expect @schedule.batches == kept and kept.size < before.batches.size
+}
+
+test "closing a station moves just the unmixed batches that were to use it" {
+  var bakery = opened()
+  (stage, before) = (Stage.all[each(0..4)], copy bakery.schedule)
+  id = bakery.floor.open_stations(stage)[1]
+  bakery.set_closed(id, true)
+  bakery.expect_released(before, batch => batch.step(stage).station == id)
+}
+
+test "a closed belt carries the dough that's mixed for it, takes no more, and then goes" {
+  var bakery = opened()
+  (cut, before) = (cell(37, 2), copy bakery.schedule)
+  bakery.close_belts([cut])
+  bakery.expect_released(before, batch => batch.step(:bake).route.has(cut))
+  expect bakery.loose_doors.has(LooseDoor { cell: cell(39, 6), is_inlet: true })
+
+  arrivals = bakery.schedule.batches.values().filter_map(
+    batch => batch.step(:bake).route.find(cut).map(at => batch.step(:bake).departure() + at)
+  )
+
+  // It's there until the sixth tray has slid all the way on to the next cell.
+  bakery.run_until((arrivals.max() else panic("none is mixed")) + 6)
+  expect bakery.floor.tiles[cut].is_belt()
+  bakery.tick()
+  expect bakery.floor.tiles[cut].is_bare()
+}
+
+test "a station that's opened again before it goes takes bookings again" {
+  var bakery = opened()
+  (stage, floor) = (Stage.all[each(0..4)], copy bakery.floor)
+  id = floor.open_stations(stage)[1]
+  bakery.set_closed(id, true)
+  bakery.set_closed(id, false)
+  expect bakery.floor == floor
+
+  first_new = bakery.schedule.next_id
+  bakery.run_until(bakery.now() + 30 * clock.minute)
+  expect bakery.schedule.batches.any(
+    (it, batch) => it >= first_new and batch.step(stage).station == id
+  )
+}
+
 // The planner once took most of a minute over this, searching for mixers that weren't there.
 test "with one mixer left, the bakery goes on" {
   set_time_limit(60s)
@@ -219,10 +272,64 @@ test "with one mixer left, the bakery goes on" {
 test "with every oven closed, nothing more is mixed and a rush order is refused" {
   var bakery = opened()
   for oven in bakery.floor.open_stations(:bake) { bakery.set_closed(oven, true) }
+  expect bakery.rush(:baguette) is none
   bakery.run_until(6 * clock.hour)
   ordered = bakery.total(it => it.ordered)
   expect bakery.schedule.batches.size == 0
   expect bakery.rush(:baguette) is none and bakery.total(it => it.ordered) == ordered
+}
+
+// Each tray is on a belt or in a station that's still there.
+fn Bakery.expect_trays_supported(self) {
+  for _, batch in @schedule.batches {
+    if batch.start() > @now() { continue }
+    for step in batch.steps {
+      for tray in 0..recipes.trays_per_batch {
+        if step.cell_under(tray, @now()) is some(cell) { expect @floor.tiles[cell].is_belt() }
+        if step.holds(tray, @now()) { expect @floor.stations.has(step.station) }
+      }
+    }
+  }
+}
+
+fn Bakery.expect_no_bookings_on_tape(self, from_id: Int) {
+  for id in from_id..@schedule.next_id {
+    if @schedule.batches.get(id) is some(batch) { expect not @crosses_tape(batch) }
+  }
+}
+
+// Whatever is taped off is only still there because a firm booking has yet to pass it.
+fn Bakery.expect_tape_is_needed(self) {
+  var stations = Set<Int>(), cells = Set<Int>()
+  for _, batch in @schedule.batches {
+    if not @schedule.is_firm(batch) {
+      expect not @crosses_tape(batch)
+      continue
+    }
+
+    for step in batch.steps {
+      if step.cleared() > @now() { stations.add(step.station) }
+      for i, cell in step.route {
+        if step.departure() + i + recipes.trays_per_batch >= @now() { cells.add(cell) }
+      }
+    }
+  }
+
+  for cell, tile in @floor.tiles {
+    if not tile.is_closed { continue }
+    expect if tile.station is some(id) { stations.has(id) } else { cells.has(cell) }
+  }
+}
+
+// Runs on, and looks at every tick.
+fn Bakery.watch(edit self, ticks: Int) {
+  for _ in 0..ticks {
+    first_new = @schedule.next_id
+    @tick()
+    @expect_no_bookings_on_tape(first_new)
+    @expect_trays_supported()
+    @expect_ovens_at_heat()
+  }
 }
 
 // Does one thing that a person might, anywhere on the floor.
@@ -241,8 +348,8 @@ fn Bakery.meddle(edit self, edit rng: random.Rng) {
       }
     }
     4 => @set_closed(id, not @floor.station(id).is_closed)
-    5 => _ = @rush(Recipe.all[rng.below(6)])
-    else => @run_until(@now() + rng.below(40))
+    5 => if @rush(Recipe.all[rng.below(6)]) is some(order) { @expect_no_bookings_on_tape(order.id) }
+    else => @watch(rng.below(40))
   }
 }
 
@@ -256,6 +363,10 @@ test "whatever is done to the floor, mixed dough keeps its journey and its belts
       (id, it) => it.finish() <= bakery.now() or bakery.schedule.batches.get(id) == it
     )
     bakery.expect_journeys_on_belts()
+    bakery.expect_tape_is_needed()
+
+    // They're in no particular order, since a station that goes changes that of the rest.
+    expect Set.of(bakery.loose_doors) == Set.of(connections.loose_doors(bakery.floor))
 
     // These would panic if a tray were in a station that had been removed.
     _ = trays.trays_of(bakery, F64(bakery.now()) + 0.5)

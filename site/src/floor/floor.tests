@@ -38,3 +38,43 @@ test "a station can't stand on a belt, on another, or with a door off the floor"
   expect floor.add(Station { stage: :bake, left: 9, top: 3 }) is not none
   expect floor.add(Station { stage: :bake, left: 17, top: 3 }) is none
 }
+
+test "a closed cell can't be entered from either side, until a belt is drawn over it again" {
+  var floor = line(cell(5, 5), cell(8, 5))
+  floor.close_belt(cell(6, 5))
+  expect floor.follow(cell(5, 5), :east, :downstream) is none
+  expect floor.follow(cell(7, 5), :west, :upstream) is none
+
+  // The closed cell may be either end of the stroke.
+  start = each(5, 6)
+  floor.lay_belt([cell(start, 5), cell(start + 1, 5)])
+  expect floor == line(cell(5, 5), cell(8, 5))
+}
+
+test "a cell that's cleared leaves no link that leads to it or from it" {
+  var floor = line(cell(5, 5), cell(9, 5)), halves = line(cell(5, 5), cell(6, 5))
+  floor.clear(cell(7, 5))
+  halves.lay_belt([cell(8, 5), cell(9, 5)])
+  expect floor == halves
+}
+
+test "a station that's closed can't be entered, and leaves the floor bare when it goes" {
+  var floor = Floor()
+  id = floor.add(Station { stage: :bake, left: 10, top: 10 }) else panic("no room")
+  floor.set_closed(id, true)
+  expect floor.follow(cell(9, 12), :east, :downstream) is none
+  expect floor.follow(cell(18, 12), :west, :upstream) is none
+  floor.remove_station(id)
+  expect floor.tiles == Floor().tiles and floor.stations.size == 0
+}
+
+test "neither a dock nor the cell outside a door can be closed" {
+  first = layout.first_floor()
+  var floor = copy first
+  for id, station in first.stations {
+    for door in station.doors() { floor.close_belt(door) }
+    if station.stage == :ship { floor.set_closed(id, true) }
+  }
+
+  expect floor == first
+}
