@@ -3,6 +3,7 @@ import ./drawing/steam
 import ./drawing/trays
 import ./floor/grid
 import ./floor/layout { cell }
+import ./ledger
 import ./rules/recipes { Stage }
 
 // The schedule knows nothing of the floor, so this checks that each journey can really be ridden.
@@ -87,10 +88,15 @@ test "an oven has reached the recipe's heat whenever a tray is in it" {
 test "all that's delivered leaves in a van, and no van is overloaded" {
   set_time_limit(120s)
   var bakery = Bakery(), carried = List<Recipe>()
-  for _ in 0..10 * clock.hour {
+  for _ in 0..16 * clock.hour {
+    // The last of these rush orders are baked by day, long after the other vans have gone.
+    if bakery.now() % (2 * clock.hour) == 0 and bakery.now() <= 12 * clock.hour {
+      expect bakery.rush(Recipe.all[bakery.now() / (2 * clock.hour) % 6]) is not none
+    }
+
     bakery.tick()
     for departure in bakery.yard.leaving.filter(it => it.time == bakery.now()) {
-      expect 1 <= departure.van.load.size <= yard.batches_per_van
+      expect 1 <= departure.van.load.size <= 8
       carried.extend(departure.van.load)
     }
   }
@@ -106,7 +112,9 @@ test "a flood of rush orders moves only unmixed batches, and all that was mixed 
   bakery.run_until(3 * clock.hour)
   mixed = bakery.schedule.batches.filter((_, batch) => batch.start() <= bakery.now())
   for i in 0..30 {
+    before = bakery.schedule.batches.keys()
     order = bakery.rush(Recipe.all[i % 6]) else panic("a rush order was refused")
+    expect order.moved == before.count(id => not bakery.schedule.batches.has(id))
     moved += order.moved
   }
 
@@ -134,6 +142,19 @@ test "a rush order is baked before the standing orders that were booked last" {
     < (last else 0)
 }
 
+test "a rush order goes to whichever oven could take it soonest" {
+  bakery = opened()
+  (recipe, open) = (each(Recipe.sourdough, Recipe.swirl), bakery.floor.open_stations(:bake))
+  times = open.filter_map(oven => {
+    var floor = copy bakery.floor
+    for other in open { floor.set_closed(other, other != oven) }
+    ovens.propose_rush(bakery.schedule, floor, recipe)?.step(:bake).from
+  })
+
+  expect times.min() != times.max()
+  expect ovens.propose_rush(bakery.schedule, bakery.floor, recipe)?.step(:bake).from == times.min()
+}
+
 test "a rush order that's taken just before dusk is one of the next night's" {
   set_time_limit(120s)
   var bakery = Bakery { ..Bakery(), demand_percent: 0 }
@@ -141,6 +162,10 @@ test "a rush order that's taken just before dusk is one of the next night's" {
   expect bakery.is_resting()
   _ = bakery.rush(:croissant)
   expect not bakery.is_resting()
+  bakery.run_until(clock.day)
+  expect bakery.tonight(:croissant).ordered
+    == 1 + demand.orders_at(0, :croissant, bakery.demand_percent)
+  expect ledger.ledger_of(bakery).pieces(:dough) == 12
   bakery.run_until(clock.day + 10 * clock.hour)
   tally = bakery.tonight(:croissant)
   expect tally.ordered == tally.delivered + tally.missed
@@ -355,7 +380,14 @@ fn Bakery.meddle(edit self, edit rng: random.Rng) {
 
 test "whatever is done to the floor, mixed dough keeps its journey and its belts" {
   set_time_limit(300s)
-  var rng = random.new(each(0..8)), bakery = opened()
+  seed = each(0..12)
+  var rng = random.new(seed), bakery = opened()
+
+  // The last few go through dawn, or through dusk.
+  if seed >= 8 {
+    bakery.run_until((if seed < 10 { clock.night_length } else { clock.day }) - clock.hour)
+  }
+
   for _ in 0..80 {
     firm = bakery.schedule.batches.filter((_, batch) => bakery.schedule.is_firm(batch))
     bakery.meddle(edit rng)

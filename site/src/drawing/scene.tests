@@ -59,4 +59,9 @@ test "the moving things are drawn where they are, and a closing oven is taped of
   tap_floor(tab, 44.0, 4.5)
   look(tab)
   expect wall.any(x => color_at(tab, x, 4.03).g > 130)
+
+  // A second tap takes the tape off again.
+  tap_floor(tab, 44.0, 4.5)
+  look(tab)
+  expect wall.all(x => color_at(tab, x, 4.03).g < 110)
 }
