@@ -37,37 +37,60 @@ this table, and fails if the code's differs.
 To change its heat, an oven stands empty for a minute for every 10°C.
 
 ## The rules, and what's proved
-These are proved of the schedule, whatever the planner proposes. The planner is only tested: the
-schedule checks each batch that it's offered, and is proved to accept just those that keep the rules.
+These are proved whatever the planner proposes, and after any ticks, rush orders and changes to the
+floor. The proofs cover calls that return, and don't rule out a panic.
 
 - **A batch starts only when every later step is booked.** It's booked whole, before its mixing
-  begins. Each stay and each ride is within the limits in its recipe's table, with no pause between.
-- **Trays that share an oven need the same temperature.**
-- **Two batches never meet** on one cell of belt, or in one slot of a station.
-- **Rush orders never spoil dough that's already mixed.** A batch that's mixed, or is itself a rush
-  order, keeps all of its bookings until it's delivered. A rush order moves only what's in its way.
-- **Every piece is accounted for.** For each recipe, the batches ordered equal those waiting, booked,
-  delivered and missed. A batch that's pushed aside goes back to waiting.
+  begins. Each stay and each ride is within its recipe's limits, with no pause between, and every
+  ride has at least one cell. That the code's limits are those in the table above is tested.
+- **Trays that share an oven need the same temperature,** and the oven's thermometer reads just that
+  for as long as any tray is in it, even if the oven is taped off.
+- **Two trays never meet** on one cell of belt, whether they're of one batch or of two. Two batches
+  never share a slot of a station.
+- **Rush orders never spoil dough that's already mixed,** and nor does a tick or a removal. A batch
+  that's mixed, or is itself a rush order, keeps all of its bookings until it's delivered.
+- **A rush order that's taken** is booked as the recipe that was asked for, reaches an oven within two
+  and a half hours, and moves only what's in its way. One that's refused changes nothing.
+- **Every piece is accounted for.** The ledger's six figures add up to the pieces ordered tonight, and
+  each is just the pieces of the batches that stand there. A batch moves as one: it's dough from the
+  start of its mixing until its first tray is in the oven, and is in the vans once its last tray is.
+  A batch that's pushed aside goes back to waiting. Changing the floor orders, delivers and misses
+  nothing.
+- **Each night is settled.** A standing order that keeps its booking is delivered by dawn. What's
+  waiting then is missed, and nothing is missed at any other time. At dusk the ledger starts again
+  with just the unfinished orders and the new ones, and orders grow by a tenth of the usual amount
+  if, and only if, none was missed.
 
-The schedule knows cells and stations only as numbers, so these are only tested:
-- that each route follows real belts to a station of the right kind, even while the floor is changed
-  at random, and that nothing is removed from under mixed dough;
-- that the planner finds journeys at all, has them in the vans by dawn, and fills most of the orders;
-- that an oven's thermometer has reached the recipe's heat when a tray goes in;
-- that the ledger turns batches into the right number of pieces, and the vans carry them all away;
-- the picture and the page. Tests on a software GPU look for belts, stations, dough, bread, vans,
-  steam, sparks, ripples, dawn and the tools' work, and read the text. It hasn't been run on a real
-  GPU.
+**Checked at run time.** The schedule checks each batch that the planner offers, and is proved to
+accept just those that keep its rules. The bakery panics if one is refused. That this never happens is
+only tested.
+
+**Only tested.** The schedule knows cells and stations only as numbers, and a planner that found
+nothing would keep every rule above. So tests, and no proofs, show:
+- that each route follows real belts to a station of the right kind, and that nothing is removed from
+  under mixed dough, even while the floor is changed at random through night, dawn and dusk;
+- that what's taped off takes no more bookings, moves only the unmixed batches that needed it, goes
+  once the last tray has passed, and can be opened again;
+- that the planner finds journeys at all, and fills most of the orders;
+- that a rush order is taken if an oven comes free at the last moment, and goes to the oven where the
+  planner finds the soonest place. The search skips some times, so it can miss a narrow gap;
+- the size of the standing orders, and the pieces in a batch;
+- that an oven warms and cools by degrees, and stands empty for the whole of a changeover;
+- that the vans carry away all that's delivered, at most eight batches to a van;
+- the picture and the page, including that each of the ledger's figures has the right label. Tests on
+  a software GPU look for belts, stations, dough, bread, vans, steam, sparks, ripples, dawn and the
+  tools' work, and read the text. It hasn't been run on a real GPU.
 
 ## The code
 It's all in site/src.
 
 | | |
 |-|-|
-| rules/ | Recipes, batches and the schedule. promises.stet restates its rules for one tray at one moment. |
+| rules/ | Recipes, batches, the schedule and the ovens' thermometers. promises.stet restates the schedule's rules for one tray at one moment. |
 | floor/ | Belts and stations, and the first layout. |
 | planning/ | Choosing a heat for an oven, and finding a journey around a place in it. |
 | bakery.stet | Runs those together, a tick of twenty seconds at a time. |
+| ledger.stet | Turns the night's batches into the pieces that the page shows. |
 | drawing/ | The shaders. A tray's place is worked out from its bookings alone. |
 | page/ | The canvas, the tools and the cards. |
 

@@ -40,7 +40,7 @@ pub type Bakery {
   thermometers: Thermometers = Thermometers(),
   tallies_at_dusk: [Tally; 6] = [Tally {}; 6],
 }
-  // All that's been ordered tonight is waiting, booked, delivered or missed.
+  // Tonight's count leaves out only orders that were delivered or missed, so it still adds up.
   claim every recipe: Recipe {
     is_settled(@tallies_at_dusk[Int(recipe)], @schedule.tally(recipe))
   }
@@ -53,7 +53,8 @@ pub type Bakery {
   // The page changes a bakery only by its methods, so these hold whatever a person does.
   claim every method { spares_firm_batches(old @schedule, @schedule) }
   claim every method { mixes_only_what_was_booked(old @schedule, @schedule) }
-  // Only time and rush orders change what's been ordered, delivered or missed.
+  // Only time and rush orders change what's been ordered, delivered or missed. `tick` and `rush`
+  // claim just how, and the other exceptions repeat a tick or are parts of one.
   claim every method except [
     run_until,
     tick,
