@@ -202,6 +202,18 @@ test "the spare oven is booked within a few minutes of getting its belts" {
   expect bakery.schedule.batches.any((_, batch) => batch.step(:bake).station == spare)
 }
 
+fn Bakery.has_booking_at(self, oven: Int) -> Bool {
+  @schedule.batches.any((_, batch) => batch.step(:bake).station == oven)
+}
+
+test "an oven still gets work when a mixer that leads nowhere is built at its door" {
+  var bakery = Bakery()
+  oven = bakery.floor.tiles[cell(64, 46)].station else panic("there's no oven")
+  expect bakery.build(Station { stage: :mix, left: 55, top: 45 }) is not none
+  bakery.run_until(10 * clock.minute)
+  expect bakery.has_booking_at(oven)
+}
+
 test "three more ovens by midnight are enough to fill the first night's orders" {
   set_time_limit(120s)
   var bakery = opened()
