@@ -4,6 +4,7 @@ import ./drawing/trays
 import ./floor/grid
 import ./floor/layout { cell }
 import ./ledger
+import ./planning/journey { Planner }
 import ./rules/recipes { Stage }
 
 // The schedule knows nothing of the floor, so this checks that each journey can really be ridden.
@@ -212,6 +213,36 @@ test "an oven still gets work when a mixer that leads nowhere is built at its do
   expect bakery.build(Station { stage: :mix, left: 55, top: 45 }) is not none
   bakery.run_until(10 * clock.minute)
   expect bakery.has_booking_at(oven)
+}
+
+// Whether a loaf could go from a mixer to a van by this oven, if it had the floor to itself.
+fn can_bake(floor: Floor, oven: Int) -> Bool {
+  planner = Planner { floor, diary: Diary(), recipe: :sourdough, now: 0 }
+  _ = planner.journey(oven, 2 * clock.hour) catch _ { return false }
+  true
+}
+
+test "whatever is built around them, the ovens that get work are just those that can bake" {
+  set_time_limit(120s)
+  var rng = random.new(each(0..20)), bakery = Bakery()
+  first_ovens = bakery.floor.open_stations(:bake)
+  for id in first_ovens {
+    if rng.below(3) == 0 { bakery.set_closed(id, true) }
+  }
+
+  // Each neighbor is in line with an oven's doors, and shares one or is a cell short of that.
+  for id in bakery.floor.open_stations(:bake) {
+    (oven, gap) = (bakery.floor.station(id), 1 + rng.below(2))
+    neighbor = Station.centered(Stage.all[rng.below(4)], 0, oven.door_row())
+    for left in [oven.left - gap - neighbor.shape().width, oven.left + oven.shape().width + gap] {
+      _ = bakery.build(Station { ..neighbor, left })
+    }
+  }
+
+  bakery.run_until(10 * clock.minute)
+  for id in bakery.floor.open_stations(:bake) {
+    expect bakery.has_booking_at(id) == can_bake(bakery.floor, id)
+  }
 }
 
 test "three more ovens by midnight are enough to fill the first night's orders" {
