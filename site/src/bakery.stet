@@ -286,7 +286,7 @@ fn Bakery.fill_next_oven(edit self) {
 }
 
 fn Bakery.is_joined_up(self, station: Station) -> Bool {
-  not @loose_doors.any(door => station.doors().has(door.cell))
+  not @loose_doors.any(door => door.belongs_to(station))
 }
 
 fn Bakery.rewrite_diary(edit self) {

@@ -31,7 +31,12 @@ fn belts_serving(floor: Floor, stage: Stage, flow: Flow) -> Set<Int> {
   found
 }
 
-pub data LooseDoor { key cell: Int, is_inlet: Bool }
+// One cell can be outside both a station's outlet and its neighbor's inlet.
+pub data LooseDoor { cell: Int, is_inlet: Bool }
+
+pub fn LooseDoor.belongs_to(self, station: Station) -> Bool {
+  (if @is_inlet { station.inlet() } else { station.outlet() }) == @cell
+}
 
 // The doors that no belt links to the stage before or after.
 pub fn loose_doors(floor: Floor) -> List<LooseDoor> {
