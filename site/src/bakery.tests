@@ -156,6 +156,32 @@ test "a rush order goes to whichever oven could take it soonest" {
   expect ovens.propose_rush(bakery.schedule, bakery.floor, recipe)?.step(:bake).from == times.min()
 }
 
+// The slow way to place a rush order: every oven at every tick, with nothing remembered or skipped.
+fn Bakery.soonest_bake(self, recipe: Recipe) -> Int? {
+  var diary = Diary()
+  for _, batch in @schedule.batches {
+    if batch.is_rush or batch.start() <= @now() { diary.add(batch) }
+  }
+
+  planner = Planner { floor: @floor, diary, recipe, now: @now() }
+  for from in @now()..=@now() + 150 * clock.minute {
+    for oven in @floor.open_stations(:bake) {
+      _ = planner.journey(oven, from) catch _ { continue }
+      return from
+    }
+  }
+
+  none
+}
+
+test "on the first floor, no rush order is refused while there's still a place for it" {
+  set_time_limit(120s)
+  var bakery = Bakery(), taken = 0
+  bakery.run_until(165 * clock.minute)
+  while bakery.rush(Recipe.all[taken % 6]) is not none { taken += 1 }
+  expect bakery.soonest_bake(Recipe.all[taken % 6]) == none
+}
+
 test "a rush order that's taken just before dusk is one of the next night's" {
   set_time_limit(120s)
   var bakery = Bakery { ..Bakery(), demand_percent: 0 }
