@@ -474,3 +474,22 @@ test "whatever is done to the floor, mixed dough keeps its journey and its belts
     _ = steam.puffs_of(bakery, F64(bakery.now()) + 0.5)
   }
 }
+
+test "on any floor, a rush order gets the soonest place, and is refused only if there's none" {
+  set_time_limit(300s)
+  seed = each(0..5)
+  var rng = random.new(seed), bakery = opened()
+  for _ in 0..10 { bakery.meddle(edit rng) }
+
+  // Each kind of station in turn is made scarce, apart from the docks, which can't be closed.
+  for id in bakery.floor.open_stations(Stage.all[seed])[2..] { bakery.set_closed(id, true) }
+  for _ in 0..40 {
+    recipe = Recipe.all[rng.below(6)]
+    soonest = bakery.soonest_bake(recipe)
+    if bakery.rush(recipe) is some(order) {
+      expect bakery.schedule.batches.get(order.id)?.step(:bake).from == soonest
+    } else {
+      expect soonest is none
+    }
+  }
+}
