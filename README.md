@@ -72,8 +72,8 @@ nothing would keep every rule above. So tests, and no proofs, show:
 - that what's taped off takes no more bookings, moves only the unmixed batches that needed it, goes
   once the last tray has passed, and can be opened again;
 - that the planner finds journeys at all, and fills most of the orders;
-- that a rush order is taken if an oven comes free at the last moment, and goes to the oven where the
-  planner finds the soonest place. The search skips some times, so it can miss a narrow gap;
+- that a rush order gets the soonest place in any oven, and is refused only if there's none. Each ride
+  takes the shortest free way to its station, so a place that needs a detour to use up time isn't found;
 - the size of the standing orders, and the pieces in a batch;
 - that an oven warms and cools by degrees, and stands empty for the whole of a changeover;
 - that the vans carry away all that's delivered, at most eight batches to a van;

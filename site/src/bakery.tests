@@ -4,7 +4,7 @@ import ./drawing/trays
 import ./floor/grid
 import ./floor/layout { cell }
 import ./ledger
-import ./planning/journey { Planner }
+import ./planning/journey { DeadEnds, Planner }
 import ./rules/recipes { Stage }
 
 // The schedule knows nothing of the floor, so this checks that each journey can really be ridden.
@@ -166,7 +166,8 @@ fn Bakery.soonest_bake(self, recipe: Recipe) -> Int? {
   planner = Planner { floor: @floor, diary, recipe, now: @now() }
   for from in @now()..=@now() + 150 * clock.minute {
     for oven in @floor.open_stations(:bake) {
-      _ = planner.journey(oven, from) catch _ { continue }
+      var dead_ends = DeadEnds()
+      _ = planner.journey(oven, from, edit dead_ends) catch _ { continue }
       return from
     }
   }
@@ -244,7 +245,8 @@ test "an oven still gets work when a mixer that leads nowhere is built at its do
 // Whether a loaf could go from a mixer to a van by this oven, if it had the floor to itself.
 fn can_bake(floor: Floor, oven: Int) -> Bool {
   planner = Planner { floor, diary: Diary(), recipe: :sourdough, now: 0 }
-  _ = planner.journey(oven, 2 * clock.hour) catch _ { return false }
+  var dead_ends = DeadEnds()
+  _ = planner.journey(oven, 2 * clock.hour, edit dead_ends) catch _ { return false }
   true
 }
 

@@ -35,20 +35,32 @@ pub fn Planner.earliest_bake(self) -> Int { @now + 1 + @least(:mix) + @least(:ri
 // With :no_mixer, a rising room could be reached, but no dough could be got to it.
 pub type Obstacle = no_deck | no_room | no_mixer | no_way_out
 
+// The slow searches that have failed, each as a station and a time. Journeys at nearby times would
+// repeat nearly all of them. They only hold for one recipe, and until something changes.
+pub type DeadEnds { no_dough: Set<(Int, Int)> = Set(), no_way_out: Set<(Int, Int)> = Set() }
+
+pub fn DeadEnds.new() -> DeadEnds { DeadEnds {} }
+
 // A journey that goes into an oven at `from`. It fails unless everything that it needs is free.
-pub fn Planner.journey(self, oven: Int, from: Int) -> Batch {
+pub fn Planner.journey(self, oven: Int, from: Int, edit dead_ends: DeadEnds) -> Batch {
   claim if succeeds {
     result.recipe == @recipe and not result.is_rush and result.step(:bake).from == from
   }
 
   if @deck(oven, from, from + @least(:bake)) is none { fail Obstacle.no_deck }
   if not @reaches_room(oven, from) { fail Obstacle.no_room }
-  approach = @approach(oven, from, :quiet) else @approach(oven, from, :crowded)
+  approach = @approach(oven, from, :quiet, edit dead_ends)
+    else @approach(oven, from, :crowded, edit dead_ends)
   Approach { mix, rise, route } = approach else fail Obstacle.no_mixer
   for to in from + @least(:bake)..=from + @most(:bake) {
     slot = @deck(oven, from, to) else break
+    if dead_ends.no_way_out.has((oven, to)) { continue }
     cooling = @cooling(oven, to, :quiet) else @cooling(oven, to, :crowded)
-    (cool, ship) = cooling else continue
+    (cool, ship) = cooling else {
+      dead_ends.no_way_out.add((oven, to))
+      continue
+    }
+
     bake = Step { route, station: oven, slot, from, to }
     return Batch { recipe: @recipe, steps: [mix, rise, bake, cool, ship] }
   }
@@ -69,14 +81,24 @@ fn Planner.deck(self, oven: Int, from: Int, to: Int) -> Int? {
 }
 
 // The rise is where the slack is. A few more ticks of it can find a gap on the mixers' belts.
-fn Planner.approach(self, oven: Int, baking_from: Int, choice: Choice) -> Approach? {
+fn Planner.approach(
+  self,
+  oven: Int,
+  baking_from: Int,
+  choice: Choice,
+  edit dead_ends: DeadEnds,
+) -> Approach? {
   (try @search_before(oven, :bake, baking_from)).first(@floor, @diary, way => {
     to = baking_from - way.route.size
     for rising in @least(:rise)..=@most(:rise) by (if @is_hasty { 6 } else { 1 }) {
       from = to - rising
       slot = try @free_slot(way.station, from, to)
-      if crowding(:rise, slot) != choice { continue }
-      (mix, route) = @mixing(way.station, from) else continue
+      if crowding(:rise, slot) != choice or dead_ends.no_dough.has((way.station, from)) { continue }
+      (mix, route) = @mixing(way.station, from) else {
+        dead_ends.no_dough.add((way.station, from))
+        continue
+      }
+
       rise = Step { route, station: way.station, slot, from, to }
       return Approach { mix, rise, route: way.route }
     }

@@ -4,7 +4,10 @@ import ../rules/batch { can_coexist }
 import ./lines { one_line, oven }
 
 fn plan(floor: Floor, diary: Diary, recipe: Recipe, from: Int) -> Batch? {
-  Planner { floor, diary, recipe, now: 0 }.journey(oven, from) catch _ { return none }
+  var dead_ends = DeadEnds()
+  Planner { floor, diary, recipe, now: 0 }.journey(oven, from, edit dead_ends) catch _ {
+    return none
+  }
 }
 
 test "a journey is timed backward and forward from its oven" {

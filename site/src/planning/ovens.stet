@@ -6,7 +6,7 @@ import ../rules/demand
 import ../rules/recipes { Heat, Recipe, stay_limits }
 import ../rules/schedule { Schedule }
 import ./diary { Diary }
-import ./journey { Planner }
+import ./journey { DeadEnds, Planner }
 import ../floor/floor { Floor }
 
 // Ovens are booked this far ahead, which is enough for the slowest dough to get to one.
@@ -41,7 +41,7 @@ pub fn propose(schedule: Schedule, floor: Floor, diary: Diary, oven: Int) -> Bat
 }
 
 // Proposes a rush order's batch, for whichever oven can take it soonest. It plans around the firm
-// bookings alone, since the others will make way.
+// bookings alone, since the others will make way. It gets no second chance, so no tick is skipped.
 pub fn propose_rush(schedule: Schedule, floor: Floor, recipe: Recipe) -> Batch? {
   claim if result is some(batch) { batch.recipe == recipe and batch.is_rush }
 
@@ -56,14 +56,16 @@ pub fn propose_rush(schedule: Schedule, floor: Floor, recipe: Recipe) -> Batch? 
   }
 
   planner = Planner { floor, diary, recipe, now: schedule.now }
-  var best: Batch? = none, latest = schedule.now + rush_horizon
-  for oven in floor.open_stations(:bake) {
-    batch = earliest(planner, oven, latest) else continue
-    latest = batch.step(:bake).from - 1
-    best = Batch { ..batch, is_rush: true }
+  open = floor.open_stations(:bake)
+  var dead_ends = DeadEnds()
+  for from in planner.earliest_bake()..=schedule.now + rush_horizon {
+    for oven in open {
+      batch = planner.journey(oven, from, edit dead_ends) catch _ { continue }
+      return Batch { ..batch, is_rush: true }
+    }
   }
 
-  best
+  none
 }
 
 // The time on an oven's deck that the waiting orders of a recipe will take.
@@ -93,11 +95,11 @@ fn earliest(planner: Planner, oven: Int, latest: Int) -> Batch? {
     batch.recipe == planner.recipe and not batch.is_rush and batch.step(:bake).from <= latest
   }
 
-  var from = planner.earliest_bake(), failures = 0, slow_failures = 0
+  var from = planner.earliest_bake(), failures = 0, slow_failures = 0, dead_ends = DeadEnds()
   while from <= latest {
     haste = max(slow_failures - patience, 0)
     attempt = Planner { ..planner, is_hasty: haste > 0 }
-    return attempt.journey(oven, from) catch obstacle {
+    return attempt.journey(oven, from, edit dead_ends) catch obstacle {
       failures = if obstacle == :no_deck { 0 } else { failures + 1 }
       if obstacle == :no_mixer { slow_failures += 1 }
       from += 1 + failures / 4 + (if obstacle == :no_mixer { haste * haste } else { 0 })
