@@ -76,7 +76,8 @@ nothing would keep every rule above. So tests, and no proofs, show:
   takes the shortest free way to its station, so a place that needs a detour to use up time isn't found;
 - the size of the standing orders, and the pieces in a batch;
 - that an oven warms and cools by degrees, and stands empty for the whole of a changeover;
-- that the vans carry away all that's delivered, at most eight batches to a van;
+- that the vans carry away all that's delivered, at most eight batches to a van. Bread that comes
+  between two vans waits under the awning, and the ledger already counts it as in the vans;
 - the picture and the page, including that each of the ledger's figures has the right label. Tests on
   a software GPU look for belts, stations, dough, bread, vans, steam, sparks, ripples, dawn and the
   tools' work, and read the text. It hasn't been run on a real GPU.

@@ -9,7 +9,14 @@ pub const batches_per_van = 8
 pub const driving_ticks = 14
 
 // `number` counts the vans that have used this dock, and `called` is when the last one left it.
-pub data Van { dock: Int, number: Int = 0, load: List<Recipe> = [], called: Int }
+// `stacked` is the bread that's waiting for it under the awning.
+pub data Van {
+  dock: Int,
+  number: Int = 0,
+  load: List<Recipe> = [],
+  stacked: List<Recipe> = [],
+  called: Int,
+}
 
 pub data Departure { van: Van, time: Int }
 
@@ -24,18 +31,27 @@ pub fn Yard.load(edit self, schedule: Schedule) {
   now = schedule.now + 1
   @leaving.retain(departure => now < departure.time + driving_ticks)
   for _, batch in schedule.batches {
-    if batch.finish() == now and edit @waiting.get(batch.step(:ship).station) is some(van) {
-      van.load.push(batch.recipe)
-    }
+    if batch.finish() != now { continue }
+    edit van = @waiting.get(batch.step(:ship).station) else panic("a dock has no van")
+    van.stacked.push(batch.recipe)
   }
 
   is_morning = now >= clock.dawn_of(now)
-  for dock in @waiting.keys() {
-    van = @waiting.get(dock) else continue
-    is_parked = now >= van.called + 2 * driving_ticks
-    if van.load.size >= batches_per_van or (is_morning and is_parked and not van.load.is_empty()) {
-      @leaving.push(Departure { van, time: now })
-      @waiting[dock] = Van { dock, number: van.number + 1, called: now }
+  for dock, edit van in @waiting {
+    if now < van.called + 2 * driving_ticks { continue }
+    while van.load.size < batches_per_van and not van.stacked.is_empty() {
+      van.load.push(van.stacked.remove(0))
+    }
+
+    if van.load.size == batches_per_van or (is_morning and not van.load.is_empty()) {
+      next = Van {
+        dock,
+        number: van.number + 1,
+        stacked: replace(edit van.stacked, []),
+        called: now,
+      }
+
+      @leaving.push(Departure { van: replace(edit van, next), time: now })
     }
   }
 }
