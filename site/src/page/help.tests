@@ -18,6 +18,13 @@ test "keys pick up tools, place rush orders and open the help" {
   expect not tab.is_visible("Rising dough can't be paused")
 }
 
+test "a key that's held down places one rush order" {
+  tab = open_tab("/")
+  tab.key_down("1")
+  for _ in 0..3 { tab.key_repeat("1") }
+  expect tab.texts(css(".total")) == ["5,598 pieces ordered"]
+}
+
 test "on a phone, the bars fit and leave most of the screen to the floor" {
   set_time_limit(2m)
   tab = open_tab("/")
