@@ -25,6 +25,15 @@ test "a key that's held down places one rush order" {
   expect tab.texts(css(".total")) == ["5,598 pieces ordered"]
 }
 
+test "no shortcut does any more for being held down" {
+  keys = commands[each(0..commands.size)].keys
+  tab = open_tab("/")
+  tab.key_down(keys)
+  pressed_once = tab.screen()
+  tab.key_repeat(keys)
+  expect tab.screen() == pressed_once
+}
+
 test "on a phone, the bars fit and leave most of the screen to the floor" {
   set_time_limit(2m)
   tab = open_tab("/")
