@@ -28,6 +28,7 @@ pub fn open() { @is_open = true }
 
 pub fn press(event: KeyEvent) {
   wish = @listener.press(event, commands) else return
+  if event.repeat { return }
   match wish {
     :tool(tool) => tools.pick_up(tool)
     :rush(recipe) => game.rush(recipe)
