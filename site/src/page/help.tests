@@ -45,3 +45,11 @@ test "on a phone, the bars fit and leave most of the screen to the floor" {
 
   expect tab.bounding_box(css("canvas")).height > 450.0
 }
+
+test "on a phone that's on its side, a rush order can be tapped" {
+  set_time_limit(2m)
+  tab = open_tab("/")
+  tab.resize(667, 375)
+  box = tab.bounding_box("Sourdough")
+  expect box.x + box.width <= 667.0
+}
