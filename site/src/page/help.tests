@@ -1,4 +1,4 @@
-import test_tabs { css, open_tab }
+import test_tabs { BoundingBox, css, open_tab }
 
 with test_tabs
 
@@ -52,4 +52,33 @@ test "on a phone that's on its side, a rush order can be tapped" {
   tab.resize(667, 375)
   box = tab.bounding_box("Sourdough")
   expect box.x + box.width <= 667.0
+}
+
+fn is_inside(inner: BoundingBox, outer: BoundingBox) -> Bool {
+  outer.x <= inner.x
+    and outer.y <= inner.y
+    and inner.x + inner.width <= outer.x + outer.width
+    and inner.y + inner.height <= outer.y + outer.height
+}
+
+test "at any size of window, every button of the bars is on the screen, and no figure is cut off" {
+  set_time_limit(5m)
+  tab = open_tab("/")
+
+  // These include both sides of each size at which the style sheet changes the layout.
+  for width in [320, 360, 390, 568, 667, 844, 900, 901, 1260, 1261, 1420, 1421, 1920] {
+    for height in [320, 375, 500, 501, 800] {
+      tab.resize(width, height)
+      window = BoundingBox { x: 0.0, y: 0.0, width: F64(width), height: F64(height) }
+      lost = tab.bounding_boxes(css(".bar button")).filter(box => not is_inside(box, window))
+      expect (width, height, lost) == (width, height, [])
+      expect tab.bounding_box(css("canvas")).height > window.height / 3.0
+
+      // A low window shows the ledger as a bar alone.
+      if height <= 500 { continue }
+      ledger = tab.bounding_box(css(".ledger ul"))
+      cut = tab.bounding_boxes(css(".ledger li")).filter(box => not is_inside(box, ledger))
+      expect (width, height, cut) == (width, height, [])
+    }
+  }
 }
