@@ -24,7 +24,7 @@ html, body { margin: 0; height: 100%; overflow: hidden; }
 .clock { margin: 0; font-size: 1.8rem; font-weight: 600; font-variant-numeric: tabular-nums; }
 
 .ledger { flex: 1; min-width: 0; font-size: 0.8rem; font-variant-numeric: tabular-nums; }
-.ledger ul { display: flex; gap: 0 1.1em; margin: 0.35rem 0 0; padding: 0; list-style: none; white-space: nowrap; overflow: hidden; }
+.ledger ul { display: flex; flex-wrap: wrap; gap: 0 1.1em; margin: 0.35rem 0 0; padding: 0; list-style: none; white-space: nowrap; }
 .ledger li { margin: 0; color: var(--muted-foreground); }
 .ledger b { color: var(--tone, var(--foreground)); }
 .ledger .total { margin-left: auto; }
@@ -102,14 +102,14 @@ footer.bar { position: relative; justify-content: space-between; }
 @media (max-width: 1420px) {
   .bar { column-gap: 0.8rem; }
   .ledger { font-size: 0.7rem; }
-  .ledger ul { flex-wrap: wrap; align-content: start; height: 2.6em; line-height: 1.3; margin-top: 0.2rem; }
+  .ledger ul { align-content: start; min-height: 2.6em; line-height: 1.3; margin-top: 0.2rem; }
 }
 
 @media (max-width: 1260px) {
   .tools span { display: none; }
 }
 
-@media (max-width: 900px) {
+@media (max-width: 960px) {
   .bar { flex-wrap: wrap; gap: 0.3rem 0.5rem; padding: 0.4rem 0.6rem; }
   .bar h1 { font-size: 1rem; }
   .bar hgroup { flex: 1; min-width: 0; }
@@ -128,7 +128,13 @@ footer.bar { position: relative; justify-content: space-between; }
 
 @media (max-height: 500px) {
   .ledger ul, .hint { display: none; }
-  .bar { flex-wrap: nowrap; }
+  header.bar { flex-wrap: nowrap; }
   .ledger { order: 0; flex-basis: 0; }
-  .rush { display: flex; }
+}
+
+@media (max-height: 500px) and (560px <= width <= 960px) {
+  footer.bar { flex-wrap: nowrap; }
+  .tools { flex: 1; width: auto; }
+  .tools button { min-width: 0; padding-inline: 0.3rem; }
+  .rush { flex: 1; width: auto; }
 }

@@ -26,6 +26,7 @@ test "a key that's held down places one rush order" {
 }
 
 test "no shortcut does any more for being held down" {
+  set_time_limit(2m)
   keys = commands[each(0..commands.size)].keys
   tab = open_tab("/")
   tab.key_down(keys)
@@ -66,7 +67,7 @@ test "at any size of window, every button of the bars is on the screen, and no f
   tab = open_tab("/")
 
   // These include both sides of each size at which the style sheet changes the layout.
-  for width in [320, 360, 390, 568, 667, 844, 900, 901, 1260, 1261, 1420, 1421, 1920] {
+  for width in [320, 360, 390, 568, 667, 844, 900, 901, 960, 961, 1260, 1261, 1420, 1421, 1920] {
     for height in [320, 375, 500, 501, 800] {
       tab.resize(width, height)
       window = BoundingBox { x: 0.0, y: 0.0, width: F64(width), height: F64(height) }
