@@ -12,8 +12,10 @@ const height = F64(grid.height) + 3.0
 // In pixels to a cell.
 const closest = 90.0
 
-// Until someone moves it, the camera has no placement of its own, and fits the canvas.
-pub type Camera { canvas_width: F64 = 1.0, canvas_height: F64 = 1.0, moved: Placement? = none }
+// Unless someone has moved it, the camera has no placement of its own, and fits the canvas.
+type Shot = opening | whole | moved(Placement)
+
+pub type Camera { canvas_width: F64 = 1.0, canvas_height: F64 = 1.0, shot: Shot = :opening }
 
 pub fn Camera.new() -> Camera { Camera {} }
 
@@ -21,13 +23,18 @@ pub fn Camera.resize(edit self, canvas_width: F64, canvas_height: F64) {
   (@canvas_width, @canvas_height) = (max(canvas_width, 1.0), max(canvas_height, 1.0))
 }
 
-pub fn Camera.placement(self) -> Placement { @moved else @fitted() }
+pub fn Camera.placement(self) -> Placement {
+  match @shot {
+    // An upright phone would make the whole floor too small to see, so it starts on the ovens.
+    :opening if @canvas_width < @canvas_height => @centered(@canvas_height / height)
+    :opening | :whole => @centered(@farthest())
+    :moved(place) => place
+  }
+}
 
 fn Camera.farthest(self) -> F64 { min(@canvas_width / width, @canvas_height / height) }
 
-// An upright phone would make the whole floor too small to see, so it starts on the ovens.
-fn Camera.fitted(self) -> Placement {
-  scale = if @canvas_width < @canvas_height { @canvas_height / height } else { @farthest() }
+fn Camera.centered(self, scale: F64) -> Placement {
   Placement {
     x: @canvas_width / 2.0 - (left + width / 2.0) * scale,
     y: @canvas_height / 2.0 - (top + height / 2.0) * scale,
@@ -35,25 +42,29 @@ fn Camera.fitted(self) -> Placement {
   }
 }
 
-// The middle of the canvas stays over the bakery, so it can't be lost.
+// The middle of the canvas stays over the bakery, so it can't be lost. A scale of 0 shows it all.
 pub fn Camera.follow(edit self, motion: Motion) {
+  if motion.scale == 0.0 {
+    @shot = :whole
+    return
+  }
+
   var place = @placement()
   place.follow(motion, min_scale: min(@farthest(), closest), max_scale: closest)
   (middle_x, middle_y) = (@canvas_width / 2.0, @canvas_height / 2.0)
   place.x = place.x.clamp(middle_x - (left + width) * place.scale, middle_x - left * place.scale)
   place.y = place.y.clamp(middle_y - (top + height) * place.scale, middle_y - top * place.scale)
-  @moved = place
+  @shot = :moved(place)
 }
 
-// Zooms about the middle of the canvas. A factor of 0 goes back to the first view.
+// Zooms about the middle of the canvas.
 pub fn Camera.zoom(edit self, factor: F64) {
   @follow(Motion { x: @canvas_width / 2.0, y: @canvas_height / 2.0, scale: factor })
-  if factor == 0.0 { @moved = none }
 }
 
 pub fn Camera.can_zoom_in(self) -> Bool { @placement().scale < closest }
 
-pub fn Camera.is_moved(self) -> Bool { @moved is not none }
+pub fn Camera.can_zoom_out(self) -> Bool { @placement() != @centered(@farthest()) }
 
 pub fn Camera.point_under(self, x: F64, y: F64) -> Vec2 {
   (across, down) = @placement().point_under(x, y)

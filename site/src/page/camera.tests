@@ -22,11 +22,11 @@ test "on any canvas, zooming all the way out shows the whole floor" (
 ) {
   var camera = Camera()
   camera.resize(200.0 + F64(size.0) * 10.0, 100.0 + F64(size.1) * 10.0)
-  expect camera.sees_whole_floor() or camera.is_moved()
+  expect camera.sees_whole_floor() or camera.can_zoom_out()
   for (dx, dy, zooms_in) in drags {
     scale = if zooms_in { 2.0 } else { 0.5 }
     camera.follow(Motion { x: 0.0, y: 0.0, dx: F64(dx), dy: F64(dy), scale })
-    expect camera.sees_whole_floor() or camera.is_moved()
+    expect camera.sees_whole_floor() or camera.can_zoom_out()
   }
 
   // The button does the first of these, and the 0 key does the second.

@@ -122,7 +122,7 @@ pub view Stage() {
     <Card/>
     <buttons.Buttons
       can_zoom_in={@camera.can_zoom_in()}
-      can_zoom_out={@camera.is_moved()}
+      can_zoom_out={@camera.can_zoom_out()}
       on.zoom={@camera.zoom(value)}
     />
     if @has_gpu == false {
