@@ -46,3 +46,18 @@ test "an oven is previewed, built with its belts, and removed" {
   look(tab)
   expect color_at(tab, 51.5, 48.5).r > 180 and color_at(tab, 50.5, 44.5).r > 180
 }
+
+test "a belt that's drawn against one that's taped off isn't dropped in silence" {
+  set_time_limit(10m)
+  tab = open_bakery()
+  wait(500ms)
+  tab.click("Remove")
+  drag(tab, (40.5, 2.5), (48.5, 2.5))
+  tab.click("Belt")
+  drag(tab, (44.5, 0.5), (48.5, 0.5))
+  expect tab.count(css(".toast")) == 0
+  drag(tab, (48.5, 2.5), (40.5, 2.5))
+  expect tab.is_visible(
+    "Part of that wasn't laid, since a belt runs the other way. Remove that one, and draw again once it's gone."
+  )
+}
