@@ -41,6 +41,8 @@ pub fn Floor.follow(self, cell: Int, direction: Direction, flow: Flow) -> Int? {
 // Lays a belt along neighboring cells. It stops at a station's wall and goes on beyond it, and a
 // stretch that already runs the other way is left as it is.
 pub fn Floor.lay_belt(edit self, cells: [Int]) {
+  claim every i in 1..cells.size { not @lacks_belt(cells[i - 1], cells[i]) }
+
   for i in 1..cells.size {
     (from, to) = (cells[i - 1], cells[i])
     direction = grid.direction_between(from, to) else continue
@@ -48,6 +50,16 @@ pub fn Floor.lay_belt(edit self, cells: [Int]) {
     if (@tiles[from].entries & direction.bit) != 0 { continue }
     @link(from, to, direction)
   }
+}
+
+// Whether a belt could run from one cell to the other, and doesn't.
+spec fn Floor.lacks_belt(self, from: Int, to: Int) -> Bool {
+  grid.direction_between(from, to) is some(direction)
+    and @tiles.get(from) is some(start)
+    and @tiles.get(to) is some(end)
+    and start.station is none
+    and end.station is none
+    and (start.exits & direction.bit) == 0
 }
 
 fn Floor.link(edit self, from: Int, to: Int, direction: Direction) {
