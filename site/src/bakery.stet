@@ -296,9 +296,11 @@ fn Bakery.rewrite_diary(edit self) {
 
 // ## Changing the floor
 
-pub fn Bakery.lay_belt(edit self, cells: [Int]) {
-  @floor.lay_belt(cells)
+// It's false if part of the belt was left out, because another runs the other way.
+pub fn Bakery.lay_belt(edit self, cells: [Int]) -> ignorable Bool {
+  is_whole = @floor.lay_belt(cells)
   @loose_doors = connections.loose_doors(@floor)
+  is_whole
 }
 
 // Adds a station and joins it to the belts nearby. It's none if there's no room.

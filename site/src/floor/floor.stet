@@ -39,17 +39,29 @@ pub fn Floor.follow(self, cell: Int, direction: Direction, flow: Flow) -> Int? {
 }
 
 // Lays a belt along neighboring cells. It stops at a station's wall and goes on beyond it, and a
-// stretch that already runs the other way is left as it is.
-pub fn Floor.lay_belt(edit self, cells: [Int]) {
-  claim every i in 1..cells.size { not @lacks_belt(cells[i - 1], cells[i]) }
+// stretch that already runs the other way is left as it is. It's false if there's such a stretch.
+pub fn Floor.lay_belt(edit self, cells: [Int]) -> ignorable Bool {
+  claim if result {
+    every i in 1..cells.size { not @lacks_belt(cells[i - 1], cells[i]) }
+  }
 
+  var is_whole = true
   for i in 1..cells.size {
+    invariant if is_whole {
+      every done in 1..i { not @lacks_belt(cells[done - 1], cells[done]) }
+    }
+
     (from, to) = (cells[i - 1], cells[i])
     direction = grid.direction_between(from, to) else continue
     if @tiles[from].station is not none or @tiles[to].station is not none { continue }
-    if (@tiles[from].entries & direction.bit) != 0 { continue }
-    @link(from, to, direction)
+    if (@tiles[from].entries & direction.bit) != 0 {
+      is_whole = false
+    } else {
+      @link(from, to, direction)
+    }
   }
+
+  is_whole
 }
 
 // Whether a belt could run from one cell to the other, and doesn't.
@@ -63,6 +75,13 @@ spec fn Floor.lacks_belt(self, from: Int, to: Int) -> Bool {
 }
 
 fn Floor.link(edit self, from: Int, to: Int, direction: Direction) {
+  claim @tiles.size == old @tiles.size and (@tiles[from].exits & direction.bit) != 0
+  claim every cell, tile in old @tiles {
+    @tiles[cell].station == tile.station and every it: Direction {
+      (tile.exits & it.bit) == 0 or (@tiles[cell].exits & it.bit) != 0
+    }
+  }
+
   @tiles[from].exits |= direction.bit
   @tiles[to].entries |= opposite(direction).bit
   @tiles[from].is_closed = false

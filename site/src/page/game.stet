@@ -71,7 +71,15 @@ pub fn rush(recipe: Recipe) {
   )
 }
 
-pub fn lay_belt(cells: [Int]) { @bakery.lay_belt(cells) }
+pub fn lay_belt(cells: [Int]) {
+  if not @bakery.lay_belt(cells) {
+    toasts.show(
+      "Part of that wasn't laid, since a belt runs the other way. Remove that one, and draw again once it's gone.",
+      kind: :warning,
+      duration: 8s,
+    )
+  }
+}
 
 pub fn build(station: Station) -> Bool { @bakery.build(station) is not none }
 
