@@ -239,7 +239,7 @@ pub data Rush { id: Int, moved: Int }
 // It's none, and nothing is ordered, if no whole journey can be booked.
 pub fn Bakery.rush(edit self, recipe: Recipe) -> Rush? {
   claim if result is none { identical(self, old self) }
-  claim @now() == old @now()
+  claim @now() == old @now() and @demand_percent == old @demand_percent
   claim every it: Recipe {
     is_rebooked(
       @tonight(it),

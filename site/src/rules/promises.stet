@@ -2,7 +2,7 @@
 // harms that must never happen, so they'd catch a rule that was stated wrongly.
 import ./batch { Tray }
 import ./recipes { Stage, longest_ride, stay_limits }
-import ./schedule { Schedule }
+import ./schedule { Schedule, spares_firm_batches }
 
 pub proof fn one_heat_in_an_oven(schedule: Schedule, time: Size, first: Tray, second: Tray) {
   claim every _, a in schedule.batches {
@@ -87,6 +87,23 @@ pub proof fn nothing_spoils(schedule: Schedule, stage: Stage) {
     if stage != :mix {
       spec between = batch.step(stage).from - batch.steps[Int(stage) - 1].to
       0 <= between <= longest_ride(batch.recipe.family, stage)
+    }
+  }
+}
+
+// The schedule's rules go by a batch's `start` and `finish`. This ties them to its trays: once one
+// has been in any station, the batch keeps its bookings for as long as any is in a station.
+pub proof fn no_tray_outlives_its_booking(
+  before: Schedule,
+  after: Schedule,
+  first: Tray,
+  second: Tray,
+) {
+  require spares_firm_batches(before, after)
+  claim every id, batch in before.batches {
+    if batch.steps.any(step => step.holds(first, before.now))
+        and batch.steps.any(step => step.holds(second, after.now)) {
+      after.batches.get(id) == batch
     }
   }
 }
