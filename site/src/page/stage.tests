@@ -1,4 +1,6 @@
-import test_tabs { BrowserTab, css, open_tab }
+import test_tabs { BrowserTab, css, open_tab, wait }
+import ../looking { drag, open_bakery }
+import ./tools { Tool }
 
 with test_tabs
 
@@ -22,4 +24,51 @@ test "the spare oven can be given a belt with the keyboard alone" {
   walk(tab, (61, 22), (61, 26))
   tab.press("enter")
   expect tab.texts(css(".door")) == ["Needs a belt out"]
+}
+
+// It's a tap if the two are the same.
+data Gesture { from: (Int, Int), to: (Int, Int) }
+
+fn tap_on(x: Int, y: Int) -> Gesture { Gesture { from: (x, y), to: (x, y) } }
+
+// Each of these changes what the page says.
+fn gestures_for(tool: Tool) -> List<Gesture> {
+  match tool {
+    :look => [tap_on(40, 4), tap_on(19, 16)]
+    :belt => [Gesture { from: (68, 26), to: (70, 30) }]
+    :oven | :mixer => [tap_on(80, 49)]
+    :room | :spiral => [tap_on(19, 16)]
+    :erase => [tap_on(64, 26), tap_on(37, 12), Gesture { from: (38, 0), to: (38, 4) }]
+  }
+}
+
+fn said_by(tab: BrowserTab) -> List<Text> { tab.texts(css(".ledger li, .door, .subject, .toast")) }
+
+test "every tool does the same by the keyboard as by the pointer" {
+  set_time_limit(10m)
+  (by_pointer, by_keys) = (open_bakery(), open_tab("/", browser: "another"))
+  by_pointer.click("Pause")
+  wait(500ms)
+
+  var at = middle
+  for tool in Tool.all {
+    by_pointer.click(tool.label)
+    by_keys.press(tool.shortcut)
+    for gesture in gestures_for(tool) {
+      Gesture { from, to } = gesture
+      before = said_by(by_pointer)
+      drag(by_pointer, (F64(from.0) + 0.5, F64(from.1) + 0.5), (F64(to.0) + 0.5, F64(to.1) + 0.5))
+      expect said_by(by_pointer) != before
+
+      walk(by_keys, at, from)
+      by_keys.press("enter")
+      if by_keys.has_text(css(".hint"), "Enter again") {
+        walk(by_keys, from, to)
+        by_keys.press("enter")
+      }
+
+      at = to
+      expect said_by(by_keys) == said_by(by_pointer)
+    }
+  }
 }
