@@ -19,6 +19,8 @@ as dawn comes. A night lasts about seven minutes, and the page opens a third of 
   can't reach an oven within two and a half hours is refused.
 - **Fill the night's orders.** The first floor falls a little short, and what has no booking at dawn
   is missed. After a night with nothing missed, the orders grow. A reload starts over.
+- **Use the keyboard.** A tool's key puts the focus on the floor. The arrows then move a cursor, which
+  the view follows, and Enter uses the tool, once at each end of a belt. Press ? for the other keys.
 
 ## The recipes
 A batch is a train of 6 trays. Times are in minutes, and a tick is 20 seconds, in which a tray rides

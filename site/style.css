@@ -85,7 +85,8 @@ footer.bar { position: relative; justify-content: space-between; }
 }
 .tools button[aria-pressed="true"] { color: #211613; background: #f0b250; }
 
-.stage canvas { cursor: grab; outline: none; }
+.stage canvas { cursor: grab; }
+.stage canvas:focus-visible { outline: 2px solid #37d6ff; outline-offset: -2px; }
 .stage canvas.working { cursor: crosshair; }
 .door {
   position: absolute; padding: 0.1em 0.5em; border-radius: 0.4em; white-space: nowrap; pointer-events: none;

@@ -13,6 +13,10 @@ pub fn cell_under(point: Vec2) -> Int? {
   grid.cell_at(point.x.floor().to_int_clamped(), point.y.floor().to_int_clamped())
 }
 
+pub fn nearest_cell(point: Vec2) -> Int {
+  point.y.floor().to_int_clamped(0, grid.height - 1) * grid.width + point.x.floor().to_int_clamped(0, grid.width - 1)
+}
+
 pub fn size_of(station: Station) -> Vec2 {
   vec2(F32(station.shape().width), F32(station.shape().height))
 }

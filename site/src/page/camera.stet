@@ -62,6 +62,18 @@ pub fn Camera.zoom(edit self, factor: F64) {
   @follow(Motion { x: @canvas_width / 2.0, y: @canvas_height / 2.0, scale: factor })
 }
 
+// Moves just far enough to show a point and the cells round it.
+pub fn Camera.bring_into_view(edit self, point: Vec2) {
+  place = @placement()
+  margin = min(1.5 * place.scale, min(@canvas_width, @canvas_height) / 2.0)
+  (x, y) = (place.x + F64(point.x) * place.scale, place.y + F64(point.y) * place.scale)
+  dx = x.clamp(margin, @canvas_width - margin) - x
+  dy = y.clamp(margin, @canvas_height - margin) - y
+  if dx != 0.0 or dy != 0.0 { @follow(Motion { x, y, dx, dy }) }
+}
+
+pub fn Camera.middle(self) -> Vec2 { @point_under(@canvas_width / 2.0, @canvas_height / 2.0) }
+
 pub fn Camera.can_zoom_in(self) -> Bool { @placement().scale < closest }
 
 pub fn Camera.can_zoom_out(self) -> Bool { @placement() != @centered(@farthest()) }

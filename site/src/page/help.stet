@@ -30,7 +30,10 @@ pub fn press(event: KeyEvent) {
   wish = @listener.press(event, commands) else return
   if event.repeat { return }
   match wish {
-    :tool(tool) => tools.pick_up(tool)
+    :tool(tool) => {
+      tools.pick_up(tool)
+      Window.focus("floor")
+    }
     :rush(recipe) => game.rush(recipe)
     :pause => game.set_speed(if game.speed == :paused { :normal } else { :paused })
     :help => open()
@@ -51,6 +54,10 @@ pub view Help() {
       "draw belts round the busy stretches. Fill every order, and the next night brings more."
     </p>
     <p>"A rush order, in pink, can push aside any standing order that hasn't been mixed yet."</p>
+    <p>
+      "With a keyboard, press a tool's key, move with the arrows, and press Enter. A belt takes an "
+      "Enter at each end. Zoom with + and -."
+    </p>
     <shortcuts.Sheet commands={commands}/>
     <footer>
       <button class="primary" on.click={@is_open = false}>"Back to the floor"</button>

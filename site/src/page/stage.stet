@@ -1,4 +1,4 @@
-// The canvas: it draws a frame whenever the browser wants one, and passes on what the pointer does.
+// The canvas: it draws a frame whenever the browser wants one, and passes on the pointer and keys.
 import browser
 import gpu
 import graphics
@@ -7,6 +7,7 @@ import extra/gestures
 import extra/zoomable/buttons
 import ../drawing/overlay { Overlay }
 import ../drawing/scene
+import ../floor/grid { Direction }
 import ./cards { Card }
 import ./camera { Camera }
 import ./game
@@ -94,17 +95,42 @@ fn cancel(event: PointerEvent) {
   tools.cancel()
 }
 
+// ## The keyboard
+// The arrows and Enter work the tool, and the camera follows. The keys +, - and 0 zoom.
+
+const cells_with_shift = 5
+
+table arrow_of(name: Str) -> Direction? {
+  "ArrowRight" => :east
+  "ArrowDown"  => :south
+  "ArrowLeft"  => :west
+  "ArrowUp"    => :north
+  else         => none
+}
+
 fn steer(event: KeyEvent) {
   canvas = @screen else return
-  motion = gestures.key(event, F64(canvas.client_width), F64(canvas.client_height)) else return
+  if event.ctrl or event.alt or event.meta { return }
+  if arrow_of(event.key) is some(direction) {
+    tools.move_cursor(direction, if event.shift { cells_with_shift } else { 1 }, @camera.middle())
+  } else if event.key is "Enter" | " " {
+    if not event.repeat { tools.use_at_cursor(@camera.middle()) }
+  } else if event.key == "Escape" {
+    tools.let_go()
+  } else {
+    motion = gestures.key(event, F64(canvas.client_width), F64(canvas.client_height)) else return
+    @camera.follow(motion)
+  }
+
   event.prevent_default()
-  @camera.follow(motion)
+  if tools.cursor() is some(point) { @camera.bring_into_view(point) }
 }
 
 pub view Stage() {
   <div class="stage">
     <canvas
-      role="img"
+      id="floor"
+      role="application"
       aria-label="A bakery from above. Trays ride belts from mixers through rising rooms, ovens and cooling spirals to vans."
       on.mount={@screen = element}
       tabindex="0"

@@ -1,5 +1,5 @@
 import test_tabs { BrowserTab, css, open_tab, wait }
-import ../looking { drag, open_bakery }
+import ../looking { color_at, drag, is_marker, look, open_bakery }
 import ./tools { Tool }
 
 with test_tabs
@@ -36,7 +36,8 @@ fn gestures_for(tool: Tool) -> List<Gesture> {
   match tool {
     :look => [tap_on(40, 4), tap_on(19, 16)]
     :belt => [Gesture { from: (68, 26), to: (70, 30) }]
-    :oven | :mixer => [tap_on(80, 49)]
+    :oven => [tap_on(80, 49)]
+    :mixer => [tap_on(55, 26)]
     :room | :spiral => [tap_on(19, 16)]
     :erase => [tap_on(64, 26), tap_on(37, 12), Gesture { from: (38, 0), to: (38, 4) }]
   }
@@ -71,4 +72,35 @@ test "every tool does the same by the keyboard as by the pointer" {
       expect said_by(by_keys) == said_by(by_pointer)
     }
   }
+}
+
+test "Escape lets go of a belt, and an Enter that's held down doesn't end one" {
+  set_time_limit(2m)
+  tab = open_tab("/")
+  tab.press("b")
+  walk(tab, middle, (61, 22))
+  tab.key_down("enter")
+  walk(tab, (61, 22), (61, 26))
+  tab.key_repeat("enter")
+  tab.key_up("enter")
+  tab.press("escape")
+  tab.press("enter")
+  expect tab.texts(css(".door")) == ["Needs a belt in", "Needs a belt out"]
+}
+
+test "the cursor is drawn, and the view follows it as far as the wall" {
+  set_time_limit(10m)
+  tab = open_bakery()
+  wait(500ms)
+  tab.press("l")
+  tab.press("enter")
+  look(tab)
+  expect [53.9, 54.0, 55.0, 55.1].any(x => is_marker(color_at(tab, x, 26.5)))
+
+  tab.click("Zoom in")
+  mixers = css(".sign", text: "Mixers")
+  expect tab.bounding_box(mixers).x < 0.0
+  tab.press("l")
+  walk(tab, middle, (-20, 26))
+  expect 0.0 < tab.bounding_box(mixers).x < 200.0
 }

@@ -27,7 +27,7 @@ pub view Toolbar() {
         </button>
       }
     </div>
-    <p class="hint" role="status">{tools.hint_for(tools.tool)}</p>
+    <p class="hint" role="status">{tools.hint()}</p>
     <div class="rush" role="group" aria-label="Rush orders">
       <span><Icon name={icons.zap}/>"Rush"</span>
       for recipe in Recipe.all {

@@ -1,9 +1,9 @@
 // The tool that's in hand, and what it does with a tap or a drag on the floor.
-import shading { Vec2 }
+import shading { Vec2, vec2 }
 import widgets/toasts
 import ../drawing/overlay { Overlay, subject_at }
-import ../drawing/places { cell_under }
-import ../floor/grid
+import ../drawing/places { cell_under, middle_of, nearest_cell }
+import ../floor/grid { Direction }
 import ../floor/strokes
 import ../rules/recipes { Stage }
 import ./game
@@ -18,7 +18,7 @@ pub table Tool | label: Str | shortcut: Str | builds: Stage? {
   erase        | "Remove"   | "x"           | none
 }
 
-pub table hint_for(tool: Tool) -> Str {
+table hint_for(tool: Tool) -> Str {
   :look   => "Tap a tray to see its bookings. Drag to move, and scroll or pinch to zoom."
   :belt   => "Drag the way that the trays should go. Belts join wherever they cross."
   :oven   => "Tap bare floor to add an oven. It joins itself to belts nearby."
@@ -34,22 +34,36 @@ pub var tool = Tool.look
 var hovered: Int? = none
 var anchor: Int? = none
 
+// Whether it was the keyboard that last moved `hovered`.
+var is_using_keys = false
+
+pub fn hint() -> Str {
+  if not @is_using_keys {
+    hint_for(@tool)
+  } else if is_dragging() {
+    "Go to the other end and press Enter again, or press Escape to let go."
+  } else {
+    "Arrows move, and go faster with Shift. Enter uses the tool."
+  }
+}
+
 pub fn pick_up(chosen: Tool) { (@tool, @anchor) = (chosen, none) }
 
 // Whether a drag is the tool's, and not the camera's.
 pub fn is_dragging() -> Bool { @anchor is not none }
 
 pub fn press(point: Vec2) {
-  @hovered = cell_under(point)
+  (@hovered, @is_using_keys) = (cell_under(point), false)
   if @tool is :belt | :erase { @anchor = @hovered }
 }
 
 // A drag that leaves the floor stays at the last cell that it was on.
 pub fn move(point: Vec2) {
+  @is_using_keys = false
   if cell_under(point) is not none or not is_dragging() { @hovered = cell_under(point) }
 }
 
-pub fn cancel() { (@anchor, @hovered) = (none, none) }
+pub fn cancel() { (@anchor, @hovered, @is_using_keys) = (none, none, false) }
 
 pub fn finish_drag() {
   cells = dragged_cells()
@@ -104,5 +118,34 @@ pub fn preview(edit shown: Overlay) {
       if is_dragging() { dragged_cells() } else { [cell] },
       is_removal: @tool == :erase,
     )
+  } else if @is_using_keys {
+    shown.mark_cursor(cell)
   }
 }
+
+// ## The keyboard
+// The arrows move a cursor from cell to cell, in place of the pointer.
+
+pub fn cursor() -> Vec2? { if @is_using_keys { @hovered.map(middle_of) } else { none } }
+
+// The cursor goes on from where it or the pointer is, or else from `home`.
+pub fn move_cursor(direction: Direction, cells: Int, home: Vec2) {
+  from = @hovered.map(middle_of) else home
+  @hovered = nearest_cell(from + vec2(F32(direction.dx), F32(direction.dy)) * F32(cells))
+  @is_using_keys = true
+}
+
+// A drag takes one call at each end. If the cursor isn't showing yet, this only shows it.
+pub fn use_at_cursor(home: Vec2) {
+  point = cursor() else return move_cursor(:east, 0, home)
+  is_on_station = game.bakery.floor.tiles[nearest_cell(point)].station is not none
+  if is_dragging() {
+    finish_drag()
+  } else if @tool == :belt or (@tool == :erase and not is_on_station) {
+    @anchor = @hovered
+  } else {
+    tap(point)
+  }
+}
+
+pub fn let_go() { @anchor = none }
