@@ -1,4 +1,6 @@
+import random
 import test_tabs { BrowserTab, css, open_tab }
+import ./tools { Tool }
 
 with test_tabs
 
@@ -14,4 +16,35 @@ test "a station that's been added is still there after a reload" {
   add_mixer(tab)
   tab.reload()
   expect tab.count(css(".door")) == 3
+}
+
+// Where the labels of the loose doors are, which depends on all the belts and stations. Only six
+// are shown, so with that many they may be any six.
+fn loose_doors(tab: BrowserTab) -> Set<Text>? {
+  labels = tab.bounding_boxes(css(".door"))
+  if labels.size == 6 { none } else { Set.of(labels.map(box => "{box.x} {box.y}")) }
+}
+
+test "whichever tool was used last, a reload leaves the floor as it was" {
+  set_time_limit(5m)
+  tab = open_tab("/")
+  var rng = random.new(1), changes = 0
+  for turn in 0..4 * Tool.all.size {
+    before = loose_doors(tab)
+    tab.press(Tool.all[turn % Tool.all.size].shortcut)
+    for _ in 0..2 {
+      for _ in 0..5 {
+        tab.press(["", "shift+"][rng.below(2)] + ["left", "right", "up", "down"][rng.below(4)])
+      }
+
+      tab.press("enter")
+    }
+
+    after = loose_doors(tab)
+    if after != before { changes += 1 }
+    tab.reload()
+    expect loose_doors(tab) == after
+  }
+
+  expect changes >= 2
 }
