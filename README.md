@@ -4,7 +4,7 @@ A vast bakery at night, seen from above and drawn by WebGPU. Trays of loaves, bu
 belts through mixers, rising rooms, ovens and cooling spirals to the vans. Rising dough can't be
 paused, so the scheduler starts from a free deck in an oven at the right heat, works backward to a
 mixer, and books every stretch of belt before any flour is wet. The floor ripples from cream to brown
-as dawn comes. A night lasts about seven minutes, and the page opens a third of the way into one.
+as dawn comes. A night lasts about seven minutes, and a first visit opens a third of the way into one.
 
     stet run     # serves it at http://127.0.0.1:8080, for a browser that has WebGPU
     stet prove   # proves the claims
@@ -18,7 +18,10 @@ as dawn comes. A night lasts about seven minutes, and the page opens a third of 
 - **Tap in rush orders.** They're pink, and push aside standing orders that aren't mixed yet. One that
   can't reach an oven within two and a half hours is refused.
 - **Fill the night's orders.** The first floor falls a little short, and what has no booking at dawn
-  is missed. After a night with nothing missed, the orders grow. A reload starts over.
+  is missed. After a night with nothing missed, the orders grow.
+- **Come back to your floor.** It's saved in the browser, and opens at dusk on night 1. The clock, the
+  dough and the orders aren't saved. Tabs share the floor, so a change in one starts the others' night
+  again. Start over, in the help, brings back the first floor.
 - **Use the keyboard.** A tool's key puts the focus on the floor. The arrows then move a cursor, which
   the view follows, and Enter uses the tool, once at each end of a belt. Press ? for the other keys.
 

@@ -1,4 +1,5 @@
 // The page: a bar with the clock and the ledger, the floor, and a bar of tools.
+import widgets/dialog
 import widgets/toasts
 import widgets/tooltips
 import ./page/header { Header }
@@ -12,6 +13,7 @@ view Page() {
     <Stage/>
     <Toolbar/>
     <Help/>
+    <dialog.ConfirmDialog/>
     <tooltips.Tooltips/>
     <toasts.ToastList/>
   </main>

@@ -76,8 +76,9 @@ spec fn is_settled(earlier: Tally, total: Tally) -> Bool {
     and 0 <= earlier.missed <= total.missed
 }
 
-pub fn Bakery.new() -> Bakery {
-  floor = layout.first_floor()
+pub fn Bakery.new() -> Bakery { Bakery.on_floor(layout.first_floor()) }
+
+pub fn Bakery.on_floor(floor: Floor) -> Bakery {
   var bakery = Bakery {
     floor,
     loose_doors: connections.loose_doors(floor),

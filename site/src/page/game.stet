@@ -1,7 +1,11 @@
-// The bakery that the page shows, and the clock that runs it.
+// The bakery that the page shows, the clock that runs it, and its saved floor.
+import json { Json }
+import storage
 import widgets/toasts
 import ../bakery { Bakery }
 import ../drawing/overlay { Subject }
+import ../floor/layout
+import ../floor/plan { Plan, plan_of }
 import ../floor/station { Station }
 import ../ledger { ledger_of }
 import ../rules/clock
@@ -12,7 +16,7 @@ const ticks_per_second = 4.0
 // Nothing happens by day, so that goes by in about twelve seconds.
 const resting_ticks_per_second = 220.0
 
-// The page opens a little before midnight, when the floor is already full.
+// A first visit opens a little before midnight, when the floor is already full.
 const opening_time = 2 * clock.hour + 45 * clock.minute
 
 pub table Speed | label: Str            | factor: Int {
@@ -22,6 +26,12 @@ pub table Speed | label: Str            | factor: Int {
   racing        | "Ten times as fast"   | 10
 }
 
+// There's no plan until the first floor has been changed.
+data Saved { plan: Plan? = none }
+Saved is Json
+
+live saved = storage.slot("floor", Saved {}, area: :unsent, on.outside_change: follow_other_tab())
+
 pub var bakery = opened()
 pub var speed = Speed.normal
 pub var chosen: Subject? = none
@@ -30,10 +40,33 @@ pub var seconds_since_chosen = 0.0
 // How far it is from one tick to the next.
 var fraction = 0.0
 
+// A saved floor opens at dusk, since planning hours of work on a poor one would stall the page.
 fn opened() -> Bakery {
+  if @saved.value.plan is some(kept) { return Bakery.on_floor(kept.built()) }
   var first = Bakery()
   first.run_until(opening_time)
   first
+}
+
+fn reopen() { (@bakery, @chosen, @fraction) = (opened(), none, 0.0) }
+
+// A tab that kept its own floor would undo the other's work at its next save.
+fn follow_other_tab() {
+  reopen()
+  toasts.show("The floor was changed in another tab, so the night has begun again.", duration: 4s)
+}
+
+pub fn start_over() {
+  @saved.set(Saved {})
+  reopen()
+}
+
+fn after_changing_floor() {
+  forget_what_has_gone()
+  latest = plan_of(@bakery.floor)
+  if latest != (@saved.value.plan else plan_of(layout.first_floor())) {
+    @saved.set(Saved { plan: latest })
+  }
 }
 
 pub fn time() -> F64 { F64(@bakery.now()) + @fraction }
@@ -79,18 +112,24 @@ pub fn lay_belt(cells: [Int]) {
       duration: 8s,
     )
   }
+
+  after_changing_floor()
 }
 
-pub fn build(station: Station) -> Bool { @bakery.build(station) is not none }
+pub fn build(station: Station) -> Bool {
+  id = @bakery.build(station)
+  after_changing_floor()
+  id is not none
+}
 
 pub fn close_belts(cells: [Int]) {
   @bakery.close_belts(cells)
-  forget_what_has_gone()
+  after_changing_floor()
 }
 
 pub fn set_closed(station: Int, is_closed: Bool) {
   @bakery.set_closed(station, is_closed)
-  forget_what_has_gone()
+  after_changing_floor()
 }
 
 pub fn advance(seconds: F64) {

@@ -1,5 +1,5 @@
 import random
-import test_tabs { BrowserTab, css, open_tab }
+import test_tabs { BrowserTab, css, open_tab, wait }
 import ./tools { Tool }
 
 with test_tabs
@@ -47,4 +47,43 @@ test "whichever tool was used last, a reload leaves the floor as it was" {
   }
 
   expect changes >= 2
+}
+
+test "two tabs build on each other's belts and removals" {
+  set_time_limit(2m)
+  (first, second) = (open_tab("/"), open_tab("/"))
+  add_mixer(first)
+  wait(1s)
+
+  // This belt goes from the spare oven to the one that takes bread away.
+  for key in [
+    "b", "shift+right", "shift+right", "enter", "shift+right", "right", "shift+down", "up", "enter",
+  ] {
+    second.press(key)
+  }
+
+  wait(1s)
+  expect first.texts(css(".door")) == ["Needs a belt out", "Needs a belt in"]
+
+  for key in ["x", "enter"] { first.press(key) }
+  wait(1s)
+  expect second.texts(css(".door")) == ["Needs a belt in"]
+
+  for key in ["x", "up", "enter", "enter"] { second.press(key) }
+  wait(1s)
+  expect first.texts(css(".door")) == ["Needs a belt in", "Needs a belt out"]
+}
+
+test "a saved floor opens at dusk, until the person agrees to start over" {
+  set_time_limit(2m)
+  tab = open_tab("/")
+  add_mixer(tab)
+  for label in ["Help", "Start over", "Cancel"] { tab.click(label) }
+  tab.reload()
+  expect tab.count(css(".door")) == 3 and tab.texts(css(".clock")) == ["21:00"]
+
+  for label in ["Help", "Start over", "Go back to the first floor"] { tab.click(label) }
+  expect tab.count(css(".door")) == 2
+  tab.reload()
+  expect tab.count(css(".door")) == 2 and tab.texts(css(".clock")) == ["23:45"]
 }

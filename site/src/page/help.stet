@@ -40,6 +40,19 @@ pub fn press(event: KeyEvent) {
   }
 }
 
+action ask_to_start_over() {
+  skip if running
+
+  @is_open = false
+  is_sure = await dialog.confirm(
+    "Start over?",
+    detail: "All your changes to the floor will be lost.",
+    accept: "Go back to the first floor",
+    is_destructive: true,
+  )
+  if is_sure { game.start_over() }
+}
+
 pub view Help() {
   if not @is_open { return }
   <dialog.Dialog class="help" aria-label="How the bakery works" on.close={@is_open = false}>
@@ -60,7 +73,8 @@ pub view Help() {
     </p>
     <shortcuts.Sheet commands={commands}/>
     <footer>
-      <button class="primary" on.click={@is_open = false}>"Back to the floor"</button>
+      <button on.click={ask_to_start_over()}>"Start over"</button>
+      <button class="primary" autofocus on.click={@is_open = false}>"Back to the floor"</button>
     </footer>
   </dialog.Dialog>
 }
