@@ -126,7 +126,9 @@ pub fn preview(edit shown: Overlay) {
 // ## The keyboard
 // The arrows move a cursor from cell to cell, in place of the pointer.
 
-pub fn cursor() -> Vec2? { if @is_using_keys { @hovered.map(middle_of) } else { none } }
+pub fn cursor() -> Vec2? {
+  if @is_using_keys { @hovered.map(middle_of) } else { none }
+}
 
 // The cursor goes on from where it or the pointer is, or else from `home`.
 pub fn move_cursor(direction: Direction, cells: Int, home: Vec2) {

@@ -61,3 +61,21 @@ test "a belt that's drawn against one that's taped off isn't dropped in silence"
     "Part of that wasn't laid, since a belt runs the other way. Remove that one, and draw again once it's gone."
   )
 }
+
+test "with three more ovens, the word at dawn is that none was missed" {
+  set_time_limit(10m)
+  tab = open_bakery()
+  tab.click("Pause")
+  wait(500ms)
+  tab.click("Belt")
+  drag(tab, (61.5, 22.5), (61.5, 26.5))
+  drag(tab, (70.5, 26.5), (70.5, 30.5))
+  tab.click("Oven")
+  for y in [26.5, 46.5] { tap_floor(tab, 55.5, y) }
+
+  tab.click("Ten times as fast")
+  wait(29s)
+  expect tab.is_visible(
+    "Dawn. 10,632 pieces are on their way, and none was missed. Tomorrow's orders will be larger."
+  )
+}
