@@ -12,7 +12,8 @@ as dawn comes. A night lasts about seven minutes, and a first visit opens a thir
 
 ## What you can do
 - **Look.** Drag and zoom. Tap a tray for its ticket and its route, or a station for its bookings.
-- **Draw belts,** the way that the trays should go. One cold oven is waiting for its two.
+- **Draw belts,** the way that the trays should go. One cold oven is waiting for its two. A stretch
+  that runs against another belt isn't laid, even if that one is taped off, and the page says so.
 - **Add ovens,** rising rooms, spirals and mixers, or remove them. A new one joins itself to belts
   nearby. What you remove is taped off, and stays until the dough that's counting on it has passed.
 - **Tap in rush orders.** They're pink, and push aside standing orders that aren't mixed yet. One that
@@ -53,14 +54,14 @@ floor. The proofs cover calls that return, and don't rule out a panic.
 - **Two trays never meet** on one cell of belt, whether they're of one batch or of two. Two batches
   never share a slot of a station.
 - **Rush orders never spoil dough that's already mixed,** and nor does a tick or a removal. A batch
-  that's mixed, or is itself a rush order, keeps all of its bookings until it's delivered.
+  that's mixed, or is itself a rush order, keeps all of its bookings until its last tray is delivered.
 - **A rush order that's taken** is booked as the recipe that was asked for, reaches an oven within two
   and a half hours, and moves only what's in its way. One that's refused changes nothing.
 - **Every piece is accounted for.** The ledger's six figures add up to the pieces ordered tonight, and
   each is just the pieces of the batches that stand there. A batch moves as one: it's dough from the
-  start of its mixing until its first tray is in the oven, and is in the vans once its last tray is.
-  A batch that's pushed aside goes back to waiting. Changing the floor orders, delivers and misses
-  nothing.
+  start of its mixing until its first tray is in the oven, and is in the vans once its last tray is
+  through a dock. A batch that's pushed aside goes back to waiting. Changing the floor orders,
+  delivers and misses nothing.
 - **Each night is settled.** A standing order that keeps its booking is delivered by dawn. What's
   waiting then is missed, and nothing is missed at any other time. At dusk the ledger starts again
   with just the unfinished orders and the new ones, and orders grow by a tenth of the usual amount
@@ -79,6 +80,8 @@ nothing would keep every rule above. So tests, and no proofs, show:
 - that the planner finds journeys at all, and fills most of the orders;
 - that a rush order gets the soonest place in any oven, and is refused only if there's none. Each ride
   takes the shortest free way to its station, so a place that needs a detour to use up time isn't found;
+- that a saved floor is read back as it was, less what was taped off;
+- that each tool does the same by the keyboard as by the pointer;
 - the size of the standing orders, and the pieces in a batch;
 - that an oven warms and cools by degrees, and stands empty for the whole of a changeover;
 - that the vans carry away all that's delivered, at most eight batches to a van. Bread that comes
@@ -87,13 +90,21 @@ nothing would keep every rule above. So tests, and no proofs, show:
   a software GPU look for belts, stations, dough, bread, vans, steam, sparks, ripples, dawn and the
   tools' work, and read the text. It hasn't been run on a real GPU.
 
+## Questions for the owner
+- **Should a reload keep the night too?** Only the floor is saved, so the night's number, the grown
+  orders and any rush orders are lost. Keeping them means saving the whole schedule.
+- **Should a rush order spare the standing orders where it can?** It takes the soonest place, however
+  many unmixed batches that moves. The first sourdough moves 8 and the second 19, and late at night
+  those may be missed. It could instead take the place that moves fewest, and come later.
+- **Should the planner try detours?** It would place a few more orders, and take longer to search.
+
 ## The code
 It's all in site/src.
 
 | | |
 |-|-|
 | rules/ | Recipes, batches, the schedule and the ovens' thermometers. promises.stet restates the schedule's rules for one tray at one moment. |
-| floor/ | Belts and stations, and the first layout. |
+| floor/ | Belts and stations, the first layout, and the plan that's saved. |
 | planning/ | Choosing a heat for an oven, and finding a journey around a place in it. |
 | bakery.stet | Runs those together, a tick of twenty seconds at a time. |
 | ledger.stet | Turns the night's batches into the pieces that the page shows. |
