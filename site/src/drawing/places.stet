@@ -14,7 +14,8 @@ pub fn cell_under(point: Vec2) -> Int? {
 }
 
 pub fn nearest_cell(point: Vec2) -> Int {
-  point.y.floor().to_int_clamped(0, grid.height - 1) * grid.width + point.x.floor().to_int_clamped(0, grid.width - 1)
+  point.y.floor().to_int_clamped(0, grid.height - 1) * grid.width
+    + point.x.floor().to_int_clamped(0, grid.width - 1)
 }
 
 pub fn size_of(station: Station) -> Vec2 {
