@@ -83,3 +83,11 @@ test "at any size of window, every button of the bars is on the screen, and no f
     }
   }
 }
+
+test "on a phone, the help opens at its top" {
+  set_time_limit(2m)
+  tab = open_tab("/")
+  tab.resize(390, 700)
+  tab.click("Help")
+  expect tab.bounding_box(css(".help h2")).y > 0.0
+}
