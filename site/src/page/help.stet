@@ -56,7 +56,7 @@ action ask_to_start_over() {
 pub view Help() {
   if not @is_open { return }
   <dialog.Dialog class="help" aria-label="How the bakery works" on.close={@is_open = false}>
-    <h2>"Rising dough can't be paused"</h2>
+    <h2 tabindex="-1" autofocus>"Rising dough can't be paused"</h2>
     <p>
       "So nothing is mixed here until its whole journey is booked. The scheduler starts from a free "
       "deck in an oven at the right heat, and works backward to a rising room and a mixer. Each "
@@ -74,7 +74,7 @@ pub view Help() {
     <shortcuts.Sheet commands={commands}/>
     <footer>
       <button on.click={ask_to_start_over()}>"Start over"</button>
-      <button class="primary" autofocus on.click={@is_open = false}>"Back to the floor"</button>
+      <button class="primary" on.click={@is_open = false}>"Back to the floor"</button>
     </footer>
   </dialog.Dialog>
 }
