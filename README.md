@@ -16,13 +16,20 @@ as dawn comes. A night lasts about seven minutes, and a first visit opens a thir
   that runs against another belt isn't laid, even if that one is taped off, and the page says so.
 - **Add ovens,** rising rooms, spirals and mixers, or remove them. A new one joins itself to belts
   nearby. What you remove is taped off, and stays until the dough that's counting on it has passed.
-- **Tap in rush orders.** They're pink, and push aside standing orders that aren't mixed yet. One that
-  can't reach an oven within two and a half hours is refused.
+- **Tap in rush orders.** They're pink, and push aside standing orders that aren't mixed yet. Each
+  takes the soonest place, however many batches that moves. One that can't reach an oven within two
+  and a half hours is refused.
 - **Fill the night's orders.** The first floor falls a little short, and what has no booking at dawn
   is missed. After a night with nothing missed, the orders grow.
-- **Come back to your floor.** It's saved in the browser, and opens at dusk on night 1. The clock, the
-  dough and the orders aren't saved. Tabs share the floor, so a change in one starts the others' night
-  again. Start over, in the help, brings back the first floor.
+- **Come back to your floor and your nights.** The browser saves the floor, the night's number and the
+  size of the orders, but not the clock, the dough or rush orders. A reload opens at 21:00: on the same
+  night before 06:00, and on the next from then on. Until there's been a dawn or a change to the floor,
+  it opens as a first visit does. A floor that was saved with no night opens on night 1.
+- **Open several tabs.** A dawn in one doesn't disturb another. The later night is kept, with its own
+  size of orders, and on the same night the larger orders are. A change to the floor restarts the other
+  tabs at 21:00 on the night that's kept.
+- **Start over,** in the help. It brings back the first floor, night 1 and the usual orders, in every
+  tab. Nothing else goes back to an earlier night.
 - **Use the keyboard.** A tool's key puts the focus on the floor. The arrows then move a cursor, which
   the view follows, and Enter uses the tool, once at each end of a belt. Press ? for the other keys.
 
@@ -72,14 +79,16 @@ accept just those that keep its rules. The bakery panics if one is refused. That
 only tested.
 
 **Only tested.** The schedule knows cells and stations only as numbers, and a planner that found
-nothing would keep every rule above. So tests, and no proofs, show:
+nothing would keep every rule above. The owner has decided that tests are enough for the routes,
+removals and vans. So tests, and no proofs, show:
 - that each route follows real belts to a station of the right kind, and that nothing is removed from
   under mixed dough, even while the floor is changed at random through night, dawn and dusk;
 - that what's taped off takes no more bookings, moves only the unmixed batches that needed it, goes
   once the last tray has passed, and can be opened again;
 - that the planner finds journeys at all, and fills most of the orders;
 - that a rush order gets the soonest place in any oven, and is refused only if there's none. Each ride
-  takes the shortest free way to its station, so a place that needs a detour to use up time isn't found;
+  takes the shortest free way to its station, and the planner needn't try detours, so a place that
+  needs one to use up time isn't found;
 - that a saved floor is read back as it was, less what was taped off;
 - that each tool does the same by the keyboard as by the pointer;
 - the size of the standing orders, and the pieces in a batch;
@@ -89,14 +98,6 @@ nothing would keep every rule above. So tests, and no proofs, show:
 - the picture and the page, including that each of the ledger's figures has the right label. Tests on
   a software GPU look for belts, stations, dough, bread, vans, steam, sparks, ripples, dawn and the
   tools' work, and read the text. It hasn't been run on a real GPU.
-
-## Questions for the owner
-- **Should a reload keep the night too?** Only the floor is saved, so the night's number, the grown
-  orders and any rush orders are lost. Keeping them means saving the whole schedule.
-- **Should a rush order spare the standing orders where it can?** It takes the soonest place, however
-  many unmixed batches that moves. The first sourdough moves 8 and the second 19, and late at night
-  those may be missed. It could instead take the place that moves fewest, and come later.
-- **Should the planner try detours?** It would place a few more orders, and take longer to search.
 
 ## The code
 It's all in site/src.
