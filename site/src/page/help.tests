@@ -91,3 +91,22 @@ test "on a phone, the help opens at its top" {
   tab.click("Help")
   expect tab.bounding_box(css(".help h2")).y > 0.0
 }
+
+const zoom_buttons = ["Zoom in", "Zoom out", "Show all"]
+
+test "on an upright phone, the hint leaves the zoom buttons in view with each tool in hand" {
+  set_time_limit(2m)
+  tab = open_tab("/")
+  for (width, height) in [(390, 800), (320, 640)] {
+    tab.resize(width, height)
+    window = BoundingBox { x: 0.0, y: 0.0, width: F64(width), height: F64(height) }
+    for tool in Tool.all {
+      tab.click(tool.label)
+      hint = tab.bounding_box(css(".hint"))
+      expect tab.is_visible(css(".hint")) and is_inside(hint, window)
+      for button in zoom_buttons.map(label => tab.bounding_box(label)) {
+        expect is_inside(button, window) and not button.overlaps(hint)
+      }
+    }
+  }
+}
