@@ -1,4 +1,4 @@
-import test_tabs { BoundingBox, css, open_tab }
+import test_tabs { BoundingBox, css, open_blank_tab, open_tab, wait }
 
 with test_tabs
 
@@ -62,13 +62,16 @@ fn is_inside(inner: BoundingBox, outer: BoundingBox) -> Bool {
     and inner.y + inner.height <= outer.y + outer.height
 }
 
+// These include both sides of each size at which the style sheet changes the layout.
+const widths = [320, 360, 390, 568, 667, 844, 900, 901, 960, 961, 1260, 1261, 1420, 1421, 1920]
+const heights = [320, 375, 500, 501, 800]
+
 test "at any size of window, every button of the bars is on the screen, and no figure is cut off" {
   set_time_limit(5m)
   tab = open_tab("/")
 
-  // These include both sides of each size at which the style sheet changes the layout.
-  for width in [320, 360, 390, 568, 667, 844, 900, 901, 960, 961, 1260, 1261, 1420, 1421, 1920] {
-    for height in [320, 375, 500, 501, 800] {
+  for width in widths {
+    for height in heights {
       tab.resize(width, height)
       window = BoundingBox { x: 0.0, y: 0.0, width: F64(width), height: F64(height) }
       lost = tab.bounding_boxes(css(".bar button")).filter(box => not is_inside(box, window))
@@ -109,4 +112,47 @@ test "on an upright phone, the hint leaves the zoom buttons in view with each to
       }
     }
   }
+}
+
+test "at any size of window, nothing covers the zoom buttons, and every hint can be read" {
+  set_time_limit(10m)
+
+  // The bars are taller on a touch screen.
+  tab = open_blank_tab()
+  if each(false, true) { tab.add_touch_screen() }
+  tab.visit("/")
+
+  // A rush order brings up a toast and a card.
+  tab.press("1")
+  wait(500ms)
+
+  // Each of these keys changes the hint, and the last two bring the keyboard's own.
+  var floors = Map<(Int, Int), BoundingBox>()
+  for key in Tool.all.map(tool => tool.shortcut) + ["up", "enter"] {
+    if key == "up" { tab.press("b") }
+    tab.press(key)
+    for width in widths {
+      for height in heights {
+        tab.resize(width, height)
+        floor = tab.bounding_box(css("canvas"))
+        covers = tab.bounding_boxes(css(".hint, .toast, .bar"))
+        buttons = tab.bounding_boxes(css(".zoomable-buttons button"))
+        in_view =
+          buttons.count(it => is_inside(it, floor) and not covers.any(box => box.overlaps(it)))
+        expect (key, width, height, in_view) == (key, width, height, 3)
+
+        // A hint that moved the floor would do so under a finger that's drawing on it.
+        expect floors.get_or_insert((width, height), floor) == floor
+
+        // A low window has no hint.
+        if height <= 500 { continue }
+        window = BoundingBox { x: 0.0, y: 0.0, width: F64(width), height: F64(height) }
+        hint = tab.bounding_box(css(".hint"))
+        expect is_inside(hint, window) and not tab.overflows_horizontally(css(".hint"))
+        expect not tab.bounding_boxes(css(".toast, .bar button")).any(box => box.overlaps(hint))
+      }
+    }
+  }
+
+  expect tab.count(css(".toast")) == 1 and tab.has_text(css(".hint"), "Enter again")
 }
