@@ -120,11 +120,20 @@ footer.bar { position: relative; justify-content: space-between; }
   .ledger { order: 1; flex-basis: 100%; }
   .tools, .rush { width: 100%; }
   .tools button { flex: 1; }
-  .hint { font-size: 0.7rem; }
   .rush { display: grid; grid-template-columns: auto repeat(3, 1fr); }
   .rush > span { grid-row: span 2; }
   .rush button { padding-inline: 0.2rem; font-size: 0.75rem; }
-  .toasts { --toasts-inset: auto 1rem 11rem auto; }
+  .toasts { --toasts-inset: auto 1rem 11.5rem auto; }
+}
+
+/* There's no room for the hint beside the zoom buttons, so it gets a row of the bar. That's always two
+   lines high, so that the floor doesn't move when the hint changes. */
+@media (max-width: 960px) and (height > 500px) {
+  .hint {
+    position: static; translate: none; order: -1; display: grid; align-items: center;
+    width: 100%; min-height: 2.4em; padding: 0; font-size: 0.7rem;
+  }
+  .toasts { --toasts-inset: auto 1rem 13.5rem auto; }
 }
 
 @media (max-height: 500px) {
