@@ -1,6 +1,12 @@
+import json
+import random
 import test_tabs { BoundingBox, BrowserTab, css, wait }
-import ../floor/layout { cell }
+import ../floor/connections
+import ../floor/layout { cell, first_floor }
+import ../floor/plan { plan_of }
+import ../floor/station { Station }
 import ../looking { open_bakery }
+import ../rules/recipes { Stage }
 
 with test_tabs
 
@@ -38,4 +44,55 @@ test "a mixer west of the cold oven leaves all three loose doors in view" {
   labels = tab.bounding_boxes(css(".door"))
   expect not labels.is_empty()
   expect_uncovered(labels, rings_at(tab, [cell(58, 26), cell(61, 26), cell(70, 26)]))
+}
+
+test "on any floor and at any zoom, each label is beside a loose door, and covers no label or ring" {
+  set_time_limit(10m)
+  tab = open_bakery()
+  tab.click("Pause")
+  var rng = random.new(1), labels_seen = 0
+  for turn in 0..12 {
+    // The first floor comes first. Some later ones have far more loose doors than labels.
+    var floor = first_floor()
+    for _ in 0..turn / 4 {
+      floor.remove_station(floor.stations.keys()[rng.below(floor.stations.size)])
+    }
+
+    for _ in 0..turn / 6 * 40 { floor.close_belt(rng.below(grid.cell_count)) }
+    for _ in 0..turn * 60 {
+      _ = floor.add(
+        Station.centered(Stage.all[rng.below(4)], rng.below(grid.width), rng.below(grid.height))
+      )
+    }
+
+    tab.store(:unsent, "floor", "\{\"plan\":{json.encode(plan_of(floor))}}")
+    doors = connections.loose_doors(plan_of(floor).built())
+    tab.resize(320 + rng.below(1200), 600)
+    wait(500ms)
+    tab.press_in(css("canvas"), "0")
+    loop {
+      (labels, texts) = (tab.bounding_boxes(css(".door")), tab.texts(css(".door")))
+      rings = rings_at(tab, doors.map(door => door.cell))
+      expect_uncovered(labels, rings)
+      for i, label in labels {
+        is_inlet = texts[i] == "Needs a belt in"
+        expect any at, ring in rings {
+          doors[at].is_inlet == is_inlet and is_beside(label, ring, is_inlet)
+        }
+      }
+
+      labels_seen += labels.size
+      if tab.is_disabled("Zoom in") { break }
+      tab.click("Zoom in")
+    }
+  }
+
+  expect labels_seen > 200
+}
+
+fn is_beside(label: BoundingBox, ring: BoundingBox, is_west: Bool) -> Bool {
+  gap = if is_west { ring.x - label.x - label.width } else { label.x - ring.x - ring.width }
+  gap < 20.0
+    and gap > 0.0
+    and (label.y + label.height / 2.0 - ring.y - ring.height / 2.0).abs() < 1.0
 }
