@@ -14,6 +14,9 @@ as dawn comes. A night lasts about seven minutes, and a first visit opens a thir
 - **Look.** Drag and zoom. Tap a tray for its ticket and its route, or a station for its bookings.
 - **Draw belts,** the way that the trays should go. One cold oven is waiting for its two. A stretch
   that runs against another belt isn't laid, even if that one is taped off, and the page says so.
+- **Find the loose doors.** A door that needs a belt has a green ring, and up to six have a label
+  beside that. At any zoom, no label covers another, or the ring of a loose door. Where there's no room
+  for a label it's left out, since the ring still marks its door.
 - **Add ovens,** rising rooms, spirals and mixers, or remove them. A new one joins itself to belts
   nearby. What you remove is taped off, and stays until the dough that's counting on it has passed.
 - **Tap in rush orders.** They're pink, and push aside standing orders that aren't mixed yet. Each

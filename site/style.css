@@ -88,12 +88,12 @@ footer.bar { position: relative; justify-content: space-between; }
 .stage canvas { cursor: grab; }
 .stage canvas:focus-visible { outline: 2px solid #37d6ff; outline-offset: -2px; }
 .stage canvas.working { cursor: crosshair; }
+
+/* labels.stet gives these their size in pixels, so the text's is in pixels too. */
 .door {
-  position: absolute; padding: 0.1em 0.5em; border-radius: 0.4em; white-space: nowrap; pointer-events: none;
-  font-size: 0.72rem; font-weight: 600; color: #0c2a1b; background: #6ff0b0; box-shadow: 0 1px 4px #0008;
+  position: absolute; display: grid; place-content: center; border-radius: 0.4em; white-space: nowrap; pointer-events: none;
+  font-size: 11.5px; font-weight: 600; color: #0c2a1b; background: #6ff0b0; box-shadow: 0 1px 4px #0008;
 }
-.door.inlet { translate: calc(-100% - 0.8rem) -50%; }
-.door.outlet { translate: 0.8rem -50%; }
 
 .help { width: min(38rem, 100% - 2rem); max-width: none; }
 .help p { color: inherit; }

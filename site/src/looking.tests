@@ -74,3 +74,15 @@ pub fn tap_floor(tab: BrowserTab, x: F64, y: F64) {
 
 // The blue that marks whatever has been chosen.
 pub fn is_marker(color: TestColor) -> Bool { color.b > color.r + 50 and color.b > 170 }
+
+// Reads the doors' labels at the closest zoom, where there's most room for them.
+pub fn close_up<T: Owned>(tab: BrowserTab, read_labels: fn() -> T) -> T {
+  if tab.is_enabled("Show all") { tab.click("Show all") }
+  while tab.is_enabled("Zoom in") { tab.click("Zoom in") }
+  found = read_labels()
+  tab.click("Show all")
+  tab.focus(css("canvas"))
+  found
+}
+
+pub fn door_labels(tab: BrowserTab) -> List<Text> { close_up(tab, () => tab.texts(css(".door"))) }

@@ -25,8 +25,11 @@ pub data Overlay {
 const allowed = srgb(0x2fe08a)
 const refused = srgb(0xff2f45)
 
+pub const cell_ring_radius: F32 = 0.55
+
 fn cell_halo(cell: Int, color: Rgb) -> Halo {
-  Halo { center: places.middle_of(cell), half_size: vec2(0.55, 0.55), rounding: 0.55, color }
+  radius = cell_ring_radius
+  Halo { center: places.middle_of(cell), half_size: vec2(radius, radius), rounding: radius, color }
 }
 
 pub fn Overlay.propose_belt(edit self, cells: [Int], is_removal: Bool = false) {

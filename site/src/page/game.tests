@@ -1,13 +1,14 @@
 import random
 import test_tabs { BrowserTab, css, open_tab, wait }
+import ../looking { close_up, door_labels }
 import ./tools { Tool }
 
 with test_tabs
 
 // A mixer in the middle of the floor is far from any room, so it adds a third loose door.
 fn add_mixer(tab: BrowserTab) {
-  for key in ["m", "right", "enter"] { tab.press(key) }
-  expect tab.count(css(".door")) == 3
+  for key in ["m", "left", "enter"] { tab.press(key) }
+  expect door_labels(tab).size == 3
 }
 
 test "a station that's been added is still there after a reload" {
@@ -15,22 +16,21 @@ test "a station that's been added is still there after a reload" {
   tab = open_tab("/")
   add_mixer(tab)
   tab.reload()
-  expect tab.count(css(".door")) == 3
+  expect door_labels(tab).size == 3
 }
 
 // Where the labels of the loose doors are, which depends on all the belts and stations. Only six
 // are shown, so with that many they may be any six.
 fn loose_doors(tab: BrowserTab) -> Set<Text>? {
-  labels = tab.bounding_boxes(css(".door"))
+  labels = close_up(tab, () => tab.bounding_boxes(css(".door")))
   if labels.size == 6 { none } else { Set.of(labels.map(box => "{box.x} {box.y}")) }
 }
 
 test "whichever tool was used last, a reload leaves the floor as it was" {
-  set_time_limit(5m)
+  set_time_limit(10m)
   tab = open_tab("/")
-  var rng = random.new(1), changes = 0
+  var rng = random.new(1), changes = 0, before = loose_doors(tab)
   for turn in 0..4 * Tool.all.size {
-    before = loose_doors(tab)
     tab.press(Tool.all[turn % Tool.all.size].shortcut)
     for _ in 0..2 {
       for _ in 0..5 {
@@ -44,6 +44,7 @@ test "whichever tool was used last, a reload leaves the floor as it was" {
     if after != before { changes += 1 }
     tab.reload()
     expect loose_doors(tab) == after
+    before = after
   }
 
   expect changes >= 2
@@ -63,15 +64,15 @@ test "two tabs build on each other's belts and removals" {
   }
 
   wait(1s)
-  expect first.texts(css(".door")) == ["Needs a belt out", "Needs a belt in"]
+  expect door_labels(first) == ["Needs a belt out", "Needs a belt in"]
 
   for key in ["x", "enter"] { first.press(key) }
   wait(1s)
-  expect second.texts(css(".door")) == ["Needs a belt in"]
+  expect door_labels(second) == ["Needs a belt in"]
 
   for key in ["x", "up", "enter", "enter"] { second.press(key) }
   wait(1s)
-  expect first.texts(css(".door")) == ["Needs a belt in", "Needs a belt out"]
+  expect door_labels(first) == ["Needs a belt in", "Needs a belt out"]
 }
 
 test "a saved floor opens at dusk, until the person agrees to start over" {
@@ -80,10 +81,10 @@ test "a saved floor opens at dusk, until the person agrees to start over" {
   add_mixer(tab)
   for label in ["Help", "Start over", "Cancel"] { tab.click(label) }
   tab.reload()
-  expect tab.count(css(".door")) == 3 and tab.texts(css(".clock")) == ["21:00"]
+  expect door_labels(tab).size == 3 and tab.texts(css(".clock")) == ["21:00"]
 
   for label in ["Help", "Start over", "Go back to the first floor"] { tab.click(label) }
-  expect tab.count(css(".door")) == 2
+  expect door_labels(tab).size == 2
   tab.reload()
-  expect tab.count(css(".door")) == 2 and tab.texts(css(".clock")) == ["23:45"]
+  expect door_labels(tab).size == 2 and tab.texts(css(".clock")) == ["23:45"]
 }

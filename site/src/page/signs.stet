@@ -1,7 +1,7 @@
 // Words that are pinned to places on the floor.
 import extra/gestures { Placement }
-import ../floor/grid
 import ./game
+import ./labels { label_height, label_width, labels_for }
 
 data Sign { key text: Str, column: F64 }
 
@@ -13,30 +13,28 @@ const signs = [
   Sign { text: "Vans", column: 104.0 },
 ]
 
-// A floor that's been cut in two has many loose doors, and labels for them all would hide it.
-const most_door_labels = 6
-
 pub view Signs(place: Placement) {
-  live doors = game.bakery.loose_doors[..min(game.bakery.loose_doors.size, most_door_labels)].list()
-
   for sign in signs {
-    <Pinned place={place} x={sign.column} y={-0.35} class="sign">{sign.text}</Pinned>
+    <Pinned place={place} x={sign.column * place.scale} y={-0.35 * place.scale} class="sign">
+      {sign.text}
+    </Pinned>
   }
 
-  for i, door in @doors key i {
+  for i, label in labels_for(game.bakery.loose_doors, place.scale) key i {
     <Pinned
       place={place}
-      x={F64(grid.column_of(door.cell)) + 0.5}
-      y={F64(grid.row_of(door.cell)) + 0.5}
-      class={if door.is_inlet { "door inlet" } else { "door outlet" }}
+      x={label.area.left}
+      y={label.area.top}
+      class="door"
+      style.width="{label_width}px"
+      style.height="{label_height}px"
     >
-      if door.is_inlet { "Needs a belt in" } else { "Needs a belt out" }
+      if label.is_inlet { "Needs a belt in" } else { "Needs a belt out" }
     </Pinned>
   }
 }
 
+// `x` and `y` are in pixels from the floor's north-west corner.
 view Pinned(place: Placement, x: F64, y: F64, children: view(), ...span) {
-  <span style.left="{place.x + x * place.scale}px" style.top="{place.y + y * place.scale}px" ...>
-    children()
-  </span>
+  <span style.left="{place.x + x}px" style.top="{place.y + y}px" ...>children()</span>
 }

@@ -2,6 +2,7 @@ import json
 import random
 import test_tabs { BoundingBox, BrowserTab, css, wait }
 import ../floor/connections
+import ../floor/grid
 import ../floor/layout { cell, first_floor }
 import ../floor/plan { plan_of }
 import ../floor/station { Station }

@@ -1,5 +1,5 @@
 import test_tabs { BrowserTab, css, open_tab, wait }
-import ../looking { color_at, drag, is_marker, look, open_bakery }
+import ../looking { color_at, door_labels, drag, is_marker, look, open_bakery }
 import ./tools { Tool }
 
 with test_tabs
@@ -37,13 +37,15 @@ fn gestures_for(tool: Tool) -> List<Gesture> {
     :look => [tap_on(40, 4), tap_on(19, 16)]
     :belt => [Gesture { from: (68, 26), to: (70, 30) }]
     :oven => [tap_on(80, 49)]
-    :mixer => [tap_on(55, 26)]
+    :mixer => [tap_on(53, 26)]
     :room | :spiral => [tap_on(19, 16)]
     :erase => [tap_on(64, 26), tap_on(37, 12), Gesture { from: (38, 0), to: (38, 4) }]
   }
 }
 
-fn said_by(tab: BrowserTab) -> List<Text> { tab.texts(css(".ledger li, .door, .subject, .toast")) }
+fn said_by(tab: BrowserTab) -> List<Text> {
+  tab.texts(css(".ledger li, .subject, .toast")) + door_labels(tab)
+}
 
 test "every tool does the same by the keyboard as by the pointer" {
   set_time_limit(10m)
