@@ -29,12 +29,16 @@ const recent_ticks = 24
 
 pub data Booking { id: Int, time: Int }
 
+// `index` counts from 0. The greater of two is the later, or else the one with the larger orders.
+pub data Night { index: Size = 0, demand_percent: Size = 100 }
+pub Night is Ordered
+
 pub type Bakery {
-  pub readonly schedule: Schedule = Schedule(),
+  pub readonly schedule: Schedule,
   pub readonly floor: Floor,
   pub readonly loose_doors: List<LooseDoor>,
   pub readonly yard: Yard,
-  pub readonly demand_percent: Size = 100,
+  pub readonly demand_percent: Size,
   pub readonly recent_bookings: List<Booking> = [],
   diary: Diary = Diary(),
   thermometers: Thermometers = Thermometers(),
@@ -53,6 +57,10 @@ pub type Bakery {
   // The page changes a bakery only by its methods, so these hold whatever a person does.
   claim every method { spares_firm_batches(old @schedule, @schedule) }
   claim every method { mixes_only_what_was_booked(old @schedule, @schedule) }
+  // Only a dawn changes the night that's to be played, as `tick` claims.
+  claim every method except [run_until, tick, move_clock, begin_night, end_night] {
+    keeps_its_night(old self, self)
+  }
   // Only time and rush orders change what's been ordered, delivered or missed. `tick` and `rush`
   // claim just how, and the other exceptions repeat a tick or are parts of one.
   claim every method except [
@@ -76,10 +84,21 @@ spec fn is_settled(earlier: Tally, total: Tally) -> Bool {
     and 0 <= earlier.missed <= total.missed
 }
 
-pub fn Bakery.new() -> Bakery { Bakery.on_floor(layout.first_floor()) }
+pub fn Bakery.new() -> Bakery { Bakery.at_dusk(layout.first_floor(), Night {}) }
 
-pub fn Bakery.on_floor(floor: Floor) -> Bakery {
+pub fn Bakery.at_dusk(floor: Floor, night: Night) -> Bakery {
+  claim result.now() == night.index * clock.day and result.unsettled_night() == night
+
+  // It has the night's first orders, and nothing else.
+  claim result.schedule.batches.size == 0
+  claim every it: Recipe {
+    spec first = demand.orders_at(0, it, night.demand_percent)
+    result.tonight(it) == Tally { ordered: first, waiting: first }
+  }
+
   var bakery = Bakery {
+    schedule: Schedule(now: night.index * clock.day),
+    demand_percent: night.demand_percent,
     floor,
     loose_doors: connections.loose_doors(floor),
     yard: Yard(floor.open_stations(:ship)),
@@ -96,7 +115,17 @@ pub fn Bakery.is_resting(self) -> Bool {
   @now() > clock.dawn_of(@now()) + 15 * clock.minute and @schedule.batches.size == 0
 }
 
+// The first night whose dawn hasn't come, which is tomorrow's from 06:00 on.
+pub fn Bakery.unsettled_night(self) -> Night {
+  index = clock.night_of(@now())
+  if @now() < clock.dawn_of(@now()) { return Night { index, demand_percent: @demand_percent } }
+  Night { index: index + 1, demand_percent: @tomorrows_demand() }
+}
+
 pub fn Bakery.run_until(edit self, time: Int) {
+  claim @now() == max(time, old @now())
+  claim if time < clock.dawn_of(old @now()) { keeps_its_night(old self, self) }
+
   while @now() < time { @tick() }
 }
 
@@ -104,6 +133,7 @@ pub fn Bakery.tick(edit self) {
   claim @now() == old @now() + 1
   claim every it: Recipe { counts_a_tick(old self, self, it) }
   claim @demand_percent == next_demand(old self)
+  claim settles_only_at_dawn(old self, self)
 
   // At dawn, nothing is left waiting, and only rush orders are still on their way.
   claim if is_dawn(@now()) {
@@ -159,6 +189,20 @@ spec fn next_demand(before: Bakery) -> Int {
   before.demand_percent + (if is_dusk(before.now() + 1) and is_filled(before) { 10 } else { 0 })
 }
 
+// A dawn moves on by one night, whose orders are larger only if nothing was missed. No other tick
+// changes the night that's to be played, so the dusk that follows doesn't grow its orders again.
+spec fn settles_only_at_dawn(before: Bakery, after: Bakery) -> Bool {
+  if not is_dawn(after.now()) { return keeps_its_night(before, after) }
+  if before.unsettled_night() returns was and after.unsettled_night() returns now {
+    now.index == was.index + 1
+      and now.demand_percent == was.demand_percent + (if is_filled(after) { 10 } else { 0 })
+  }
+}
+
+spec fn keeps_its_night(before: Bakery, after: Bakery) -> Bool {
+  if before.unsettled_night() returns was and after.unsettled_night() returns now { now == was }
+}
+
 spec fn is_filled(bakery: Bakery) -> Bool {
   every it: Recipe { bakery.tonight(it).missed == 0 }
 }
@@ -168,6 +212,7 @@ fn Bakery.move_clock(edit self) {
   claim @now() == old @now() + 1
   claim every it: Recipe { counts_a_tick(old self, self, it) }
   claim @demand_percent == next_demand(old self)
+  claim settles_only_at_dawn(old self, self)
   claim if is_dawn(@now()) {
     every it: Recipe { @tonight(it).waiting == 0 }
   }
@@ -179,12 +224,17 @@ fn Bakery.move_clock(edit self) {
   @take_orders()
 }
 
+fn Bakery.tomorrows_demand(self) -> Size {
+  is_none_missed = Recipe.all.all(recipe => @tonight(recipe).missed == 0)
+  @demand_percent + (if is_none_missed { growth } else { 0 })
+}
+
 fn Bakery.begin_night(edit self) {
   claim identical(@schedule, old @schedule)
   claim every it: Recipe { @tonight(it).delivered == 0 and @tonight(it).missed == 0 }
   claim @demand_percent == old @demand_percent + (if is_filled(old self) { 10 } else { 0 })
 
-  if Recipe.all.all(recipe => @tonight(recipe).missed == 0) { @demand_percent += growth }
+  @demand_percent = @tomorrows_demand()
 
   // A rush order that's still on its way counts as one of the new night's.
   for recipe in Recipe.all {

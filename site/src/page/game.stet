@@ -2,7 +2,7 @@
 import json { Json }
 import storage
 import widgets/toasts
-import ../bakery { Bakery }
+import ../bakery { Bakery, Night }
 import ../drawing/overlay { Subject }
 import ../floor/layout
 import ../floor/plan { Plan, plan_of }
@@ -42,7 +42,7 @@ var fraction = 0.0
 
 // A saved floor opens at dusk, since planning hours of work on a poor one would stall the page.
 fn opened() -> Bakery {
-  if @saved.value.plan is some(kept) { return Bakery.on_floor(kept.built()) }
+  if @saved.value.plan is some(kept) { return Bakery.at_dusk(kept.built(), Night {}) }
   var first = Bakery()
   first.run_until(opening_time)
   first

@@ -71,7 +71,7 @@ pub spec fn is_rebooked(after: Tally, before: Tally, added: Int) -> Bool {
     and after.missed == before.missed
 }
 
-pub fn Schedule.new() -> Schedule { Schedule {} }
+pub fn Schedule.new(now: Size = 0) -> Schedule { Schedule { now } }
 
 pub fn Schedule.tally(self, recipe: Recipe) -> Tally { @tallies[Int(recipe)] }
 
