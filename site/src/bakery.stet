@@ -1,4 +1,5 @@
 // The whole bakery: its floor, its schedule, and the orders that come in night after night.
+import json { Json }
 import ./floor/floor { Floor }
 import ./floor/connections { LooseDoor }
 import ./floor/layout
@@ -32,6 +33,7 @@ pub data Booking { id: Int, time: Int }
 // `index` counts from 0. The greater of two is the later, or else the one with the larger orders.
 pub data Night { index: Size = 0, demand_percent: Size = 100 }
 pub Night is Ordered
+pub Night is Json
 
 pub type Bakery {
   pub readonly schedule: Schedule,

@@ -1,23 +1,20 @@
-// The bakery that the page shows, the clock that runs it, and its saved floor.
-import json { Json }
+// The bakery that the page shows, the clock that runs it, and what's saved of it.
 import storage
 import widgets/toasts
-import ../bakery { Bakery, Night }
+import ../bakery { Bakery }
 import ../drawing/overlay { Subject }
 import ../floor/layout
-import ../floor/plan { Plan, plan_of }
+import ../floor/plan { plan_of }
 import ../floor/station { Station }
 import ../ledger { ledger_of }
 import ../rules/clock
 import ../rules/recipes { Recipe }
+import ../saving { Saved }
 
 const ticks_per_second = 4.0
 
 // Nothing happens by day, so that goes by in about twelve seconds.
 const resting_ticks_per_second = 220.0
-
-// A first visit opens a little before midnight, when the floor is already full.
-const opening_time = 2 * clock.hour + 45 * clock.minute
 
 pub table Speed | label: Str            | factor: Int {
   paused        | "Pause"               | 0
@@ -26,13 +23,12 @@ pub table Speed | label: Str            | factor: Int {
   racing        | "Ten times as fast"   | 10
 }
 
-// There's no plan until the first floor has been changed.
-data Saved { plan: Plan? = none }
-Saved is Json
+live saved = storage.slot("floor", Saved(), area: :unsent, on.outside_change: follow_other_tab())
 
-live saved = storage.slot("floor", Saved {}, area: :unsent, on.outside_change: follow_other_tab())
+// What this tab opened with, and its own changes to the floor since then.
+var seen = @saved.value
 
-pub var bakery = opened()
+pub var bakery: Bakery = @saved.value.opened()
 pub var speed = Speed.normal
 pub var chosen: Subject? = none
 pub var seconds_since_chosen = 0.0
@@ -40,24 +36,20 @@ pub var seconds_since_chosen = 0.0
 // How far it is from one tick to the next.
 var fraction = 0.0
 
-// A saved floor opens at dusk, since planning hours of work on a poor one would stall the page.
-fn opened() -> Bakery {
-  if @saved.value.plan is some(kept) { return Bakery.at_dusk(kept.built(), Night {}) }
-  var first = Bakery()
-  first.run_until(opening_time)
-  first
+fn reopen() {
+  @seen = @saved.value
+  (@bakery, @chosen, @fraction) = (@seen.opened(), none, 0.0)
 }
-
-fn reopen() { (@bakery, @chosen, @fraction) = (opened(), none, 0.0) }
 
 // A tab that kept its own floor would undo the other's work at its next save.
 fn follow_other_tab() {
+  if @saved.value.plan == @seen.plan { return }
   reopen()
   toasts.show("The floor was changed in another tab, so the night has begun again.", duration: 4s)
 }
 
 pub fn start_over() {
-  @saved.set(Saved {})
+  @saved.set(Saved())
   reopen()
 }
 
@@ -65,8 +57,14 @@ fn after_changing_floor() {
   forget_what_has_gone()
   latest = plan_of(@bakery.floor)
   if latest != (@saved.value.plan else plan_of(layout.first_floor())) {
-    @saved.set(Saved { plan: latest })
+    @seen.keep_floor(latest)
+    @saved.change(it => it.keep_floor(latest))
   }
+}
+
+fn save_night() {
+  night = @bakery.unsettled_night()
+  @saved.change(it => it.keep_night(night))
 }
 
 pub fn time() -> F64 { F64(@bakery.now()) + @fraction }
@@ -146,7 +144,10 @@ pub fn advance(seconds: F64) {
     @fraction -= 1.0
     @bakery.tick()
     forget_what_has_gone()
-    if @bakery.now() == clock.dawn_of(@bakery.now()) { report_night() }
+    if @bakery.now() == clock.dawn_of(@bakery.now()) {
+      report_night()
+      save_night()
+    }
   }
 }
 

@@ -1,6 +1,7 @@
+import json
 import random
 import test_tabs { BrowserTab, css, open_tab, wait }
-import ../looking { close_up, door_labels }
+import ../looking { close_up, door_labels, drag, open_bakery }
 import ./tools { Tool }
 
 with test_tabs
@@ -87,4 +88,115 @@ test "a saved floor opens at dusk, until the person agrees to start over" {
   expect door_labels(tab).size == 2
   tab.reload()
   expect door_labels(tab).size == 2 and tab.texts(css(".clock")) == ["23:45"]
+}
+
+// ## Nights
+
+// The night, the time and the pieces ordered, as in "Night 2, 21:00, 876".
+fn heading(tab: BrowserTab) -> Text {
+  night = tab.texts(css("hgroup p"))[0].replace(" · dawn is at 06:00", "")
+  "{night}, {tab.texts(css(".clock"))[0]}, {tab.texts(css(".total b"))[0]}"
+}
+
+fn expect_dusk(tab: BrowserTab, night: Int, pieces: Str) {
+  expect heading(tab) == "Night {night}, 21:00, {pieces}"
+  expect tab.texts(css(".ledger li")) == [
+    "{pieces} waiting for an oven",
+    "0 booked",
+    "0 dough",
+    "0 baking or cooling",
+    "0 in the vans",
+    "{pieces} pieces ordered",
+  ]
+}
+
+// Runs a tab until its clock shows this time or one a little later, and pauses it.
+fn run_to(tab: BrowserTab, time: Str) {
+  tab.click("Ten times as fast")
+  while not (time <= tab.texts(css(".clock"))[0] < "{time[..2]}:60") { wait(250ms) }
+  tab.click("Pause")
+}
+
+fn reload(tab: BrowserTab) {
+  tab.reload()
+  tab.set_gpu_drawing(false)
+}
+
+// Fills the first night's orders, by giving the cold oven its belts at 23:45.
+fn win_first_night() -> BrowserTab {
+  tab = open_bakery()
+  tab.click("Pause")
+  wait(500ms)
+  tab.click("Belt")
+  drag(tab, (61.5, 22.5), (61.5, 26.5))
+  drag(tab, (70.5, 26.5), (70.5, 30.5))
+  run_to(tab, "06:05")
+  expect tab.has_text(css(".toast"), "none was missed")
+  tab
+}
+
+test "a night with pieces missed is settled at dawn, even on a floor that's never been changed" {
+  set_time_limit(10m)
+  tab = open_bakery()
+  run_to(tab, "05:55")
+  reload(tab)
+  expect heading(tab) == "Night 1, 23:45, 5,592"
+
+  run_to(tab, "06:05")
+  expect tab.texts(css("li.is-missed")) == ["426 missed"]
+  reload(tab)
+  expect_dusk(tab, 2, "876")
+}
+
+test "orders that grew are kept through any reloads, and a rush order isn't" {
+  set_time_limit(10m)
+  tab = win_first_night()
+  for _ in 0..3 {
+    reload(tab)
+    expect_dusk(tab, 2, "972")
+    expect tab.count(css(".door")) == 0
+  }
+
+  run_to(tab, "23:00")
+  tab.click("Sourdough")
+  expect tab.count(css(".rushed")) == 1
+  reload(tab)
+  expect_dusk(tab, 2, "972")
+  expect tab.count(css(".rushed")) == 0
+}
+
+test "a dawn in one tab leaves another alone, and a change to the floor brings the later night" {
+  set_time_limit(10m)
+  (first, second) = (open_bakery(), open_bakery())
+  second.click("Pause")
+  paused = second.screen()
+  run_to(first, "06:05")
+  expect second.screen() == paused
+
+  wait(500ms)
+  add_mixer(second)
+  wait(500ms)
+  expect heading(second) == "Night 1, 23:45, 5,592"
+  expect_dusk(first, 2, "876")
+  reload(second)
+  expect_dusk(second, 2, "876")
+  second.click("Pause")
+  wait(500ms)
+  expect door_labels(first).size == 3 and door_labels(second).size == 3
+}
+
+test "a floor that was saved with no night opens on night 1" {
+  set_time_limit(2m)
+  tab = open_tab("/")
+  tab.store(:unsent, "floor", saved_with_mixer(), is_heard: false)
+  tab.reload()
+  expect_dusk(tab, 1, "876")
+  expect door_labels(tab).size == 3
+}
+
+// The first floor and a mixer, in the text that the page saved before it kept nights.
+fn saved_with_mixer() -> Text {
+  var floor = layout.first_floor()
+  _ = floor.add(Station.centered(:mix, 53, 26)) else panic("there's no room")
+  "\{\"plan\":{json.encode(plan_of(floor))}}"
 }
