@@ -8,34 +8,48 @@ import ./rules/clock
 // A first visit opens a little before midnight, when the floor is already full.
 const opening_time = 2 * clock.hour + 45 * clock.minute
 
-// There's no plan until the first floor has been changed.
-pub type Saved { pub readonly plan: Plan? = none, pub readonly night: Night = Night {} }
-  // Nothing that a tab saves goes back to an earlier night, or shrinks a night's orders.
-  claim every method { @night >= old @night }
+// There's no plan until the first floor has been changed. `game` counts the times that the person
+// has started over, so a tab can tell that its own game has ended, even if the floor is the same.
+pub type Saved {
+  pub readonly plan: Plan? = none,
+  pub readonly night: Night = Night {},
+  pub readonly game: Size = 0,
+}
+  // Only starting over goes back to an earlier night, or shrinks a night's orders.
+  claim every method except [start_over] { @night >= old @night and @game == old @game }
 
 pub Saved is Json
 
 pub fn Saved.new() -> Saved { Saved {} }
 
-pub fn Saved.keep_floor(edit self, plan: Plan) {
-  claim identical(self, Saved { ..old self, plan })
+pub fn Saved.start_over(edit self) {
+  claim @plan is none and @night == Night { index: 0, demand_percent: 100 } and @game > old @game
 
-  @plan = plan
+  self = Saved { game: @game + 1 }
+}
+
+// `game` is the one that the tab is playing. A tab that has slept through a Start over saves
+// nothing.
+pub fn Saved.keep_floor(edit self, game: Size, plan: Plan) {
+  claim identical(self, if game == old @game { Saved { ..old self, plan } } else { old self })
+
+  if game == @game { @plan = plan }
 }
 
 // The later night is kept, with its own size of orders. On the same night, the larger orders are.
-pub fn Saved.keep_night(edit self, night: Night) {
+pub fn Saved.keep_night(edit self, game: Size, night: Night) {
   spec was = old @night
-  claim @night.index == max(was.index, night.index)
-  claim if was.index == night.index {
-    @night.demand_percent == max(was.demand_percent, night.demand_percent)
+  claim if game != old @game or night.index < was.index {
+    @night == was
+  } else if night.index > was.index {
+    @night == night
   } else {
-    @night == was or @night == night
+    @night == Night { ..was, demand_percent: max(was.demand_percent, night.demand_percent) }
   }
 
   claim identical(@plan, old @plan)
 
-  if night > @night { @night = night }
+  if game == @game and night > @night { @night = night }
 }
 
 // Any later visit opens at dusk, since planning hours of work on a poor floor would stall the page.

@@ -43,28 +43,39 @@ fn reopen() {
 
 // A tab that kept its own floor would undo the other's work at its next save.
 fn follow_other_tab() {
-  if @saved.value.plan == @seen.plan { return }
-  reopen()
-  toasts.show("The floor was changed in another tab, so the night has begun again.", duration: 4s)
+  // The news may have crossed with this tab's dawn, and mustn't take it back a night.
+  if @saved.value.night < @bakery.unsettled_night() { save_night() }
+
+  if @saved.value.game != @seen.game {
+    reopen()
+    toasts.show("You started over in another tab, so it's the first night again.", duration: 4s)
+  } else if @saved.value.plan != @seen.plan {
+    reopen()
+    toasts.show("The floor was changed in another tab, so the night has begun again.", duration: 4s)
+  }
 }
 
 pub fn start_over() {
-  @saved.set(Saved())
+  @saved.change(it => it.start_over())
   reopen()
 }
 
 fn after_changing_floor() {
   forget_what_has_gone()
+
+  // If this tab has missed another's change, it follows that now, and not partway through the save.
+  @saved.read_again()
   latest = plan_of(@bakery.floor)
   if latest != (@saved.value.plan else plan_of(layout.first_floor())) {
-    @seen.keep_floor(latest)
-    @saved.change(it => it.keep_floor(latest))
+    game = @seen.game
+    @seen.keep_floor(game, latest)
+    @saved.change(it => it.keep_floor(game, latest))
   }
 }
 
 fn save_night() {
-  night = @bakery.unsettled_night()
-  @saved.change(it => it.keep_night(night))
+  (game, night) = (@seen.game, @bakery.unsettled_night())
+  @saved.change(it => it.keep_night(game, night))
 }
 
 pub fn time() -> F64 { F64(@bakery.now()) + @fraction }

@@ -1,6 +1,7 @@
 import json
 import random
-import test_tabs { BrowserTab, css, open_tab, wait }
+import test_tabs { BrowserTab, becomes_true, css, open_tab, wait }
+import ../bakery { Night }
 import ../looking { close_up, door_labels, drag, open_bakery }
 import ./tools { Tool }
 
@@ -199,4 +200,120 @@ fn saved_with_mixer() -> Text {
   var floor = layout.first_floor()
   _ = floor.add(Station.centered(:mix, 53, 26)) else panic("there's no room")
   "\{\"plan\":{json.encode(plan_of(floor))}}"
+}
+
+fn agree_to_start_over(tab: BrowserTab) {
+  for label in ["Help", "Start over"] { tab.click(label) }
+  expect tab.is_visible(
+    "All your changes to the floor will be lost, and your nights will be lost too."
+  )
+  tab.click("Go back to the first floor")
+}
+
+test "Start over goes back to night 1, the usual orders and the first floor" {
+  set_time_limit(10m)
+  tab = win_first_night()
+  reload(tab)
+  tab.click("Pause")
+  agree_to_start_over(tab)
+  for _ in 0..2 {
+    expect heading(tab) == "Night 1, 23:45, 5,592"
+    expect door_labels(tab) == ["Needs a belt in", "Needs a belt out"]
+    reload(tab)
+  }
+}
+
+// The first floor on a later night.
+fn saved_on(index: Size, demand_percent: Size) -> Saved {
+  var it = Saved()
+  it.keep_night(0, Night { index, demand_percent })
+  it
+}
+
+fn open_on(kept: Saved, take tab: BrowserTab) -> BrowserTab {
+  tab.store(:unsent, "floor", json.encode(kept), is_heard: false)
+  reload(tab)
+  tab
+}
+
+test "Start over reaches every tab each time, even if the floor has never been changed" {
+  set_time_limit(2m)
+  first = open_on(saved_on(2, 120), open_tab("/"))
+  second = open_tab("/")
+  expect_dusk(second, 3, "1,038")
+  for (asker, other) in [(first, second), (second, first), (second, first)] {
+    other.click("Sourdough")
+    agree_to_start_over(asker)
+    wait(1s)
+    expect heading(first) == "Night 1, 23:45, 5,592" and heading(second) == heading(first)
+  }
+}
+
+test "a tab that slept through a Start over doesn't bring back its nights or its floor" {
+  set_time_limit(10m)
+  tab = open_on(saved_on(4, 100), open_bakery())
+  var fresh = saved_on(4, 100)
+  fresh.start_over()
+  tab.store(:unsent, "floor", json.encode(fresh), is_heard: false)
+  if each(true, false) {
+    tab.click("Ten times as fast")
+    expect becomes_true(1m, () => heading(tab).starts_with("Night 1,"))
+  } else {
+    for key in ["m", "left", "enter"] { tab.press(key) }
+    wait(250ms)
+    expect heading(tab) == "Night 1, 23:45, 5,592"
+  }
+
+  expect tab.stored(:unsent, "floor") == json.encode(fresh)
+}
+
+test "a dawn and a change to the floor that its tab hadn't heard of are both kept" {
+  set_time_limit(10m)
+  tab = open_bakery()
+  tab.store(:unsent, "floor", saved_with_mixer(), is_heard: false)
+  tab.click("Ten times as fast")
+  expect becomes_true(35s, () => heading(tab).starts_with("Night 2,"))
+  expect tab.has_text(css(".toasts"), "The floor was changed in another tab")
+  reload(tab)
+  expect_dusk(tab, 2, "876")
+  tab.click("Pause")
+  wait(500ms)
+  expect door_labels(tab).size == 3
+}
+
+// A browser has no lock on its storage, so a tab may write over what it hasn't seen yet.
+test "a night that another tab's save has written over is saved again" {
+  set_time_limit(2m)
+  tab = open_on(saved_on(2, 120), open_tab("/"))
+  tab.store(:unsent, "floor", each(saved_with_mixer(), json.encode(saved_on(1, 110))))
+  wait(1s)
+  expect_dusk(tab, 3, "1,038")
+  tab.reload()
+  expect_dusk(tab, 3, "1,038")
+}
+
+test "tabs that reach dawn together grow the orders once" {
+  set_time_limit(10m)
+  first = open_on(saved_on(1, 20), open_bakery())
+  second = open_bakery()
+  for tab in [first, second] { tab.click("Ten times as fast") }
+  wait(41s)
+  for tab in [first, second] { expect tab.has_text(css(".toast"), "none was missed") }
+
+  // At 30%, there are 4, 3, 4, 2, 3 and 2 batches.
+  for tab in [first, second] {
+    reload(tab)
+    expect_dusk(tab, 3, "270")
+  }
+}
+
+test "a tab that changes a floor that's out of date shows the one that's saved" {
+  set_time_limit(2m)
+  tab = open_tab("/")
+  tab.store(:unsent, "floor", saved_with_mixer(), is_heard: false)
+  for key in ["x", "shift+right", "shift+right", "enter"] { tab.press(key) }
+  wait(1s)
+  shown = door_labels(tab)
+  tab.reload()
+  expect door_labels(tab) == shown
 }

@@ -46,7 +46,7 @@ action ask_to_start_over() {
   @is_open = false
   is_sure = await dialog.confirm(
     "Start over?",
-    detail: "All your changes to the floor will be lost.",
+    detail: "All your changes to the floor will be lost, and your nights will be lost too.",
     accept: "Go back to the first floor",
     is_destructive: true,
   )
