@@ -90,13 +90,7 @@ pub fn Bakery.new() -> Bakery { Bakery.at_dusk(layout.first_floor(), Night {}) }
 
 pub fn Bakery.at_dusk(floor: Floor, night: Night) -> Bakery {
   claim result.now() == night.index * clock.day and result.unsettled_night() == night
-
-  // It has the night's first orders, and nothing else.
-  claim result.schedule.batches.size == 0
-  claim every it: Recipe {
-    spec first = demand.orders_at(0, it, night.demand_percent)
-    result.tonight(it) == Tally { ordered: first, waiting: first }
-  }
+  claim result.has_only_first_orders()
 
   var bakery = Bakery {
     schedule: Schedule(now: night.index * clock.day),
@@ -108,6 +102,14 @@ pub fn Bakery.at_dusk(floor: Floor, night: Night) -> Bakery {
 
   bakery.take_orders()
   bakery
+}
+
+// Whether the night's first orders are waiting, and nothing is booked, delivered or missed.
+pub spec fn Bakery.has_only_first_orders(self) -> Bool {
+  @schedule.batches.size == 0 and every it: Recipe {
+    spec first = demand.orders_at(0, it, @demand_percent)
+    @tonight(it) == Tally { ordered: first, waiting: first }
+  }
 }
 
 pub fn Bakery.now(self) -> Int { @schedule.now }

@@ -10,9 +10,11 @@ const opening_time = 2 * clock.hour + 45 * clock.minute
 
 // There's no plan until the first floor has been changed. `game` counts the times that the person
 // has started over, so a tab can tell that its own game has ended, even if the floor is the same.
+// `night_saved_at` tells another tab's dawn from one that the browser has recovered after a crash.
 pub type Saved {
   pub readonly plan: Plan? = none,
   pub readonly night: Night = Night {},
+  pub readonly night_saved_at: Moment? = none,
   pub readonly game: Size = 0,
 }
   // Only starting over goes back to an earlier night, or shrinks a night's orders.
@@ -37,7 +39,7 @@ pub fn Saved.keep_floor(edit self, game: Size, plan: Plan) {
 }
 
 // The later night is kept, with its own size of orders. On the same night, the larger orders are.
-pub fn Saved.keep_night(edit self, game: Size, night: Night) {
+pub fn Saved.keep_night(edit self, game: Size, night: Night, now: Moment) {
   spec was = old @night
   claim if game != old @game or night.index < was.index {
     @night == was
@@ -49,18 +51,15 @@ pub fn Saved.keep_night(edit self, game: Size, night: Night) {
 
   claim identical(@plan, old @plan)
 
-  if game == @game and night > @night { @night = night }
+  if game == @game and night > @night { (@night, @night_saved_at) = (night, now) }
 }
 
 // Any later visit opens at dusk, since planning hours of work on a poor floor would stall the page.
 pub fn Saved.opened(self) -> Bakery {
   claim result.unsettled_night() == @night
-  claim result.now()
-    == if @plan is none and @night == Night {} {
-      165 * clock.minute
-    } else {
-      @night.index * clock.day
-    }
+  spec is_first_visit = @plan is none and @night == Night { index: 0, demand_percent: 100 }
+  claim result.now() == if is_first_visit { 165 * clock.minute } else { @night.index * clock.day }
+  claim is_first_visit or result.has_only_first_orders()
 
   floor = if @plan is some(plan) { plan.built() } else { layout.first_floor() }
   var bakery = Bakery.at_dusk(floor, @night)

@@ -9,7 +9,7 @@ test "the later night is kept with its own orders, and on the same night the lar
   )
   var saved = Saved()
   for (index, demand_percent) in [first, second] {
-    saved.keep_night(0, Night { index, demand_percent })
+    saved.keep_night(0, Night { index, demand_percent }, Moment.epoch())
   }
 
   expect (saved.night.index, saved.night.demand_percent) == kept
@@ -17,7 +17,11 @@ test "the later night is kept with its own orders, and on the same night the lar
 
 test "any night is read back, and opens with only its first orders" (index: u32, growths: u16) {
   var saved = Saved()
-  saved.keep_night(0, Night { index: Int(index) + 1, demand_percent: 100 + 10 * Int(growths) })
+  saved.keep_night(
+    0,
+    Night { index: Int(index) + 1, demand_percent: 100 + 10 * Int(growths) },
+    Moment.epoch(),
+  )
   bakery = json.decode<Saved>(json.encode(saved)).opened()
   expect bakery.unsettled_night() == saved.night and clock.time_of_day(bakery.now()) == "21:00"
 

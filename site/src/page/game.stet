@@ -27,6 +27,7 @@ live saved = storage.slot("floor", Saved(), area: :unsent, on.outside_change: fo
 
 // What this tab opened with, and its own changes to the floor since then.
 var seen = @saved.value
+var loaded_at = Clock.now()
 
 pub var bakery: Bakery = @saved.value.opened()
 pub var speed = Speed.normal
@@ -52,6 +53,12 @@ fn follow_other_tab() {
   } else if @saved.value.plan != @seen.plan {
     reopen()
     toasts.show("The floor was changed in another tab, so the night has begun again.", duration: 4s)
+  } else if @saved.value.night > @bakery.unsettled_night()
+      and @saved.value.night_saved_at is some(saved_at)
+      and saved_at < @loaded_at {
+    // This isn't another tab's dawn. It's one that a crash took, which comes back after the page
+    // opens.
+    reopen()
   }
 }
 
@@ -74,8 +81,8 @@ fn after_changing_floor() {
 }
 
 fn save_night() {
-  (game, night) = (@seen.game, @bakery.unsettled_night())
-  @saved.change(it => it.keep_night(game, night))
+  (game, night, now) = (@seen.game, @bakery.unsettled_night(), Clock.now())
+  @saved.change(it => it.keep_night(game, night, now))
 }
 
 pub fn time() -> F64 { F64(@bakery.now()) + @fraction }

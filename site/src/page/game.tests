@@ -226,7 +226,7 @@ test "Start over goes back to night 1, the usual orders and the first floor" {
 // The first floor on a later night.
 fn saved_on(index: Size, demand_percent: Size) -> Saved {
   var it = Saved()
-  it.keep_night(0, Night { index, demand_percent })
+  it.keep_night(0, Night { index, demand_percent }, Moment.epoch())
   it
 }
 
@@ -316,4 +316,21 @@ test "a tab that changes a floor that's out of date shows the one that's saved" 
   shown = door_labels(tab)
   tab.reload()
   expect door_labels(tab) == shown
+}
+
+test "a dawn that a crash had taken comes back after the page opens, and the page follows it" {
+  set_time_limit(2m)
+  tab = open_on(saved_on(1, 110), open_tab("/"))
+  expect_dusk(tab, 2, "972")
+  tab.store(:unsent, "floor", json.encode(saved_on(2, 120)))
+  wait(250ms)
+  expect_dusk(tab, 3, "1,038")
+
+  // A dawn that's newer than the page is another tab's, however late the news of it is.
+  var later = saved_on(2, 120)
+  later.keep_night(0, Night { index: 3, demand_percent: 130 }, Clock.now())
+  wait(10s)
+  tab.store(:unsent, "floor", json.encode(later))
+  wait(250ms)
+  expect_dusk(tab, 3, "1,038")
 }
