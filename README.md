@@ -76,6 +76,15 @@ floor. The proofs cover calls that return, and don't rule out a panic.
   waiting then is missed, and nothing is missed at any other time. At dusk the ledger starts again
   with just the unfinished orders and the new ones, and orders grow by a tenth of the usual amount
   if, and only if, none was missed.
+- **A night grows the orders once at most.** Only a dawn changes the night that's still to play. It
+  moves on by one, with a tenth more if none was missed, and dusk doesn't add that again.
+- **Only Start over lowers the saved night.** Of two nights the later is kept, with its own size of
+  orders, and of two sizes for one night the larger. A bakery that's opened from what's saved is on
+  that night, at 21:00, with its first orders waiting and nothing else in its ledger, unless it's a
+  first visit's. When the page saves and opens is only tested.
+- **No door's label covers another, or a loose door's ring,** and one is left out only for that reason,
+  or if six are shown already. That's proved of the boxes that are worked out for them. That the page
+  draws the labels in those, each beside its door and clear of the rings, is tested.
 
 **Checked at run time.** The schedule checks each batch that the planner offers, and is proved to
 accept just those that keep its rules. The bakery panics if one is refused. That this never happens is
@@ -93,6 +102,9 @@ removals and vans. So tests, and no proofs, show:
   takes the shortest free way to its station, and the planner needn't try detours, so a place that
   needs one to use up time isn't found;
 - that a saved floor is read back as it was, less what was taped off;
+- that the page saves at each dawn, opens what was saved, and follows other tabs as described above,
+  even if it has missed one's save, or the browser recovers a night after a crash;
+- that neither the hint nor a toast covers the zoom buttons, at 75 sizes of window;
 - that each tool does the same by the keyboard as by the pointer;
 - the size of the standing orders, and the pieces in a batch;
 - that an oven warms and cools by degrees, and stands empty for the whole of a changeover;
@@ -112,8 +124,9 @@ It's all in site/src.
 | planning/ | Choosing a heat for an oven, and finding a journey around a place in it. |
 | bakery.stet | Runs those together, a tick of twenty seconds at a time. |
 | ledger.stet | Turns the night's batches into the pieces that the page shows. |
+| saving.stet | What the browser keeps, which night wins, and the bakery that a visit opens with. |
 | drawing/ | The shaders. A tray's place is worked out from its bookings alone. |
-| page/ | The canvas, the tools and the cards. |
+| page/ | The canvas, the tools, the cards and the doors' labels. |
 
 The page uses Stet's look, icons, dialog, toasts, tooltips, shortcuts and gestures. Of extra/zoomable
 it uses only the buttons, since that frame scales a finished picture and this one is redrawn at each
