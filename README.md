@@ -11,7 +11,18 @@ as dawn comes. A night lasts about seven minutes, and a first visit opens a thir
     stet test    # runs the tests, some of them in Chromium
 
 ## What you can do
-- **Look.** Drag and zoom. Tap a tray for its ticket and its route, or a station for its bookings.
+- **Look.** Drag and zoom. Tap a tray for its ticket and its route, a station for its bookings and how
+  busy it is, or an empty belt for how busy that cell is.
+- **See what will be missed.** The top bar says what dawn will bring if you touch nothing more, counting
+  the orders still to come. After a rush order, a change to the floor or a dusk, it says "Working it
+  out" until that's known again. From 06:00 until dusk it reads "Night's report".
+- **Read the report,** by tapping the forecast or pressing N. It has tonight's pieces for each recipe,
+  how busy each kind of station is, and the busiest cell of belt, leaving out what's taped off. Short
+  is the forecast, or from dawn what was missed, and a rush order is never short. "Show me" closes the
+  report and any notices, and marks that cell. Cells are compared before rounding, and a tie goes to
+  the northernmost, then the westernmost.
+- **See where it's crowded.** Traffic, or T, tints each belt and station by the percent that its card
+  shows: quiet below 40%, busy from 40% and crowded from 70%. It starts off, and isn't saved.
 - **Draw belts,** the way that the trays should go. One cold oven is waiting for its two. A stretch
   that runs against another belt isn't laid, even if that one is taped off, and the page says so.
 - **Find the loose doors.** A door that needs a belt has a green ring, and up to six have a label
@@ -21,9 +32,11 @@ as dawn comes. A night lasts about seven minutes, and a first visit opens a thir
   nearby. What you remove is taped off, and stays until the dough that's counting on it has passed.
 - **Tap in rush orders.** They're pink, and push aside standing orders that aren't mixed yet. Each
   takes the soonest place, however many batches that moves. One that can't reach an oven within two
-  and a half hours is refused.
+  and a half hours is refused. If a kind of station has none open, the refusal names the first such
+  kind on a tray's journey.
 - **Fill the night's orders.** The first floor falls a little short, and what has no booking at dawn
-  is missed. After a night with nothing missed, the orders grow.
+  is missed. The note at dawn then names the recipe that fell shortest in pieces, or the earlier of
+  two, and any kind of station as a refusal does. After a night with nothing missed, the orders grow.
 - **Come back to your floor and your nights.** The browser saves the floor, the night's number and the
   size of the orders, but not the clock, the dough or rush orders. A reload opens at 21:00: on the same
   night before 06:00, and on the next from then on. Until there's been a dawn or a change to the floor,
@@ -35,6 +48,13 @@ as dawn comes. A night lasts about seven minutes, and a first visit opens a thir
   tab. Nothing else goes back to an earlier night.
 - **Use the keyboard.** A tool's key puts the focus on the floor. The arrows then move a cursor, which
   the view follows, and Enter uses the tool, once at each end of a belt. Press ? for the other keys.
+
+## How busy
+Busy is the share of the last hour, which is this tick and the 179 before, in which a cell of belt or a
+station's slot held a tray. A station's figure is over all its slots, and a kind's is over all that are
+open. Percents are whole, and halves round up. Bookings don't count until their trays come. Time before
+a thing was built is idle, even where another stood, and so is time before a night is reopened at 21:00.
+What's taped off and opened again before it goes keeps its figure.
 
 ## The recipes
 A batch is a train of 6 trays. Times are in minutes, and a tick is 20 seconds, in which a tray rides
