@@ -15,6 +15,7 @@ import ./rules/schedule {
   spares_firm_batches,
 }
 import ./rules/thermometers { Thermometers }
+import ./traffic { Traffic }
 import ./yard { Yard }
 
 const bookings_per_tick = 2
@@ -42,6 +43,7 @@ pub type Bakery {
   pub readonly yard: Yard,
   pub readonly demand_percent: Size,
   pub readonly recent_bookings: List<Booking> = [],
+  traffic: Traffic = Traffic(),
   diary: Diary = Diary(),
   thermometers: Thermometers = Thermometers(),
   tallies_at_dusk: [Tally; 6] = [Tally {}; 6],
@@ -147,6 +149,7 @@ pub fn Bakery.tick(edit self) {
 
   @yard.load(@schedule)
   @move_clock()
+  @traffic.record(@schedule)
   if @now() % diary_life == 0 { @rewrite_diary() }
   now = @now()
   @recent_bookings.retain(booking => booking.time + recent_ticks > now)
@@ -155,6 +158,15 @@ pub fn Bakery.tick(edit self) {
 }
 
 pub fn Bakery.celsius(self, oven: Int) -> Int { @thermometers.celsius(oven) }
+
+pub fn Bakery.belt_percent(self, cell: Int) -> Int { @traffic.of_belt(cell, @now()).percent() }
+
+// How busy one or more stations are together.
+pub fn Bakery.stations_percent(self, ids: [Int]) -> Int {
+  @traffic.of_stations(ids, @floor, @now()).percent()
+}
+
+pub fn Bakery.busiest_belt(self) -> Int? { @traffic.busiest_belt(@floor, @now()) }
 
 pub proof fn no_tray_bakes_at_the_wrong_heat(bakery: Bakery, tray: Tray) {
   claim every _, batch in bakery.schedule.batches {
@@ -405,4 +417,6 @@ fn Bakery.clear_what_is_closed(edit self) {
       @floor.clear(cell)
     }
   }
+
+  @traffic.forget_what_has_gone(@floor)
 }
