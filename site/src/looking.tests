@@ -28,6 +28,14 @@ pub fn open_bakery() -> BrowserTab {
   tab
 }
 
+// A first visit that's paused before its first tick, at 23:45.
+pub fn paused_bakery() -> BrowserTab {
+  tab = open_bakery()
+  tab.click("Pause")
+  wait(500ms)
+  tab
+}
+
 pub fn look(tab: BrowserTab) {
   tab.set_gpu_drawing(true)
   wait(500ms)

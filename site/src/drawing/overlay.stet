@@ -12,7 +12,7 @@ import ./places
 import ./trays
 import ./threads { Halo, Stitch, halo_round, marker }
 
-pub type Subject = batch(Int) | station(Int)
+pub type Subject = batch(Int) | station(Int) | belt(Int)
 
 // Stitches lie on the belts, under the trays. The rest goes over everything.
 pub data Overlay {
@@ -58,6 +58,7 @@ pub fn Overlay.mark_loose_doors(edit self, bakery: Bakery) {
 pub fn Overlay.point_out(edit self, subject: Subject, bakery: Bakery, time: F64, seconds: F32) {
   match subject {
     :station(id) => @ring_station(id, bakery)
+    :belt(cell) => @halos.push(cell_halo(cell, marker))
     :batch(id) => {
       batch = bakery.schedule.batches.get(id) else return
       @stitches.append(threads.thread_of(batch, seconds))
@@ -82,7 +83,7 @@ fn Overlay.ring_station(edit self, id: Int, bakery: Bakery) {
   if bakery.floor.stations.get(id) is some(station) { @halos.push(halo_round(station, marker)) }
 }
 
-// The batch whose tray is at a point, or else the station that's there.
+// The batch whose tray is at a point, or else the station or the belt that's there.
 pub fn subject_at(point: Vec2, bakery: Bakery, time: F64) -> Subject? {
   var nearest: Subject? = none, distance: F32 = 0.7
   for id, batch in bakery.schedule.batches {
@@ -95,5 +96,7 @@ pub fn subject_at(point: Vec2, bakery: Bakery, time: F64) -> Subject? {
   }
 
   if nearest is not none { return nearest }
-  :station(try bakery.floor.tiles[try places.cell_under(point)].station)
+  cell = try places.cell_under(point)
+  if bakery.floor.tiles[cell].is_belt() { return :belt(cell) }
+  :station(try bakery.floor.tiles[cell].station)
 }

@@ -1,6 +1,8 @@
-// The card that describes whatever has been chosen: a batch's ticket, or a station's bookings.
+// The card that describes whatever has been chosen: a batch's ticket, a station's bookings, or how
+// busy a cell of belt is.
 import icons { Icon }
 import ../drawing/overlay { Subject }
+import ../floor/grid
 import ../floor/station { Station }
 import ../rules/batch { Batch, Step }
 import ../rules/clock { hour, minute, time_of_day }
@@ -10,7 +12,7 @@ import ./game
 pub view Card() {
   subject = game.chosen else return
 
-  <aside class="card subject" class.east={is_in_the_west(subject)}>
+  <aside class="card subject" class.east={is_in_the_west(subject)} class.belt={subject is :belt(_)}>
     <button class="ghost icon small close" aria-label="Close" on.click={game.choose(none)}>
       <Icon name={icons.x}/>
     </button>
@@ -21,6 +23,10 @@ pub view Card() {
       :station(id) => if game.bakery.floor.stations.get(id) is some(it) {
         <Bookings id={id} station={it}/>
       }
+      :belt(cell) => {
+        <h2>"Belt at ({grid.column_of(cell)}, {grid.row_of(cell)})"</h2>
+        <Busy percent={game.bakery.belt_percent(cell)}/>
+      }
     }
   </aside>
 }
@@ -30,7 +36,12 @@ fn is_in_the_west(subject: Subject) -> Bool {
   match subject {
     :batch(id) => game.bakery.now() < (game.bakery.schedule.batches.get(id)?.step(:bake).to else 0)
     :station(id) => (game.bakery.floor.stations.get(id)?.left else 0) < 70
+    :belt(cell) => grid.column_of(cell) < 70
   }
+}
+
+view Busy(percent: Int) {
+  <p class="busy">"{percent}% busy in the last hour"</p>
 }
 
 // A part of a minute counts as a whole one, which never takes a time past a limit that it's within.
@@ -110,6 +121,7 @@ view Bookings(id: Int, station: Station) {
     if station.stage == :bake { " at {game.bakery.celsius(id)}°C" }
   </h2>
   <p class="muted">"{@bookings.size.with_noun("batch", "batches")} booked"</p>
+  <Busy percent={game.bakery.stations_percent([id])}/>
   <div class="chart" style.height="{F64(station.shape().slots) * 1.1}rem">
     for booking in @bookings {
       <button

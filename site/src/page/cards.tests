@@ -2,7 +2,10 @@ import test_tabs { css, wait }
 import ../drawing/paths
 import ../drawing/places
 import ../drawing/trays { trays_of }
-import ../looking { color_at, is_marker, look, open_bakery, opening_bakery, tap_floor }
+import ../floor/layout { cell }
+import ../looking {
+  color_at, is_marker, look, open_bakery, opening_bakery, paused_bakery, tap_floor,
+}
 
 test "a tapped tray shows its ticket and its route, and the ticket leads to its oven"
     with test_tabs {
@@ -41,5 +44,32 @@ test "a tapped tray shows its ticket and its route, and the ticket leads to its 
   expect tab.count(css(".chart button")) == booked
 
   tap_floor(tab, 55.0, 51.5)
+  expect tab.count(css(".subject")) == 0
+}
+
+test "a station's card says how busy it is, and so does an empty belt's until the belt goes"
+    with test_tabs {
+  set_time_limit(10m)
+  tab = paused_bakery()
+  for (x, y, busy) in [(55.5, 4.2, 99), (44.5, 4.2, 56), (66.5, 14.2, 32), (66.5, 26.5, 0)] {
+    tap_floor(tab, x, y)
+    expect tab.has_text(css(".subject h2"), "Oven at")
+    expect tab.texts(css(".subject .busy")) == ["{busy}% busy in the last hour"]
+  }
+
+  tap_floor(tab, 74.5, 43.5)
+  busy = opening_bakery().belt_percent(cell(74, 43))
+  expect busy > 0
+  expect tab.texts(css(".subject h2, .subject p"))
+    == ["Belt at (74, 43)", "{busy}% busy in the last hour"]
+
+  // No tray goes beyond the last oven of the first band.
+  tap_floor(tab, 57.5, 2.5)
+  expect tab.texts(css(".subject h2, .subject p"))
+    == ["Belt at (57, 2)", "0% busy in the last hour"]
+  look(tab)
+  expect [56.9, 57.0, 58.0, 58.1].any(x => is_marker(color_at(tab, x, 2.5)))
+  tab.click("Remove")
+  tap_floor(tab, 57.5, 2.5)
   expect tab.count(css(".subject")) == 0
 }

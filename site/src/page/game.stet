@@ -99,6 +99,7 @@ fn forget_what_has_gone() {
   is_there = match subject {
     :batch(id) => @bakery.schedule.batches.has(id)
     :station(id) => @bakery.floor.stations.has(id)
+    :belt(cell) => @bakery.floor.tiles[cell].is_belt()
   }
 
   if not is_there { @chosen = none }
