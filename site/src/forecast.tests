@@ -1,0 +1,54 @@
+import ./floor/grid
+import ./floor/layout { cell }
+import ./floor/station { Station }
+import ./looking { opening_bakery }
+
+type Change = nothing | new_oven | bypass | cold_oven | croissants | no_mixers
+
+fn changed(change: Change) -> Bakery {
+  var bakery = opening_bakery()
+  match change {
+    :nothing => {}
+    :new_oven => _ = bakery.build(Station.centered(:bake, 66, 6))
+    :bypass => {
+      bakery.lay_belt(grid.path_between(cell(74, 50), cell(86, 50)))
+      bakery.lay_belt(grid.path_between(cell(86, 50), cell(86, 45)))
+    }
+    :cold_oven => {
+      bakery.lay_belt(grid.path_between(cell(61, 22), cell(61, 26)))
+      bakery.lay_belt(grid.path_between(cell(70, 26), cell(70, 30)))
+    }
+    :croissants => _ = bakery.rush(:croissant)
+    :no_mixers => for id in bakery.floor.open_stations(:mix) { bakery.set_closed(id, true) }
+  }
+
+  bakery
+}
+
+table total_after(change: Change) -> Int {
+  :nothing    => 426
+  :new_oven   => 504
+  :bypass     => 354
+  :cold_oven  => 0
+  :croissants => 774
+  :no_mixers  => 7440
+}
+
+test "the forecast is the same at every hour of the night, and is what dawn brings" {
+  set_time_limit(120s)
+  change = Change.all[each(0..Change.all.size)]
+  var bakery = changed(change)
+  forecast = forecast_of(bakery)
+  expect forecast.total() == total_after(change)
+  for time in [4 * clock.hour + 1, 7 * clock.hour, clock.night_length - 1, clock.night_length] {
+    bakery.run_until(time)
+    expect forecast_of(bakery) == forecast
+  }
+
+  for recipe in Recipe.all {
+    expect forecast.pieces(recipe) == bakery.tonight(recipe).missed * recipe.pieces()
+  }
+}
+
+expect Shortfall { counts: [0, 54, 0, 12, 168, 192] }.shortest() == :swirl
+expect Shortfall { counts: [6, 72, 72, 0, 72, 24] }.shortest() == :baguette
