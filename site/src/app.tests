@@ -99,7 +99,7 @@ test "ripples cross the floor, and it has gone from cream to brown by sunrise" {
   (delivered, missed) = (ledger_of(bakery).pieces(:delivered), ledger_of(bakery).pieces(:missed))
   wait(1s)
   expect tab.is_visible(
-    "Dawn. {delivered.with_commas()} pieces are on their way, but {missed.with_commas()} found no oven in time. Add ovens or belts before tonight."
+    "Dawn. {delivered.with_commas()} pieces are on their way, but {missed.with_commas()} were missed. Cinnamon swirls fell shortest, by 192."
   )
   expect tab.texts(css("li.is-missed")) == ["{missed.with_commas()} missed"]
 

@@ -36,6 +36,13 @@ pub fn paused_bakery() -> BrowserTab {
   tab
 }
 
+// Runs a tab until its clock shows this time or one a little later, and pauses it.
+pub fn run_to(tab: BrowserTab, time: Str) {
+  tab.click("Ten times as fast")
+  while not (time <= tab.texts(css(".clock"))[0] < "{time[..2]}:60") { wait(250ms) }
+  tab.click("Pause")
+}
+
 pub fn look(tab: BrowserTab) {
   tab.set_gpu_drawing(true)
   wait(500ms)

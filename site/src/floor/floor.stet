@@ -30,6 +30,11 @@ pub fn Floor.open_stations(self, stage: Stage) -> List<Int> {
   @stations.keys().filter(id => @station(id).stage == stage and not @station(id).is_closed)
 }
 
+// The first kind of station on a tray's journey that has none open.
+pub fn Floor.missing_stage(self) -> Stage? {
+  Stage.all.first_where(stage => @open_stations(stage).is_empty())
+}
+
 // The next cell in a direction, if a belt links the two and that cell is open.
 pub fn Floor.follow(self, cell: Int, direction: Direction, flow: Flow) -> Int? {
   links = if flow == :downstream { @tiles[cell].exits } else { @tiles[cell].entries }

@@ -6,6 +6,7 @@ import ../drawing/overlay { Subject }
 import ../floor/layout
 import ../floor/plan { plan_of }
 import ../floor/station { Station }
+import ../forecast { missed_tonight }
 import ../ledger { ledger_of }
 import ../rules/clock
 import ../rules/recipes { Recipe }
@@ -105,9 +106,15 @@ fn forget_what_has_gone() {
   if not is_there { @chosen = none }
 }
 
+fn missing_station() -> Text? {
+  stage = try @bakery.floor.missing_stage()
+  "There's no open {if stage == :ship { "dock" } else { stage.machine }}."
+}
+
 pub fn rush(recipe: Recipe) {
   order = @bakery.rush(recipe) else {
-    toasts.show("There's no way to bake that soon without spoiling other dough.", kind: :warning)
+    reason = missing_station() else "There's no way to bake that soon without spoiling other dough."
+    toasts.show(reason, kind: :warning)
     return
   }
 
@@ -180,11 +187,11 @@ fn report_night() {
       duration: 20s,
     )
   } else {
-    missed = "{ledger.pieces(:missed).with_commas()} found no oven in time"
-    toasts.show(
-      "{delivered}, but {missed}. Add ovens or belts before tonight.",
-      kind: :warning,
-      duration: 20s,
-    )
+    missed = missed_tonight(@bakery)
+    shortest = missed.shortest()
+    var note = "{delivered}, but {missed.total().with_commas()} were missed."
+    note.add(" {shortest.title} fell shortest, by {missed.pieces(shortest).with_commas()}.")
+    if missing_station() is some(reason) { note.add(" {reason}") }
+    toasts.show(note, kind: :warning, duration: 20s)
   }
 }

@@ -2,7 +2,7 @@ import json
 import random
 import test_tabs { BrowserTab, becomes_true, css, open_tab, wait }
 import ../bakery { Night }
-import ../looking { close_up, door_labels, drag, open_bakery }
+import ../looking { close_up, door_labels, drag, open_bakery, paused_bakery, run_to, tap_floor }
 import ./tools { Tool }
 
 with test_tabs
@@ -109,13 +109,6 @@ fn expect_dusk(tab: BrowserTab, night: Int, pieces: Str) {
     "0 in the vans",
     "{pieces} pieces ordered",
   ]
-}
-
-// Runs a tab until its clock shows this time or one a little later, and pauses it.
-fn run_to(tab: BrowserTab, time: Str) {
-  tab.click("Ten times as fast")
-  while not (time <= tab.texts(css(".clock"))[0] < "{time[..2]}:60") { wait(250ms) }
-  tab.click("Pause")
 }
 
 fn reload(tab: BrowserTab) {
@@ -333,4 +326,33 @@ test "a dawn that a crash had taken comes back after the page opens, and the pag
   tab.store(:unsent, "floor", json.encode(later))
   wait(250ms)
   expect_dusk(tab, 3, "1,038")
+}
+
+// ## A kind of station with none open
+
+test "with no mixer open, a refusal and the note at dawn both say so" {
+  set_time_limit(10m)
+  tab = paused_bakery()
+  tab.click("Remove")
+  for i in 0..9 { tap_floor(tab, 5.5, F64(6 + 5 * i) + 0.5) }
+  tab.click("Milk buns")
+  expect tab.texts(css(".toast")) == ["There's no open mixer. ×"]
+
+  run_to(tab, "06:00")
+  expect tab.is_visible(
+    "Dawn. 3,192 pieces are on their way, but 7,440 were missed. Milk buns fell shortest, by 2,616. There's no open mixer."
+  )
+}
+
+test "a refusal names the first kind on a tray's journey that has none open" {
+  set_time_limit(2m)
+  tab = open_tab("/")
+  var floor = layout.first_floor()
+  for i, kind in ["dock", "cooling spiral", "oven", "rising room", "mixer"] {
+    for id in floor.open_stations(recipes.Stage.all[4 - i]) { floor.remove_station(id) }
+    tab.store(:unsent, "floor", "\{\"plan\":{json.encode(plan_of(floor))}}", is_heard: false)
+    tab.reload()
+    tab.click("Sourdough")
+    expect tab.texts(css(".toast")) == ["There's no open {kind}. ×"]
+  }
 }
