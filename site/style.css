@@ -22,6 +22,10 @@ html, body { margin: 0; height: 100%; overflow: hidden; }
 .bar h1 { margin: 0; font-size: 1.35rem; font-style: italic; line-height: 1.2; white-space: nowrap; color: #f6d9a0; }
 .bar hgroup p { margin: 0; font-size: 0.75rem; white-space: nowrap; }
 .clock { margin: 0; font-size: 1.8rem; font-weight: 600; font-variant-numeric: tabular-nums; }
+.controls { display: flex; align-items: center; gap: 0.5rem; }
+/* Its size doesn't depend on what it says, so nothing moves when that changes. */
+.forecast { flex: none; width: 12.5rem; padding: 0 0.4rem; font-size: 0.85rem; line-height: 1.1; white-space: normal; }
+.forecast.short { color: #ff9aa6; }
 
 .ledger { flex: 1; min-width: 0; font-size: 0.8rem; font-variant-numeric: tabular-nums; }
 .ledger ul { display: flex; flex-wrap: wrap; gap: 0 1.1em; margin: 0.35rem 0 0; padding: 0; list-style: none; white-space: nowrap; }
@@ -102,7 +106,7 @@ footer.bar { position: relative; justify-content: space-between; }
 .help h2 { font-family: var(--font-heading); font-size: 1.4rem; font-style: italic; color: #f6d9a0; }
 .help .shortcuts { display: block; columns: 10rem; font-size: 0.8rem; }
 
-@media (max-width: 1420px) {
+@media (max-width: 1740px) {
   .bar { column-gap: 0.8rem; }
   .ledger { font-size: 0.7rem; }
   .ledger ul { align-content: start; min-height: 2.6em; line-height: 1.3; margin-top: 0.2rem; }
@@ -110,22 +114,33 @@ footer.bar { position: relative; justify-content: space-between; }
 
 @media (max-width: 1260px) {
   .tools span { display: none; }
+  header.bar { flex-wrap: wrap; row-gap: 0.3rem; }
+  .clock { margin-right: auto; }
+  .ledger { order: 1; flex-basis: 100%; }
+}
+
+@media (960px < width <= 1260px) {
+  .ledger ul { min-height: 0; }
 }
 
 @media (max-width: 960px) {
   .bar { flex-wrap: wrap; gap: 0.3rem 0.5rem; padding: 0.4rem 0.6rem; }
   .bar h1 { font-size: 1rem; }
-  .bar hgroup { flex: 1; min-width: 0; }
   .bar hgroup p span { display: none; }
   .clock { font-size: 1.1rem; }
   header .segmented button { min-width: 0; padding-inline: 0.3rem; }
-  .ledger { order: 1; flex-basis: 100%; }
+  .forecast { flex: 1 1 6rem; width: auto; max-width: 12.5rem; font-size: 0.75rem; }
   .tools, .rush { width: 100%; }
   .tools button { flex: 1; }
   .rush { display: grid; grid-template-columns: auto repeat(3, 1fr); }
   .rush > span { grid-row: span 2; }
   .rush button { padding-inline: 0.2rem; font-size: 0.75rem; }
   .toasts { --toasts-inset: auto 1rem 11.5rem auto; }
+}
+
+@media (max-width: 600px) {
+  .controls { flex: 1 1 85%; }
+  .controls .segmented, .controls .segmented button { flex: 1; }
 }
 
 /* There's no room for the hint beside the zoom buttons, so it gets a row of the bar. That's always two
@@ -140,8 +155,7 @@ footer.bar { position: relative; justify-content: space-between; }
 
 @media (max-height: 500px) {
   .ledger ul, .hint { display: none; }
-  header.bar { flex-wrap: nowrap; }
-  .ledger { order: 0; flex-basis: 0; }
+  .ledger { flex-basis: 0; }
 }
 
 @media (max-height: 500px) and (560px <= width <= 960px) {

@@ -35,12 +35,16 @@ pub var speed = Speed.normal
 pub var chosen: Subject? = none
 pub var seconds_since_chosen = 0.0
 
+// Counts everything but time that may have changed the bakery, and so what dawn will bring.
+pub var revision = 0
+
 // How far it is from one tick to the next.
 var fraction = 0.0
 
 fn reopen() {
   @seen = @saved.value
   (@bakery, @chosen, @fraction) = (@seen.opened(), none, 0.0)
+  @revision += 1
 }
 
 // A tab that kept its own floor would undo the other's work at its next save.
@@ -69,6 +73,7 @@ pub fn start_over() {
 }
 
 fn after_changing_floor() {
+  @revision += 1
   forget_what_has_gone()
 
   // If this tab has missed another's change, it follows that now, and not partway through the save.
@@ -118,6 +123,7 @@ pub fn rush(recipe: Recipe) {
     return
   }
 
+  @revision += 1
   choose(:batch(order.id))
   batch = @bakery.schedule.batches.get(order.id) else return
   promise = "{recipe.title} will be in the van by {clock.time_of_day(batch.finish())}"

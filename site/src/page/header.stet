@@ -1,9 +1,10 @@
-// The bar along the top, with the clock, the night's ledger and the speed.
+// The bar along the top, with the clock, the night's ledger, the forecast and the speed.
 import icons { Icon }
 import ../ledger { Standing, ledger_of }
 import ../rules/clock
 import ./game { Speed }
 import ./help
+import ./outlook
 
 pub view Header() {
   <header class="bar">
@@ -13,6 +14,15 @@ pub view Header() {
     </hgroup>
     <p class="clock">{clock.time_of_day(game.bakery.now())}</p>
     <LedgerBar/>
+    <button class="forecast" class.short={(outlook.shortfall?.total() else 0) > 0} aria-live="polite">
+      {outlook.headline()}
+    </button>
+    <Controls/>
+  </header>
+}
+
+view Controls() {
+  <div class="controls">
     <div class="segmented" role="group" aria-label="Speed">
       for speed in Speed.all {
         <button
@@ -27,7 +37,7 @@ pub view Header() {
     <button class="ghost icon" aria-label="Help" on.click={help.open()}>
       <Icon name={icons.circle_question_mark}/>
     </button>
-  </header>
+  </div>
 }
 
 view LedgerBar() {

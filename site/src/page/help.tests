@@ -63,7 +63,11 @@ fn is_inside(inner: BoundingBox, outer: BoundingBox) -> Bool {
 }
 
 // These include both sides of each size at which the style sheet changes the layout.
-const widths = [320, 360, 390, 568, 667, 844, 900, 901, 960, 961, 1260, 1261, 1420, 1421, 1920]
+const widths = [
+  320, 360, 390, 568, 600, 601, 667, 844, 900, 901, 960, 961, 1260, 1261, 1420, 1421, 1740, 1741,
+  1920,
+]
+
 const heights = [320, 375, 500, 501, 800]
 
 test "at any size of window, every button of the bars is on the screen, and no figure is cut off" {
@@ -83,6 +87,29 @@ test "at any size of window, every button of the bars is on the screen, and no f
       ledger = tab.bounding_box(css(".ledger ul"))
       cut = tab.bounding_boxes(css(".ledger li")).filter(box => not is_inside(box, ledger))
       expect (width, height, cut) == (width, height, [])
+    }
+  }
+}
+
+fn expect_apart_on_screen(boxes: [BoundingBox], width: Int, height: Int) {
+  window = BoundingBox { x: 0.0, y: 0.0, width: F64(width), height: F64(height) }
+  for i, box in boxes {
+    expect (width, height, i, is_inside(box, window)) == (width, height, i, true)
+    expect (width, height, i, boxes[..i].filter(it => it.overlaps(box))) == (width, height, i, [])
+  }
+}
+
+test "at any size of window, nothing in the top bar runs into anything else" {
+  set_time_limit(5m)
+  tab = open_blank_tab()
+  if each(false, true) { tab.add_touch_screen() }
+  tab.visit("/")
+  wait(500ms)
+  for width in widths {
+    for height in [320, 640] {
+      tab.resize(width, height)
+      expect_apart_on_screen(tab.bounding_boxes(css("h1, .clock, header button")), width, height)
+      expect not tab.overflows_horizontally(css("h1, .forecast"))
     }
   }
 }
