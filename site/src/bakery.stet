@@ -338,6 +338,8 @@ pub fn Bakery.rush(edit self, recipe: Recipe) -> Rush? {
 fn Bakery.fill_next_oven(edit self) {
   claim every it: Recipe { @tonight(it).waiting <= old @tonight(it).waiting }
 
+  // No journey can be found then, and searching for one all night would hold up the forecast.
+  if @floor.missing_stage() is not none { return }
   open = @floor.open_stations(:bake).filter(id => @is_joined_up(@floor.station(id)))
   if open.is_empty() { return }
   oven = open[@now() % open.size]

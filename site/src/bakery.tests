@@ -400,6 +400,42 @@ test "with every oven closed, nothing more is mixed and a rush order is refused"
   expect bakery.rush(:baguette) is none and bakery.total(it => it.ordered) == ordered
 }
 
+// A checksum of every booking in the first night. From 23:45, every station of one kind is taped
+// off for ten minutes, or else none is, since the docks can't be.
+fn checksum_of_night(stage: Stage) -> Int {
+  var bakery = Bakery(), sum = 0
+  ids = bakery.floor.open_stations(stage)
+  while bakery.now() < clock.night_length {
+    if bakery.now() is 495 | 525 {
+      for id in ids.filter(it => bakery.floor.stations.has(it)) {
+        bakery.set_closed(id, bakery.now() == 495)
+      }
+    }
+
+    first_new = bakery.schedule.next_id
+    bakery.tick()
+    for id in first_new..bakery.schedule.next_id {
+      batch = bakery.schedule.batches.get(id) else panic("it has gone")
+      for step in batch.steps {
+        for number in step.route
+            + [Int(batch.recipe), step.station, step.slot, step.from, step.to] {
+          sum = (sum * 31 + number) % 1_000_000_007
+        }
+      }
+    }
+  }
+
+  sum
+}
+
+// These sums come from the bakery as it was before it measured its traffic or had a forecast.
+test "looking changes nothing: every batch is booked as it always was" {
+  set_time_limit(120s)
+  (stage, sum) =
+    each((Stage.mix, 161_414_050), (Stage.cool, 254_636_650), (Stage.ship, 363_352_049))
+  expect checksum_of_night(stage) == sum
+}
+
 // Each tray is on a belt or in a station that's still there.
 fn Bakery.expect_trays_supported(self) {
   for _, batch in @schedule.batches {
