@@ -7,7 +7,8 @@ html, body { margin: 0; height: 100%; overflow: hidden; }
 
 .bakery { position: fixed; inset: 0; display: flex; flex-direction: column; color: var(--foreground); background: #211613; }
 
-.stage { position: relative; flex: 1; min-height: 0; overflow: hidden; background: #171a28; }
+.middle { position: relative; display: flex; flex: 1; min-height: 0; }
+.stage { position: relative; flex: 1; min-width: 0; overflow: hidden; background: #171a28; }
 .stage canvas { position: absolute; inset: 0; width: 100%; height: 100%; touch-action: none; }
 .no-gpu { position: absolute; inset: 40% 1rem auto; text-align: center; }
 
@@ -24,7 +25,8 @@ html, body { margin: 0; height: 100%; overflow: hidden; }
 .clock { margin: 0; font-size: 1.8rem; font-weight: 600; font-variant-numeric: tabular-nums; }
 .controls { display: flex; align-items: center; gap: 0.5rem; }
 /* Its size doesn't depend on what it says, so nothing moves when that changes. */
-.forecast { flex: none; width: 12.5rem; padding: 0 0.4rem; font-size: 0.85rem; line-height: 1.1; white-space: normal; }
+.forecast { flex: none; width: 12.5rem; padding: 0 0.4rem; font-size: 0.85rem; line-height: 1.1; white-space: normal; text-wrap: balance; }
+.forecast[aria-expanded="true"] { box-shadow: inset 0 -2px #f0b250; }
 .forecast.short { color: #ff9aa6; }
 
 .ledger { flex: 1; min-width: 0; font-size: 0.8rem; font-variant-numeric: tabular-nums; }
@@ -77,6 +79,25 @@ html, body { margin: 0; height: 100%; overflow: hidden; }
 .chart .unmixed { color: var(--heat); background: none; }
 .chart .now { position: absolute; inset-block: 0; width: 2px; background: white; }
 .subject .axis { display: flex; justify-content: space-between; padding-left: 3%; font-size: 0.7rem; }
+
+/* The report stands beside the floor, so that both can be watched. */
+.report {
+  position: relative; flex: none; box-sizing: border-box; width: 24rem; padding: 0.5rem 1rem 1.8rem; overflow-y: auto;
+  font-size: 0.8rem; font-variant-numeric: tabular-nums; background: #2b1d18; outline-offset: -2px; --row-space: 0.3rem;
+}
+.report h2 { margin: 0.2rem 0; font-size: 1.1rem; font-style: italic; color: #f6d9a0; }
+.report h2 ~ h2 { margin-top: 1.1em; }
+.report .close { position: absolute; top: 0.3rem; right: 0.4rem; }
+.report table { width: 100%; min-width: 0; font-size: inherit; }
+.report th, .report td { width: 15%; height: auto; padding: var(--row-space) 0 var(--row-space) 0.3rem; font-size: inherit; white-space: normal; background: none; }
+.report th { vertical-align: bottom; }
+.report :is(th, td):first-child { width: auto; padding-left: 0; }
+.report tbody tr:last-child, .report td:last-child { font-weight: 700; }
+.report ul { margin: 0; padding: 0; list-style: none; }
+.report li { display: flex; align-items: center; gap: 0.8rem; margin: 0; padding: var(--row-space) 0; }
+.report li > :first-child { flex: 1; }
+.report li b { min-width: 2.6em; text-align: right; }
+.report .none { color: #ff9aa6; }
 
 footer.bar { position: relative; justify-content: space-between; }
 .rush { display: flex; align-items: center; gap: 0.35rem; }
@@ -141,6 +162,13 @@ footer.bar { position: relative; justify-content: space-between; }
 @media (max-width: 600px) {
   .controls { flex: 1 1 85%; }
   .controls .segmented, .controls .segmented button { flex: 1; }
+
+  /* There's no room beside the floor, so it covers all but the row with the zoom buttons. */
+  .report {
+    position: absolute; z-index: 1; inset: 0 0 auto; width: auto; max-height: max(100% - 3.75rem, min(100%, 10rem));
+    padding: 0.3rem 0.6rem; font-size: 0.75rem; line-height: 1.25; --row-space: 0.2rem;
+  }
+  .report + .stage .subject { display: none; }
 }
 
 /* There's no room for the hint beside the zoom buttons, so it gets a row of the bar. That's always two

@@ -5,6 +5,7 @@ import ../rules/clock
 import ./game { Speed }
 import ./help
 import ./outlook
+import ./report
 
 pub view Header() {
   <header class="bar">
@@ -14,7 +15,14 @@ pub view Header() {
     </hgroup>
     <p class="clock">{clock.time_of_day(game.bakery.now())}</p>
     <LedgerBar/>
-    <button class="forecast" class.short={(outlook.shortfall?.total() else 0) > 0} aria-live="polite">
+    <button
+      id="forecast"
+      class="forecast"
+      class.short={(outlook.shortfall?.total() else 0) > 0}
+      aria-live="polite"
+      aria-expanded={report.is_open}
+      on.click={report.toggle()}
+    >
       {outlook.headline()}
     </button>
     <Controls/>

@@ -3,9 +3,10 @@ import widgets/dialog
 import widgets/shortcuts { Command }
 import ../rules/recipes { Recipe }
 import ./game
+import ./report
 import ./tools { Tool }
 
-type Wish = tool(Tool) | rush(Recipe) | pause | help
+type Wish = tool(Tool) | rush(Recipe) | report | pause | help
 
 const tool_commands =
   Tool.all.map(tool => Command { id: Wish.tool(tool), label: tool.label, keys: tool.shortcut })
@@ -17,6 +18,7 @@ const rush_commands = Recipe.all.map(recipe => Command {
 })
 
 const commands = tool_commands + rush_commands + [
+  Command { id: Wish.report, label: "Report", keys: "n" },
   Command { id: Wish.pause, label: "Pause or go on", keys: "p" },
   Command { id: Wish.help, label: "Help", keys: "?" },
 ]
@@ -35,6 +37,10 @@ pub fn press(event: KeyEvent) {
       Window.focus("floor")
     }
     :rush(recipe) => game.rush(recipe)
+    :report => {
+      report.toggle()
+      Window.focus(if report.is_open { "report" } else { "floor" })
+    }
     :pause => game.set_speed(if game.speed == :paused { :normal } else { :paused })
     :help => open()
   }

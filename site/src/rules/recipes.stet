@@ -5,12 +5,12 @@ import ./clock { minute }
 pub const trays_per_batch = 6
 
 // Every batch goes through these, in this order.
-pub table Stage | verb: Str | machine: Str {
-  mix           | "Mix"     | "mixer"
-  rise          | "Rise"    | "rising room"
-  bake          | "Bake"    | "oven"
-  cool          | "Cool"    | "cooling spiral"
-  ship          | "Ship"    | "van"
+pub table Stage | verb: Str | machine: Str     | stations: Str {
+  mix           | "Mix"     | "mixer"          | "Mixers"
+  rise          | "Rise"    | "rising room"    | "Rising rooms"
+  bake          | "Bake"    | "oven"           | "Ovens"
+  cool          | "Cool"    | "cooling spiral" | "Cooling spirals"
+  ship          | "Ship"    | "van"            | "Docks"
 }
 
 pub fn Stage.previous(self) -> Stage? { Stage.all.get(Int(self) - 1) }

@@ -1,0 +1,158 @@
+import test_tabs { BrowserTab, css, open_tab, wait }
+import ../looking { drag, paused_bakery, run_to, tap_floor }
+
+with test_tabs
+
+fn table_of(tab: BrowserTab) -> List<Text> { tab.texts(css(".report tbody tr")) }
+
+fn shorts(tab: BrowserTab) -> List<Text> { tab.texts(css(".report tbody td:last-child")) }
+
+fn stations(tab: BrowserTab) -> List<Text> { tab.texts(css(".report li"))[..5] }
+
+fn busiest(tab: BrowserTab) -> Text { tab.texts(css(".report li"))[5] }
+
+const first_stations: List<Text> = [
+  "Mixers 9 open 47%",
+  "Rising rooms 9 open 70%",
+  "Ovens 12 open 69%",
+  "Cooling spirals 9 open 24%",
+  "Docks 9 open 15%",
+]
+
+const unknown: List<Text> = ["–", "–", "–", "–", "–", "–", "–"]
+
+test "a first visit's report has each recipe's pieces, and how busy the floor is" {
+  set_time_limit(2m)
+  tab = open_tab("/")
+  tab.click("Working it out")
+  expect shorts(tab) == unknown
+  wait(500ms)
+  expect tab.texts(css(".report th"))
+    == ["Recipe", "Ordered", "Waiting", "On the way", "In the vans", "Short"]
+  expect table_of(tab) == [
+    "Sourdough 384 0 300 84 0",
+    "Baguettes 1,080 126 774 180 54",
+    "Tin loaves 768 60 564 144 0",
+    "Croissants 528 108 360 60 12",
+    "Milk buns 1,632 360 912 360 168",
+    "Cinnamon swirls 1,200 336 600 264 192",
+    "Total 5,592 990 3,510 1,092 426",
+  ]
+
+  expect stations(tab) == first_stations
+  expect busiest(tab) == "Busiest belt 74%"
+}
+
+test "the forecast and N each open and close the report, and the focus isn't lost" {
+  tab = open_tab("/")
+  (forecast, report) = (css(".forecast"), css(".report"))
+  for is_open in [true, false] {
+    tab.press_in(forecast, "enter")
+    expect tab.is_visible(report) == is_open and tab.is_focused(forecast)
+    expect tab.attribute(forecast, "aria-expanded") == "{is_open}"
+  }
+
+  tab.press("n")
+  expect tab.is_focused(report)
+  tab.press("n")
+  expect not tab.is_visible(report) and tab.is_focused(css("canvas"))
+
+  tab.press("n")
+  if each(true, false) { tab.press("escape") } else { tab.click("Close the report") }
+  expect not tab.is_visible(report) and tab.is_focused(forecast)
+}
+
+test "a new oven makes it worse, and dawn misses just what the forecast showed" {
+  set_time_limit(10m)
+  tab = paused_bakery()
+  expect tab.is_visible("On course to miss 426")
+  tab.click("Oven")
+  tap_floor(tab, 66.5, 6.5)
+  tab.press("n")
+  expect shorts(tab) == unknown and not tab.screen().contains("426")
+  wait(500ms)
+  short: List<Text> = ["0", "36", "0", "12", "192", "264", "504"]
+  expect tab.is_visible("On course to miss 504") and shorts(tab) == short
+  expect stations(tab)[2] == "Ovens 13 open 64%"
+
+  run_to(tab, "06:00")
+  expect shorts(tab) == short and tab.texts(css("li.is-missed")) == ["504 missed"]
+}
+
+test "the cold oven's belts fill every order, and a reload has had an idle hour" {
+  set_time_limit(10m)
+  tab = paused_bakery()
+  tab.click("Belt")
+  drag(tab, (61.5, 22.5), (61.5, 26.5))
+  drag(tab, (70.5, 26.5), (70.5, 30.5))
+  wait(500ms)
+  expect tab.is_visible("On course to fill every order")
+
+  tab.reload()
+  tab.press("n")
+  expect tab.has_text(css("hgroup"), "Night 1") and tab.texts(css(".clock")) == ["21:00"]
+  expect table_of(tab)[6] == "Total 876 876 0 0 –"
+  expect stations(tab).all(line => line.ends_with(" open 0%"))
+  expect busiest(tab) == "No open belt carried a tray in the last hour."
+}
+
+test "a rush order is counted and isn't short, but what it pushes aside may be" {
+  set_time_limit(2m)
+  tab = open_tab("/")
+  tab.press("n")
+  wait(500ms)
+  tab.press("4")
+  expect shorts(tab) == unknown
+  wait(500ms)
+  expect table_of(tab)[3] == "Croissants 540 120 360 60 0"
+  expect shorts(tab) == ["0", "54", "0", "0", "360", "360", "774"]
+  expect tab.is_visible("On course to miss 774")
+  expect stations(tab) == first_stations and busiest(tab) == "Busiest belt 74%"
+}
+
+test "what's taped off is left out of the report" {
+  set_time_limit(10m)
+  tab = paused_bakery()
+  tab.click("Remove")
+
+  // Without the cold oven, the rest are 12/11 as busy.
+  tap_floor(tab, 66.5, 26.5)
+  for i in 0..9 { tap_floor(tab, 5.5, F64(6 + 5 * i) + 0.5) }
+  tab.press("n")
+  wait(500ms)
+  expect stations(tab)[0] == "Mixers None open" and stations(tab)[2] == "Ovens 11 open 75%"
+  expect tab.is_visible("On course to miss 7,440")
+}
+
+fn figures(tab: BrowserTab, selector: Str) -> List<Int> {
+  tab.texts(css(selector)).map(text => text.replace(",", "").to_int() else panic("{text}"))
+}
+
+fn agrees_with_ledger(tab: BrowserTab) -> Bool {
+  ledger = figures(tab, ".ledger li:not(.is-missed) b")
+  figures(tab, ".report tbody tr:last-child td:not(:first-child, :last-child)")
+    == [ledger[5], ledger[0], ledger[1] + ledger[2] + ledger[3], ledger[4]]
+}
+
+test "the report keeps up with the clock, and a rush order that's due after dawn isn't short" {
+  set_time_limit(10m)
+  tab = paused_bakery()
+  tab.press("n")
+  always(
+    () => agrees_with_ledger(tab),
+    () => {
+      run_to(tab, "05:45")
+      tab.press("1")
+      wait(500ms)
+      expect tab.is_visible("On course to miss 426")
+      run_to(tab, "06:00")
+    },
+  )
+
+  expect tab.is_visible(
+    "Dawn. 10,206 pieces are on their way, but 426 were missed. Cinnamon swirls fell shortest, by 192."
+  )
+  expect tab.is_visible("Night's report")
+  expect table_of(tab)[0] == "Sourdough 438 0 6 432 0"
+  expect table_of(tab)[6] == "Total 10,638 0 6 10,206 426"
+}
