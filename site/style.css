@@ -50,7 +50,7 @@ html, body { margin: 0; height: 100%; overflow: hidden; }
   background: #211613; border: 1px solid #37d6ff88; box-shadow: 0 0.5rem 2rem #0008;
 }
 .subject.east { left: auto; right: 0.75rem; bottom: auto; top: 0.75rem; }
-.subject.belt { width: auto; padding: 0.4rem 2.8rem 0 0.8rem; }
+.subject.belt { top: 0.5rem; bottom: auto; width: auto; padding: 0.4rem 2.8rem 0 0.8rem; }
 .subject.belt h2 { font-size: 1rem; }
 .subject h2 { margin: 0; font-size: 1.2rem; font-style: italic; color: #f6d9a0; }
 .subject h2::first-letter { text-transform: uppercase; }

@@ -12,8 +12,11 @@ const height = F64(grid.height) + 3.0
 // In pixels to a cell.
 const closest = 90.0
 
+// This is near enough that the signs on the north wall don't reach the first row.
+const close_up = 32.0
+
 // Unless someone has moved it, the camera has no placement of its own, and fits the canvas.
-type Shot = opening | whole | moved(Placement)
+type Shot = opening | whole | over(Vec2) | moved(Placement)
 
 pub type Camera { canvas_width: F64 = 1.0, canvas_height: F64 = 1.0, shot: Shot = :opening }
 
@@ -28,6 +31,11 @@ pub fn Camera.placement(self) -> Placement {
     // An upright phone would make the whole floor too small to see, so it starts on the ovens.
     :opening if @canvas_width < @canvas_height => @centered(@canvas_height / height)
     :opening | :whole => @centered(@farthest())
+    :over(point) => Placement {
+      x: @canvas_width / 2.0 - F64(point.x) * close_up,
+      y: @canvas_height / 2.0 - F64(point.y) * close_up,
+      scale: close_up,
+    }
     :moved(place) => place
   }
 }
@@ -71,6 +79,9 @@ pub fn Camera.bring_into_view(edit self, point: Vec2) {
   dy = y.clamp(margin, @canvas_height - margin) - y
   if dx != 0.0 or dy != 0.0 { @follow(Motion { x, y, dx, dy }) }
 }
+
+// Goes in close, and keeps a point in the middle even if the canvas changes size.
+pub fn Camera.center_on(edit self, point: Vec2) { @shot = :over(point) }
 
 pub fn Camera.middle(self) -> Vec2 { @point_under(@canvas_width / 2.0, @canvas_height / 2.0) }
 

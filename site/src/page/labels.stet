@@ -22,8 +22,8 @@ fn are_apart(a: Area, b: Area) -> Bool {
   a.right <= b.left or b.right <= a.left or a.bottom <= b.top or b.bottom <= a.top
 }
 
-fn ring_of(door: LooseDoor, scale: F64) -> Area {
-  (x, y) = (F64(grid.column_of(door.cell)) + 0.5, F64(grid.row_of(door.cell)) + 0.5)
+fn ring_of(cell: Int, scale: F64) -> Area {
+  (x, y) = (F64(grid.column_of(cell)) + 0.5, F64(grid.row_of(cell)) + 0.5)
   Area {
     left: (x - ring_reach) * scale,
     top: (y - ring_reach) * scale,
@@ -34,7 +34,7 @@ fn ring_of(door: LooseDoor, scale: F64) -> Area {
 
 // A label goes just outside its ring, on the side that's away from its station.
 fn label_of(door: LooseDoor, scale: F64) -> Label {
-  ring = ring_of(door, scale)
+  ring = ring_of(door.cell, scale)
   left = if door.is_inlet { ring.left - 2.0 - label_width } else { ring.right + 2.0 }
   top = (ring.top + ring.bottom - label_height) / 2.0
   Label {
@@ -43,15 +43,25 @@ fn label_of(door: LooseDoor, scale: F64) -> Label {
   }
 }
 
-// `scale` is in pixels to a cell.
-pub fn labels_for(doors: [LooseDoor], scale: F64) -> List<Label> {
+fn spares(label: Label, marked: Int?, scale: F64) -> Bool {
+  cell = marked else return true
+  are_apart(label.area, ring_of(cell, scale))
+}
+
+// `scale` is in pixels to a cell, and `marked` is a cell of belt that has been chosen.
+pub fn labels_for(doors: [LooseDoor], marked: Int?, scale: F64) -> List<Label> {
   // No label covers another, or the ring of any loose door, even one that has no label.
   claim every later in 0..result.size {
     every earlier in 0..later { are_apart(result[later].area, result[earlier].area) }
   }
 
   claim every label in result {
-    every door in doors { are_apart(label.area, ring_of(door, scale)) }
+    every door in doors { are_apart(label.area, ring_of(door.cell, scale)) }
+  }
+
+  // Nor does one cover the marked cell's ring.
+  claim if marked is some(cell) {
+    every label in result { are_apart(label.area, ring_of(cell, scale)) }
   }
 
   // A door goes without only if there are six already, or its label would cover one or a ring.
@@ -59,7 +69,8 @@ pub fn labels_for(doors: [LooseDoor], scale: F64) -> List<Label> {
     spec wanted = label_of(door, scale)
     (any label in result {
       identical(label, wanted) or not are_apart(wanted.area, label.area)
-    }) or any other in doors { not are_apart(wanted.area, ring_of(other, scale)) }
+    }) or (any other in doors { not are_apart(wanted.area, ring_of(other.cell, scale)) })
+      or not spares(wanted, marked, scale)
   }
 
   var labels = List<Label>()
@@ -67,7 +78,8 @@ pub fn labels_for(doors: [LooseDoor], scale: F64) -> List<Label> {
     label = label_of(door, scale)
     if labels.size < most_labels
         and labels.all(other => are_apart(label.area, other.area))
-        and doors.all(other => are_apart(label.area, ring_of(other, scale))) {
+        and doors.all(other => are_apart(label.area, ring_of(other.cell, scale)))
+        and spares(label, marked, scale) {
       labels.push(label)
     }
   }

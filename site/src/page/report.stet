@@ -6,6 +6,9 @@ import ../rows { Row, row_of, total_of }
 import ../rules/recipes { Recipe, Stage }
 import ./game
 import ./outlook
+import ./stage { show_belt }
+
+const dismiss_buttons = ".toast button"
 
 pub var is_open = false
 
@@ -14,6 +17,16 @@ pub fn toggle() { @is_open = not @is_open }
 fn close() {
   @is_open = false
   Window.focus("forecast")
+}
+
+// On a phone the report would cover the cell, and so could a toast.
+fn show_me(cell: Int) {
+  @is_open = false
+  for i in reverse 0..Window.find(dismiss_buttons, "aria-label").size {
+    Window.click_match(dismiss_buttons, i)
+  }
+
+  show_belt(cell)
 }
 
 pub view Report() {
@@ -90,6 +103,7 @@ view BusiestBelt() {
   <li>
     if game.bakery.busiest_belt() is some(cell) {
       <span>"Busiest belt"</span>" "
+      <button class="small" on.click={show_me(cell)}>"Show me"</button>" "
       <b>"{game.bakery.belt_percent(cell)}%"</b>
     } else {
       <span>"No open belt carried a tray in the last hour."</span>

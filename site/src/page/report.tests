@@ -1,5 +1,5 @@
-import test_tabs { BrowserTab, css, open_tab, wait }
-import ../looking { drag, paused_bakery, run_to, tap_floor }
+import test_tabs { BoundingBox, BrowserTab, css, open_tab, wait }
+import ../looking { drag, is_marker, look, paused_bakery, run_to, tap_floor }
 
 with test_tabs
 
@@ -40,7 +40,7 @@ test "a first visit's report has each recipe's pieces, and how busy the floor is
   ]
 
   expect stations(tab) == first_stations
-  expect busiest(tab) == "Busiest belt 74%"
+  expect busiest(tab) == "Busiest belt Show me 74%"
 }
 
 test "the forecast and N each open and close the report, and the focus isn't lost" {
@@ -107,7 +107,7 @@ test "a rush order is counted and isn't short, but what it pushes aside may be" 
   expect table_of(tab)[3] == "Croissants 540 120 360 60 0"
   expect shorts(tab) == ["0", "54", "0", "0", "360", "360", "774"]
   expect tab.is_visible("On course to miss 774")
-  expect stations(tab) == first_stations and busiest(tab) == "Busiest belt 74%"
+  expect stations(tab) == first_stations and busiest(tab) == "Busiest belt Show me 74%"
 }
 
 test "what's taped off is left out of the report" {
@@ -155,4 +155,54 @@ test "the report keeps up with the clock, and a rush order that's due after dawn
   expect tab.is_visible("Night's report")
   expect table_of(tab)[0] == "Sourdough 438 0 6 432 0"
   expect table_of(tab)[6] == "Total 10,638 0 6 10,206 426"
+}
+
+// ## Show me
+
+// Where a cell is in the window, with the ring that marks it. It goes by the signs at each end.
+fn ring_at(tab: BrowserTab, x: F64, y: F64) -> BoundingBox {
+  signs = tab.bounding_boxes(css(".sign"))
+  (mixers, vans) = (signs[0].x + signs[0].width / 2.0, signs[4].x + signs[4].width / 2.0)
+  scale = (vans - mixers) / 98.0
+  BoundingBox {
+    x: mixers + (x - 0.13 - 6.0) * scale,
+    y: signs[0].y + signs[0].height / 2.0 + (y - 0.13 + 0.35) * scale,
+    width: 1.26 * scale,
+    height: 1.26 * scale,
+  }
+}
+
+fn covers_of(tab: BrowserTab, ring: BoundingBox) -> List<BoundingBox> {
+  tab.bounding_boxes(css(".bar, .hint, .report, .toast, .stage > :not(canvas)"))
+    .filter(box => box.overlaps(ring))
+}
+
+test "Show me marks the busiest cell, on the screen and with nothing over it" {
+  set_time_limit(10m)
+  tab = paused_bakery()
+  for (width, height) in [(1280, 800), (568, 320), (390, 800), (320, 640)] {
+    tab.resize(width, height)
+
+    // These leave the busiest cell as it is, and bring up a card and a pile of toasts.
+    for key in ["1", "2", "3", "n"] { tab.press(key) }
+    wait(250ms)
+    expect not tab.overflows_horizontally(css("html, .report, .report div, .report table"))
+    tab.press_in("Show me", "enter")
+    look(tab)
+    expect tab.texts(css(".subject h2")) == ["Belt at (74, 40)"] and tab.is_focused(css("canvas"))
+    (ring, canvas) = (ring_at(tab, 74.0, 40.0), tab.bounding_box(css("canvas")))
+    expect ring.overlaps(canvas) and covers_of(tab, ring) == []
+    (x, y) = (ring.x - canvas.x, ring.y - canvas.y + ring.height / 2.0)
+    expect is_marker(tab.color_at(css("canvas"), x + 2.5, y))
+  }
+}
+
+test "a door's label gives way to the cell that's marked" {
+  set_time_limit(10m)
+  tab = paused_bakery()
+  ring = ring_at(tab, 73.0, 26.0)
+  expect covers_of(tab, ring).size == 1
+  tap_floor(tab, 73.5, 26.5)
+  expect tab.texts(css(".subject h2")) == ["Belt at (73, 26)"] and covers_of(tab, ring) == []
+  expect tab.texts(css(".door")) == ["Needs a belt in"]
 }

@@ -20,7 +20,9 @@ pub view Signs(place: Placement) {
     </Pinned>
   }
 
-  for i, label in labels_for(game.bakery.loose_doors, place.scale) key i {
+  marked: Int? = if game.chosen is some(:belt(cell)) { cell } else { none }
+
+  for i, label in labels_for(game.bakery.loose_doors, marked, place.scale) key i {
     <Pinned
       place={place}
       x={label.area.left}

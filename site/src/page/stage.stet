@@ -6,6 +6,7 @@ import shading { Vec2 }
 import extra/gestures
 import extra/zoomable/buttons
 import ../drawing/overlay { Overlay }
+import ../drawing/places { middle_of }
 import ../drawing/scene
 import ../floor/grid { Direction }
 import ./cards { Card }
@@ -58,6 +59,14 @@ fn current_overlay() -> Overlay {
   shown.mark_loose_doors(game.bakery)
   tools.preview(edit shown)
   shown
+}
+
+// Marks a cell of belt in the middle of the view, where the keyboard's cursor will then start.
+pub fn show_belt(cell: Int) {
+  game.choose(:belt(cell))
+  tools.cancel()
+  @camera.center_on(middle_of(cell))
+  Window.focus("floor")
 }
 
 // ## The pointer
