@@ -8,7 +8,7 @@ html, body { margin: 0; height: 100%; overflow: hidden; }
 .bakery { position: fixed; inset: 0; display: flex; flex-direction: column; color: var(--foreground); background: #211613; }
 
 .middle { position: relative; display: flex; flex: 1; min-height: 0; }
-.stage { position: relative; flex: 1; min-width: 0; overflow: hidden; background: #171a28; }
+.stage { position: relative; flex: 1; min-width: 0; overflow: hidden; background: #171a28; --legend-bottom: 1.75rem; }
 .stage canvas { position: absolute; inset: 0; width: 100%; height: 100%; touch-action: none; }
 .no-gpu { position: absolute; inset: 40% 1rem auto; text-align: center; }
 
@@ -80,14 +80,33 @@ html, body { margin: 0; height: 100%; overflow: hidden; }
 .chart .now { position: absolute; inset-block: 0; width: 2px; background: white; }
 .subject .axis { display: flex; justify-content: space-between; padding-left: 3%; font-size: 0.7rem; }
 
+/* tints.stet gives the floor these same colors. */
+.legend {
+  position: absolute; left: 0.5rem; bottom: var(--legend-bottom); margin: 0; padding: 0.2rem 0.5rem; border-radius: 0.4rem;
+  list-style: none; font-size: 0.7rem; line-height: 0.9rem; white-space: nowrap; pointer-events: none; background: #211613;
+}
+.legend li { display: flex; align-items: center; gap: 0.4rem; margin: 0; }
+.legend li::before { content: ""; width: 1.1rem; height: 0.6rem; border-radius: 0.15rem; background: var(--tone); box-shadow: 0 0 0 1px #fff6; }
+.is-quiet { --tone: #bfe0f5; }
+.is-busy { --tone: #e8921c; }
+.is-crowded { --tone: #96103c; }
+.legend + .subject:not(.east, .belt) { bottom: calc(var(--legend-bottom) + 3.5rem); }
+.legend + .subject { max-height: calc(100% - var(--legend-bottom) - 4.25rem); }
+
 /* The report stands beside the floor, so that both can be watched. */
 .report {
   position: relative; flex: none; box-sizing: border-box; width: 24rem; padding: 0.5rem 1rem 1.8rem; overflow-y: auto;
-  font-size: 0.8rem; font-variant-numeric: tabular-nums; background: #2b1d18; outline-offset: -2px; --row-space: 0.3rem;
+  font-size: 0.8rem; font-variant-numeric: tabular-nums; outline-offset: -2px; --row-space: 0.3rem;
+  /* The bottom edge glows for as long as there's more below. */
+  background:
+    linear-gradient(#2b1d18 0 0) bottom / 100% 1.5rem no-repeat local,
+    linear-gradient(transparent, #f0b25066) bottom / 100% 1.2rem no-repeat,
+    #2b1d18;
 }
 .report h2 { margin: 0.2rem 0; font-size: 1.1rem; font-style: italic; color: #f6d9a0; }
 .report h2 ~ h2 { margin-top: 1.1em; }
 .report .close { position: absolute; top: 0.3rem; right: 0.4rem; }
+.report :is(div, table, tr) { background: none; }
 .report table { width: 100%; min-width: 0; font-size: inherit; }
 .report th, .report td { width: 15%; height: auto; padding: var(--row-space) 0 var(--row-space) 0.3rem; font-size: inherit; white-space: normal; background: none; }
 .report th { vertical-align: bottom; }
@@ -110,7 +129,7 @@ footer.bar { position: relative; justify-content: space-between; }
   margin: 0; padding: 0.25rem 0.9rem 0.1rem; border-radius: 0.6rem 0.6rem 0 0; pointer-events: none;
   font-size: 0.8rem; line-height: 1.2; text-align: center; color: #e8d6bc; background: #211613;
 }
-.tools button[aria-pressed="true"] { color: #211613; background: #f0b250; }
+.tools button[aria-pressed="true"], .traffic[aria-pressed="true"] { color: #211613; background: #f0b250; }
 
 .stage canvas { cursor: grab; }
 .stage canvas:focus-visible { outline: 2px solid #37d6ff; outline-offset: -2px; }
@@ -146,9 +165,11 @@ footer.bar { position: relative; justify-content: space-between; }
 
 @media (max-width: 960px) {
   .bar { flex-wrap: wrap; gap: 0.3rem 0.5rem; padding: 0.4rem 0.6rem; }
+  .stage { --legend-bottom: 0.4rem; }
   .bar h1 { font-size: 1rem; }
   .bar hgroup p span { display: none; }
   .clock { font-size: 1.1rem; }
+  .traffic { padding-inline: 0.5rem; font-size: 0.75rem; }
   header .segmented button { min-width: 0; padding-inline: 0.3rem; }
   .forecast { flex: 1 1 6rem; width: auto; max-width: 12.5rem; font-size: 0.75rem; }
   .tools, .rush { width: 100%; }
@@ -163,7 +184,7 @@ footer.bar { position: relative; justify-content: space-between; }
   .controls { flex: 1 1 85%; }
   .controls .segmented, .controls .segmented button { flex: 1; }
 
-  /* There's no room beside the floor, so it covers all but the row with the zoom buttons. */
+  /* There's no room beside the floor, so it covers all but the row with the legend and the zoom buttons. */
   .report {
     position: absolute; z-index: 1; inset: 0 0 auto; width: auto; max-height: max(100% - 3.75rem, min(100%, 10rem));
     padding: 0.3rem 0.6rem; font-size: 0.75rem; line-height: 1.25; --row-space: 0.2rem;

@@ -16,6 +16,19 @@ pub fn Share.percent(self) -> Int {
   (200 * @held + @ticks) / (2 * @ticks)
 }
 
+pub table Crowding | label: Str {
+  quiet            | "Quiet, below 40%"
+  busy             | "Busy, from 40%"
+  crowded          | "Crowded, from 70%"
+}
+
+pub fn crowding_of(percent: Int) -> Crowding {
+  if percent < 40 { :quiet } else if percent < 70 { :busy } else { :crowded }
+}
+
+expect [0, 39, 40, 69, 70, 100].map(crowding_of)
+  == [:quiet, :quiet, :busy, :busy, :crowded, :crowded]
+
 // A train's first tray came at `from`, and its last is gone at `until`, which may be still to come.
 data Visit { from: Int, until: Int }
 

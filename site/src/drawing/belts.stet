@@ -1,24 +1,26 @@
 // The belts. Each cell draws an arm toward every side that it's linked to.
-import shading { Quad, Vec2, fract, srgb, vec2 }
-import ../floor/floor { Floor }
+import shading { Quad, Rgba, Vec2, fract, srgb, transparent, vec2 }
+import ../bakery { Bakery }
 import ./ink { Figure, Ink, circle, outline, stroke }
 import ./places
+import ./tints { tint_for }
 
 const rail = srgb(0x8e9aa3)
 pub const rubber = srgb(0x333b47)
 const tread = srgb(0x4e5967)
 
-pub data Belt { at: Vec2, exits: u32, entries: u32, is_closed: Bool }
+pub data Belt { at: Vec2, exits: u32, entries: u32, is_closed: Bool, tint: Rgba }
 
-pub fn belts_of(floor: Floor) -> List<Belt> {
+pub fn belts_of(bakery: Bakery, shows_traffic: Bool) -> List<Belt> {
   var belts = List<Belt>()
-  for cell, tile in floor.tiles {
+  for cell, tile in bakery.floor.tiles {
     if tile.is_belt() {
       belts.push(Belt {
         at: places.middle_of(cell),
         exits: tile.exits,
         entries: tile.entries,
         is_closed: tile.is_closed,
+        tint: if shows_traffic { tint_for(bakery.belt_percent(cell)) } else { transparent },
       })
     }
   }
@@ -54,15 +56,16 @@ pub Belt is Figure {
   fn paint(self, edit ink: Ink, point: Vec2, ticks: F32) {
     at = point - @at
     arm = @nearest_arm(at)
+    (surface, marks) = (rubber.mix(@tint.rgb(), @tint.a), tread.mix(@tint.rgb() * 0.5, @tint.a))
     ink.fill(arm.distance - 0.42, rail)
-    ink.fill(arm.distance - 0.34, rubber)
+    ink.fill(arm.distance - 0.34, surface)
 
     if arm.count > 2.5 {
-      ink.fill(circle(at, 0.3), tread)
-      ink.fill(outline(circle(at, 0.17), 0.05), rubber)
+      ink.fill(circle(at, 0.3), marks)
+      ink.fill(outline(circle(at, 0.17), 0.05), surface)
     } else {
       chevron = fract(at.dot(arm.heading) + at.cross(arm.heading).abs() * 0.8 - ticks)
-      ink.fill(max((chevron - 0.5).abs() - 0.09, arm.distance - 0.26), tread)
+      ink.fill(max((chevron - 0.5).abs() - 0.09, arm.distance - 0.26), marks)
     }
 
     if @is_closed { ink.tape_off(point) }

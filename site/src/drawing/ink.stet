@@ -34,6 +34,12 @@ pub fn Ink.shadow(edit self, distance: F32, blur: F32, alpha: F32) {
 
 pub fn Ink.glow(edit self, light: Rgb) { @paint += light.with_alpha(0) }
 
+// Gives a shape one color, and keeps a little of its light and shade. A clear color does nothing.
+pub fn Ink.dye(edit self, distance: F32, color: Rgba) {
+  lightness = max(@paint.r * 0.2 + @paint.g * 0.7 + @paint.b * 0.1, 0).sqrt()
+  @tint(distance, color.rgb() * (0.6 + lightness * 0.7), color.a)
+}
+
 // Stripes whatever has been painted, to show that it's closing.
 pub fn Ink.tape_off(edit self, point: Vec2) {
   stripe = @coverage(stripes(point.x + point.y, 1) - 0.22)

@@ -1,7 +1,10 @@
 // The stations, as they look from above with their lids off. Each painter is given a point that's
 // measured from the station's center.
 import math { pi }
-import shading { Quad, Rgb, Vec2, fract, mix, modulo, noise, saturate, sin, smoothstep, srgb, vec2 }
+import shading {
+  Quad, Rgb, Rgba, Vec2, fract, mix, modulo, noise, saturate, sin, smoothstep, srgb, transparent,
+  vec2,
+}
 import ../bakery { Bakery }
 import ../floor/station { Station }
 import ../rules/recipes { Stage }
@@ -9,6 +12,7 @@ import ./belts { rubber }
 import ./digits
 import ./ink { Figure, Ink, box, circle, stripes }
 import ./places { spiral_pitch, spiral_radius }
+import ./tints { tint_for }
 
 pub data Machine {
   stage: Stage,
@@ -17,6 +21,7 @@ pub data Machine {
   celsius: F32,
   is_closed: Bool,
   opacity: F32 = 1,
+  tint: Rgba = transparent,
 }
 
 pub fn machine_of(station: Station, celsius: Int) -> Machine {
@@ -29,8 +34,15 @@ pub fn machine_of(station: Station, celsius: Int) -> Machine {
   }
 }
 
-pub fn machines_of(bakery: Bakery) -> List<Machine> {
-  bakery.floor.stations.map((id, station) => machine_of(station, bakery.celsius(id)))
+pub fn machines_of(bakery: Bakery, shows_traffic: Bool) -> List<Machine> {
+  bakery.floor.stations.map((id, station) => Machine {
+    ..machine_of(station, bakery.celsius(id)),
+    tint: if shows_traffic { tint_for(bakery.stations_percent([id])) } else { transparent },
+  })
+}
+
+fn Machine.footprint(self, at: Vec2) -> F32 {
+  if @stage == :cool { circle(at, 4.5) } else { box(at, @half_size, 0.6) }
 }
 
 pub Machine is Figure {
@@ -38,9 +50,7 @@ pub Machine is Figure {
 
   fn paint(self, edit ink: Ink, point: Vec2, ticks: F32) {
     at = point - @center
-    fallen = at - vec2(-0.15, 0.3)
-    shadow = if @stage == :cool { circle(fallen, 4.5) } else { box(fallen, @half_size, 0.6) }
-    ink.shadow(shadow, 0.45, 0.5)
+    ink.shadow(@footprint(at - vec2(-0.15, 0.3)), 0.45, 0.5)
     match @stage {
       :mix => paint_mixer(edit ink, at)
       :rise => paint_room(edit ink, at, noise(point * 0.45 + vec2(ticks * 0.03, 0)))
@@ -49,6 +59,8 @@ pub Machine is Figure {
       :ship => paint_dock(edit ink, at)
     }
 
+    ink.dye(@footprint(at), @tint)
+    if @stage == :bake { paint_panel(edit ink, at, @celsius) }
     if @is_closed { ink.tape_off(point) }
     ink.paint = ink.paint * @opacity
   }
@@ -126,7 +138,11 @@ fn paint_oven(edit ink: Ink, at: Vec2, celsius: F32, flicker: F32) {
     iron * 4 + fire * 1.2 + fire.r * 0.06,
   )
   ink.fill(box(vec2(at.x.abs() - 4, at.y), vec2(0.16, 0.4), 0), rubber)
+}
 
+// It goes over any tint, so that the heat can still be read.
+fn paint_panel(edit ink: Ink, at: Vec2, celsius: F32) {
+  fire = fire_color(celsius) * warmth(celsius)
   panel = at - vec2(0, -2.22)
   ink.fill(box(panel, vec2(1.5, 0.66), 0.25), brass * 0.8)
   ink.fill(box(panel, vec2(1.42, 0.58), 0.2), iron * 0.4)

@@ -20,6 +20,7 @@ pub data Overlay {
   sketches: List<Stitch> = [],
   ghosts: List<Machine> = [],
   halos: List<Halo> = [],
+  shows_traffic: Bool = false,
 }
 
 const allowed = srgb(0x2fe08a)

@@ -16,6 +16,7 @@ import ./places { floor_size }
 import ./props
 import ./sky { Sky, sky_at }
 import ./steam
+import ./tints
 import ./trays
 import ./vans
 
@@ -36,9 +37,10 @@ pub fn draw(
     pass.camera = camera
     draw_ground(edit pass, sky_at(ticks), heat_map, blank)
     draw_all(edit pass, props.props_of(bakery.floor, ticks), blank, ticks)
-    draw_all(edit pass, belts.belts_of(bakery.floor), blank, ticks)
+    if overlay.shows_traffic { draw_all(edit pass, tints.verges_of(bakery), blank, ticks) }
+    draw_all(edit pass, belts.belts_of(bakery, overlay.shows_traffic), blank, ticks)
     draw_all(edit pass, threads.sparks_of(bakery, time) + overlay.stitches, blank, ticks)
-    draw_all(edit pass, machines.machines_of(bakery), blank, ticks)
+    draw_all(edit pass, machines.machines_of(bakery, overlay.shows_traffic), blank, ticks)
     draw_all(edit pass, trays.bowls_of(bakery, time), blank, ticks)
     draw_all(edit pass, traffic.trucks, blank, ticks)
     draw_all(edit pass, trays.trays_of(bakery, time) + traffic.loads, blank, ticks)

@@ -29,7 +29,8 @@ pub fn Camera.resize(edit self, canvas_width: F64, canvas_height: F64) {
 pub fn Camera.placement(self) -> Placement {
   match @shot {
     // An upright phone would make the whole floor too small to see, so it starts on the ovens.
-    :opening if @canvas_width < @canvas_height => @centered(@canvas_height / height)
+    // The bars may leave a small one's canvas a little wider than it's tall.
+    :opening if @canvas_width < @canvas_height + 60.0 => @centered(@canvas_height / height)
     :opening | :whole => @centered(@farthest())
     :over(point) => Placement {
       x: @canvas_width / 2.0 - F64(point.x) * close_up,

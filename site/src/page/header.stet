@@ -4,6 +4,7 @@ import ../ledger { Standing, ledger_of }
 import ../rules/clock
 import ./game { Speed }
 import ./help
+import ./legend
 import ./outlook
 import ./report
 
@@ -31,6 +32,9 @@ pub view Header() {
 
 view Controls() {
   <div class="controls">
+    <button class="traffic" aria-pressed={legend.is_on} on.click={legend.toggle()}>
+      "Traffic"
+    </button>
     <div class="segmented" role="group" aria-label="Speed">
       for speed in Speed.all {
         <button

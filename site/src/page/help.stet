@@ -3,10 +3,11 @@ import widgets/dialog
 import widgets/shortcuts { Command }
 import ../rules/recipes { Recipe }
 import ./game
+import ./legend
 import ./report
 import ./tools { Tool }
 
-type Wish = tool(Tool) | rush(Recipe) | report | pause | help
+type Wish = tool(Tool) | rush(Recipe) | report | traffic | pause | help
 
 const tool_commands =
   Tool.all.map(tool => Command { id: Wish.tool(tool), label: tool.label, keys: tool.shortcut })
@@ -19,6 +20,7 @@ const rush_commands = Recipe.all.map(recipe => Command {
 
 const commands = tool_commands + rush_commands + [
   Command { id: Wish.report, label: "Report", keys: "n" },
+  Command { id: Wish.traffic, label: "Traffic", keys: "t" },
   Command { id: Wish.pause, label: "Pause or go on", keys: "p" },
   Command { id: Wish.help, label: "Help", keys: "?" },
 ]
@@ -41,6 +43,7 @@ pub fn press(event: KeyEvent) {
       report.toggle()
       Window.focus(if report.is_open { "report" } else { "floor" })
     }
+    :traffic => legend.toggle()
     :pause => game.set_speed(if game.speed == :paused { :normal } else { :paused })
     :help => open()
   }
@@ -71,6 +74,10 @@ pub view Help() {
     <p>
       "The ovens can't quite fill the orders by dawn. Join up the cold oven, add some others, and "
       "draw belts round the busy stretches. Fill every order, and the next night brings more."
+    </p>
+    <p>
+      "The top bar says what dawn will bring if you touch nothing more. Tap that for a report, and "
+      "turn on Traffic to see where the floor is crowded."
     </p>
     <p>"A rush order, in pink, can push aside any standing order that hasn't been mixed yet."</p>
     <p>

@@ -114,6 +114,27 @@ test "at any size of window, nothing in the top bar runs into anything else" {
   }
 }
 
+test "on a phone, the legend and the zoom buttons are clear of the bars, the report and a card" {
+  set_time_limit(5m)
+  tab = open_blank_tab()
+  if each(false, true) { tab.add_touch_screen() }
+  tab.visit("/")
+  tab.click("Traffic")
+  tab.press("1")
+  for _ in 0..2 {
+    wait(500ms)
+    for (width, height) in [(390, 800), (320, 640)] {
+      tab.resize(width, height)
+      parts = "h1, .clock, .forecast, .traffic, .legend, .zoomable-buttons button, .hint"
+      boxes = tab.bounding_boxes(css("{parts}, .subject, .report"))
+      expect boxes.size == 10
+      expect_apart_on_screen(boxes, width, height)
+    }
+
+    tab.press("n")
+  }
+}
+
 test "on a phone, the help opens at its top" {
   set_time_limit(2m)
   tab = open_tab("/")

@@ -69,7 +69,8 @@ pub fn labels_for(doors: [LooseDoor], marked: Int?, scale: F64) -> List<Label> {
     spec wanted = label_of(door, scale)
     (any label in result {
       identical(label, wanted) or not are_apart(wanted.area, label.area)
-    }) or (any other in doors { not are_apart(wanted.area, ring_of(other.cell, scale)) })
+    })
+      or (any other in doors { not are_apart(wanted.area, ring_of(other.cell, scale)) })
       or not spares(wanted, marked, scale)
   }
 

@@ -137,7 +137,7 @@ fn agrees_with_ledger(tab: BrowserTab) -> Bool {
 test "the report keeps up with the clock, and a rush order that's due after dawn isn't short" {
   set_time_limit(10m)
   tab = paused_bakery()
-  tab.press("n")
+  for key in ["n", "t"] { tab.press(key) }
   always(
     () => agrees_with_ledger(tab),
     () => {

@@ -12,6 +12,7 @@ import ../floor/grid { Direction }
 import ./cards { Card }
 import ./camera { Camera }
 import ./game
+import ./legend { Legend }
 import ./tools
 import ./signs { Signs }
 
@@ -51,7 +52,7 @@ task play {
 }
 
 fn current_overlay() -> Overlay {
-  var shown = Overlay {}
+  var shown = Overlay { shows_traffic: legend.is_on }
   if game.chosen is some(subject) {
     shown.point_out(subject, game.bakery, game.time(), F32(game.seconds_since_chosen))
   }
@@ -154,6 +155,7 @@ pub view Stage() {
       on.wheel.prevent={@camera.follow(gestures.wheel(event, always_zooms: true))}
     ></canvas>
     <Signs place={@camera.placement()}/>
+    <Legend/>
     <Card/>
     <buttons.Buttons
       can_zoom_in={@camera.can_zoom_in()}
