@@ -33,9 +33,33 @@ pub fn missed_tonight(bakery: Bakery) -> Shortfall {
   Shortfall { counts }
 }
 
+// The bakery a tick later, if nothing is touched.
+fn ticked(bakery: Bakery) -> Bakery? {
+  claim if result is some(next) { next.now() == bakery.now() + 1 }
+
+  var next = bakery
+  next.tick()
+  next
+}
+
+// The bakery after this many such ticks.
+spec fn left_alone(bakery: Bakery, ticks: Int) -> Bakery? {
+  if ticks <= 0 { bakery } else { ticked(try left_alone(bakery, ticks - 1)) }
+}
+
 // What will have been missed by tonight's dawn, if nothing more is touched.
 pub fn forecast_of(bakery: Bakery) -> Shortfall {
+  claim left_alone(bakery, clock.dawn_of(bakery.now()) - bakery.now()) is some(at_dawn)
+    and every it: Recipe {
+      result.pieces(it) == at_dawn.tonight(it).missed * it.pieces()
+    }
+
   var ahead = copy bakery
-  ahead.run_until(clock.dawn_of(bakery.now()))
+  while ahead.now() < clock.dawn_of(bakery.now()) {
+    invariant identical(left_alone(bakery, ahead.now() - bakery.now()), some(ahead))
+
+    ahead.tick()
+  }
+
   missed_tonight(ahead)
 }

@@ -82,8 +82,39 @@ pub fn Traffic.of_stations(self, ids: [Int], floor: Floor, now: Int) -> Share {
 // It's none if no open belt has carried a tray. Cells are numbered in rows from the north-west, so
 // a tie goes to the lowest.
 pub fn Traffic.busiest_belt(self, floor: Floor, now: Int) -> Int? {
+  claim if result is some(found) {
+    floor.tiles[found].is_belt()
+      and not floor.tiles[found].is_closed
+      and @of_belt(found, now).held > 0
+  }
+
+  claim every cell, tile in floor.tiles {
+    if tile.is_belt() and not tile.is_closed and @of_belt(cell, now).held > 0 {
+      result is some(found)
+        and (@of_belt(cell, now).held < @of_belt(found, now).held
+          or (@of_belt(cell, now).held == @of_belt(found, now).held and found <= cell))
+    }
+  }
+
   var busiest: Int? = none, most = 0
   for cell, tile in floor.tiles {
+    invariant if busiest is some(found) {
+      0 <= found < cell
+        and most > 0
+        and most == @of_belt(found, now).held
+        and floor.tiles[found].is_belt()
+        and not floor.tiles[found].is_closed
+    } else {
+      most == 0
+    }
+
+    invariant every done in 0..cell {
+      if floor.tiles[done].is_belt() and not floor.tiles[done].is_closed {
+        @of_belt(done, now).held < most
+          or (@of_belt(done, now).held == most and (busiest else 0) <= done)
+      }
+    }
+
     if not tile.is_belt() or tile.is_closed { continue }
     held = @of_belt(cell, now).held
     if held > most { (busiest, most) = (cell, held) }
