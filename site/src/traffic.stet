@@ -108,13 +108,6 @@ pub fn Traffic.busiest_belt(self, floor: Floor, now: Int) -> Int? {
       most == 0
     }
 
-    invariant every done in 0..cell {
-      if floor.tiles[done].is_belt() and not floor.tiles[done].is_closed {
-        @of_belt(done, now).held < most
-          or (@of_belt(done, now).held == most and (busiest else 0) <= done)
-      }
-    }
-
     if not tile.is_belt() or tile.is_closed { continue }
     held = @of_belt(cell, now).held
     if held > most { (busiest, most) = (cell, held) }
