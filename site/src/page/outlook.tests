@@ -1,5 +1,8 @@
+import json
 import test_tabs { BrowserTab, becomes_true, css, open_tab, wait }
-import ../looking { drag, paused_bakery, run_to, tap_floor }
+import ../floor/layout
+import ../floor/plan { plan_of }
+import ../looking { drag, paused_bakery, run_to }
 
 with test_tabs
 
@@ -47,4 +50,28 @@ test "the forecast stays as the clock runs, gives way at dawn, and is found afre
     },
   )
   expect tab.has_text(css("hgroup"), "Night 2")
+}
+
+test "an answer that was asked for before a change is never shown after it" {
+  set_time_limit(2m)
+  tab = open_tab("/")
+
+  // These are before the worker is asked, while it works, and after it has answered.
+  wait(each(50ms, 105ms, 200ms))
+  tab.press("4")
+  expect_to_become(tab, "On course to miss 774")
+}
+
+test "another tab's change to the floor, and then a Start over, each bring a new forecast" {
+  set_time_limit(2m)
+  tab = open_tab("/")
+  expect_to_become(tab, "On course to miss 426")
+
+  var floor = layout.first_floor()
+  for id in floor.open_stations(:bake) { floor.remove_station(id) }
+  tab.store(:unsent, "floor", "\{\"plan\":{json.encode(plan_of(floor))}}")
+  expect_to_become(tab, "On course to miss 10,632")
+
+  for label in ["Help", "Start over", "Go back to the first floor"] { tab.click(label) }
+  expect_to_become(tab, "On course to miss 426")
 }
