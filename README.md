@@ -15,7 +15,8 @@ as dawn comes. A night lasts about seven minutes, and a first visit opens a thir
   busy it is, or an empty belt for how busy that cell is.
 - **See what will be missed.** The top bar says what dawn will bring if you touch nothing more, counting
   the orders still to come. After a rush order, a change to the floor or a dusk, it says "Working it
-  out" until that's known again. From 06:00 until dusk it reads "Night's report".
+  out" until that's known again. That's about a second on the first floor, and can be ten or more on a
+  poor one. From 06:00 until dusk it reads "Night's report".
 - **Read the report,** by tapping the forecast or pressing N. It has tonight's pieces for each recipe,
   how busy each kind of station is, and the busiest cell of belt, leaving out what's taped off. Short
   is the forecast, or from dawn what was missed, and a rush order is never short. "Show me" closes the
@@ -102,9 +103,18 @@ floor. The proofs cover calls that return, and don't rule out a panic.
   orders, and of two sizes for one night the larger. A bakery that's opened from what's saved is on
   that night, at 21:00, with its first orders waiting and nothing else in its ledger, unless it's a
   first visit's. When the page saves and opens is only tested.
-- **No door's label covers another, or a loose door's ring,** and one is left out only for that reason,
-  or if six are shown already. That's proved of the boxes that are worked out for them. That the page
-  draws the labels in those, each beside its door and clear of the rings, is tested.
+- **The forecast is what dawn misses,** recipe by recipe, if the bakery only ticks until then. It's
+  worked out on a copy, by code that can't change the bakery or save anything. That the page asks again
+  after every change, and shows no old answer meanwhile, is only tested.
+- **The report accounts for every piece.** In each row and in the total, what's ordered is waiting, on
+  the way, in the vans or missed, and the totals are the ledger's. That each figure is in the right
+  row and column is tested.
+- **The busiest belt is open, and no open one is busier.** Ties between cells, ties for the recipe that
+  fell shortest, and the rounding of percents all go as described above. Counting the trays that passed
+  is only tested.
+- **No door's label covers another, a loose door's ring or a marked cell of belt,** and one is left out
+  only for that reason, or if six are shown already. That's proved of the boxes that are worked out for
+  them. That the page draws the labels in those, each beside its door and clear of the rings, is tested.
 
 **Checked at run time.** The schedule checks each batch that the planner offers, and is proved to
 accept just those that keep its rules. The bakery panics if one is refused. That this never happens is
@@ -124,15 +134,20 @@ removals and vans. So tests, and no proofs, show:
 - that a saved floor is read back as it was, less what was taped off;
 - that the page saves at each dawn, opens what was saved, and follows other tabs as described above,
   even if it has missed one's save, or the browser recovers a night after a crash;
-- that neither the hint nor a toast covers the zoom buttons, at 75 sizes of window;
+- that each belt's and station's figure is that of the trays that really passed, against a slow model
+  that looks at every tray on every tick, while the floor is changed at random;
+- that measuring and forecasting change no booking, by checksums of three nights from before either;
+- the wording of the note at dawn and of a refusal, and the kind of station that they name;
+- that neither the hint nor a toast covers the zoom buttons, at 95 sizes of window, that nothing in the
+  top bar overlaps, and that on a phone the report fits and "Show me" leaves its cell uncovered;
 - that each tool does the same by the keyboard as by the pointer;
 - the size of the standing orders, and the pieces in a batch;
 - that an oven warms and cools by degrees, and stands empty for the whole of a changeover;
 - that the vans carry away all that's delivered, at most eight batches to a van. Bread that comes
   between two vans waits under the awning, and the ledger already counts it as in the vans;
 - the picture and the page, including that each of the ledger's figures has the right label. Tests on
-  a software GPU look for belts, stations, dough, bread, vans, steam, sparks, ripples, dawn and the
-  tools' work, and read the text. It hasn't been run on a real GPU.
+  a software GPU look for belts, stations, dough, bread, vans, steam, sparks, ripples, dawn,
+  Traffic's tints and the tools' work, and read the text. It hasn't been run on a real GPU.
 
 ## The code
 It's all in site/src.
@@ -144,10 +159,14 @@ It's all in site/src.
 | planning/ | Choosing a heat for an oven, and finding a journey around a place in it. |
 | bakery.stet | Runs those together, a tick of twenty seconds at a time. |
 | ledger.stet | Turns the night's batches into the pieces that the page shows. |
+| rows.stet | The same pieces recipe by recipe, for the report. |
+| forecast.stet | Runs a copy of the bakery on to dawn. page/outlook.stet has a worker do that. |
+| traffic.stet | When trays were on each cell and in each station, and so how busy those are. |
 | saving.stet | What the browser keeps, which night wins, and the bakery that a visit opens with. |
 | drawing/ | The shaders. A tray's place is worked out from its bookings alone. |
-| page/ | The canvas, the tools, the cards and the doors' labels. |
+| page/ | The canvas, the tools, the cards, the report and the doors' labels. |
 
 The page uses Stet's look, icons, dialog, toasts, tooltips, shortcuts and gestures. Of extra/zoomable
 it uses only the buttons, since that frame scales a finished picture and this one is redrawn at each
-zoom. It leaves extra/data_table, since a ticket is a timeline with nothing to sort or filter.
+zoom. The report's table is extra/data_table's, but a ticket is a timeline and a plain list. The report
+isn't a dialog, since the floor and the keys have to go on working while it's open.
