@@ -169,6 +169,7 @@ fn minutes_shown(tab: BrowserTab) -> Int {
 }
 
 test "a browser with no GPU is told so" {
+  set_time_limit(2m)
   tab = open_tab("/")
   wait(1s)
   expect tab.is_visible("This page needs a browser that has WebGPU.")

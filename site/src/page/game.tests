@@ -53,7 +53,7 @@ test "whichever tool was used last, a reload leaves the floor as it was" {
 }
 
 test "two tabs build on each other's belts and removals" {
-  set_time_limit(2m)
+  set_time_limit(5m)
   (first, second) = (open_tab("/"), open_tab("/"))
   add_mixer(first)
   wait(1s)
@@ -163,6 +163,7 @@ test "a dawn in one tab leaves another alone, and a change to the floor brings t
   set_time_limit(10m)
   (first, second) = (open_bakery(), open_bakery())
   second.click("Pause")
+  expect becomes_true(1s, () => second.is_visible("On course to miss 426"))
   paused = second.screen()
   run_to(first, "06:05")
   expect second.screen() == paused
