@@ -31,6 +31,15 @@ as dawn comes. A night lasts about seven minutes, and a first visit opens a thir
   for a label it's left out, since the ring still marks its door.
 - **Add ovens,** rising rooms, spirals and mixers, or remove them. A new one joins itself to belts
   nearby. What you remove is taped off, and stays until the dough that's counting on it has passed.
+- **Undo what you last built,** with the button beside the tools or Ctrl+Z (⌘Z on a Mac). It takes back
+  the last belt, or the last station and the belts by which that joined itself. New joins between old
+  belts go too, and any tape that was lifted goes back. Batches that were booked to use what goes are
+  planned again, and every other booking stays. But mixed dough and rush orders always keep their
+  bookings, so whatever they're counting on is taped off, and goes once they've passed. There's one
+  step and no redo. It keeps through rush orders, dawn, dusk and tries that change nothing, and is lost
+  at a change made with Remove, a reload, Start over, or a restart by another tab. If you build while
+  paused and undo straight away, the night goes exactly as if you hadn't, but it's still been a change
+  to the floor, so a reload opens at 21:00.
 - **Tap in rush orders.** They're pink, and push aside standing orders that aren't mixed yet. Each
   takes the soonest place, however many batches that moves. One that can't reach an oven within two
   and a half hours is refused. If a kind of station has none open, the refusal names the first such
