@@ -5,11 +5,23 @@ import ./station { Station }
 
 // Belts run one way. `exits` has the bit of each Direction in which a tray can leave the cell, and
 // `entries` that of each side from which one can come. A station's doors are links like any other.
-pub data Tile { exits: u32 = 0, entries: u32 = 0, station: Int? = none, is_closed: Bool = false }
+// `closed_sides` has the bits of the links that have been undone. They're closed by themselves,
+// since the cells that they join may belong to belts that stay.
+pub data Tile {
+  exits: u32 = 0,
+  entries: u32 = 0,
+  closed_sides: u32 = 0,
+  station: Int? = none,
+  is_closed: Bool = false,
+}
 
 pub fn Tile.is_belt(self) -> Bool { @station is none and (@exits | @entries) != 0 }
 
 pub fn Tile.is_bare(self) -> Bool { @station is none and (@exits | @entries) == 0 }
+
+fn Tile.open_sides(self) -> u32 { (@exits | @entries) & ~@closed_sides }
+
+pub fn Tile.is_side_closed(self, side: Direction) -> Bool { (@closed_sides & side.bit) != 0 }
 
 // Whether a search goes the way that the belts run, or against it.
 pub type Flow = downstream | upstream
@@ -35,10 +47,10 @@ pub fn Floor.missing_stage(self) -> Stage? {
   Stage.all.first_where(stage => @open_stations(stage).is_empty())
 }
 
-// The next cell in a direction, if a belt links the two and that cell is open.
+// The next cell in a direction, if an open belt links the two and that cell is open.
 pub fn Floor.follow(self, cell: Int, direction: Direction, flow: Flow) -> Int? {
   links = if flow == :downstream { @tiles[cell].exits } else { @tiles[cell].entries }
-  if (links & direction.bit) == 0 { return none }
+  if (links & ~@tiles[cell].closed_sides & direction.bit) == 0 { return none }
   next = try grid.neighbor(cell, direction)
   if @tiles[next].is_closed { none } else { next }
 }
@@ -76,19 +88,24 @@ spec fn Floor.lacks_belt(self, from: Int, to: Int) -> Bool {
     and @tiles.get(to) is some(end)
     and start.station is none
     and end.station is none
-    and (start.exits & direction.bit) == 0
+    and not start.leads(direction)
+}
+
+spec fn Tile.leads(self, direction: Direction) -> Bool {
+  (@exits & direction.bit) != 0 and not @is_side_closed(direction)
 }
 
 fn Floor.link(edit self, from: Int, to: Int, direction: Direction) {
-  claim @tiles.size == old @tiles.size and (@tiles[from].exits & direction.bit) != 0
+  claim @tiles.size == old @tiles.size and @tiles[from].leads(direction)
   claim every cell, tile in old @tiles {
-    @tiles[cell].station == tile.station and every it: Direction {
-      (tile.exits & it.bit) == 0 or (@tiles[cell].exits & it.bit) != 0
-    }
+    @tiles[cell].station == tile.station
+      and every it: Direction { not tile.leads(it) or @tiles[cell].leads(it) }
   }
 
   @tiles[from].exits |= direction.bit
   @tiles[to].entries |= opposite(direction).bit
+  @tiles[from].closed_sides &= ~direction.bit
+  @tiles[to].closed_sides &= ~opposite(direction).bit
   @tiles[from].is_closed = false
   @tiles[to].is_closed = false
 }
@@ -107,15 +124,19 @@ pub fn Floor.add(edit self, station: Station) -> Int? {
   @next_id += 1
   @stations[id] = station
   for cell in station.cells() { @tiles[cell].station = id }
+  @link_doors(station)
+  id
+}
+
+fn Floor.link_doors(edit self, station: Station) {
   if station.inlet() is some(door) { @link(door, door + 1, :east) }
   if station.outlet() is some(door) { @link(door - 1, door, :east) }
-  id
 }
 
 // ## Removing things
 // Whatever is removed is closed first, and stays until the trays that are booked on it have passed.
 
-fn Floor.is_door(self, cell: Int) -> Bool {
+pub fn Floor.is_door(self, cell: Int) -> Bool {
   @stations.any((_, station) => station.doors().has(cell))
 }
 
@@ -130,6 +151,42 @@ pub fn Floor.set_closed(edit self, id: Int, is_closed: Bool) {
   if station.stage == :ship { return }
   @stations[id] = Station { ..station, is_closed }
   for cell in station.cells() { @tiles[cell].is_closed = is_closed }
+
+  // If it was undone, its doors were closed with it.
+  if not is_closed { @link_doors(station) }
+}
+
+// Closes all that's been built since the floor was `earlier`, and puts back any tape that was
+// lifted. What has left the floor since then stays gone.
+pub fn Floor.close_what_is_new(edit self, earlier: Floor) {
+  for id, edit station in @stations {
+    if not earlier.stations.has(id) { station.is_closed = true }
+  }
+
+  for cell, edit tile in @tiles {
+    if tile.is_bare() { continue }
+    was = earlier.tiles[cell]
+    tile.closed_sides |= tile.open_sides() & ~was.open_sides()
+    if was.is_bare() or was.is_closed { tile.is_closed = true }
+  }
+}
+
+// Between two neighboring cells, the way that a tray would ride.
+pub data Link { from: Int, to: Int }
+
+// A door's link is left out, since that goes with its station.
+pub fn Floor.closed_links(self) -> List<Link> {
+  var links = List<Link>()
+  for from, tile in @tiles {
+    if tile.closed_sides == 0 or not tile.is_belt() { continue }
+    for side in Direction.all {
+      if not tile.is_side_closed(side) or (tile.exits & side.bit) == 0 { continue }
+      to = grid.neighbor(from, side) else continue
+      if @tiles[to].is_belt() { links.push(Link { from, to }) }
+    }
+  }
+
+  links
 }
 
 pub fn Floor.remove_station(edit self, id: Int) {
@@ -140,8 +197,18 @@ pub fn Floor.remove_station(edit self, id: Int) {
 pub fn Floor.clear(edit self, cell: Int) {
   @tiles[cell] = Tile {}
   for direction in Direction.all {
-    edit next = @tiles[grid.neighbor(cell, direction) else continue]
-    next.exits &= ~opposite(direction).bit
-    next.entries &= ~opposite(direction).bit
+    @tiles[grid.neighbor(cell, direction) else continue].cut(opposite(direction))
   }
+}
+
+pub fn Floor.unlink(edit self, link: Link) {
+  direction = grid.direction_between(link.from, link.to) else panic("a link has a gap")
+  @tiles[link.from].cut(direction)
+  @tiles[link.to].cut(opposite(direction))
+}
+
+fn Tile.cut(edit self, side: Direction) {
+  @exits &= ~side.bit
+  @entries &= ~side.bit
+  @closed_sides &= ~side.bit
 }

@@ -78,3 +78,69 @@ test "neither a dock nor the cell outside a door can be closed" {
 
   expect floor == first
 }
+
+// ## Closing what's new
+
+// Two belts that run side by side, along rows 5 and 6.
+fn pair() -> Floor {
+  var floor = line(cell(5, 5), cell(9, 5))
+  floor.lay_belt(grid.path_between(cell(5, 6), cell(9, 6)))
+  floor
+}
+
+test "a new join between old belts is closed by itself, and can be drawn again or taken out" {
+  var floor = pair()
+  join = Link { from: cell(7, 5), to: cell(7, 6) }
+  floor.lay_belt([join.from, join.to])
+  joined = copy floor
+  floor.close_what_is_new(pair())
+  expect floor.closed_links() == [join] and not floor.tiles.any(tile => tile.is_closed)
+  expect floor.follow(join.from, :south, :downstream) is none
+  expect floor.follow(join.to, :north, :upstream) is none
+  expect floor.follow(join.from, :east, :downstream) == cell(8, 5)
+
+  // A tray may still be on it, so it can't be turned round yet.
+  expect not floor.lay_belt([join.to, join.from])
+  if each(true, false) {
+    expect floor.lay_belt([join.from, join.to]) and floor == joined
+  } else {
+    floor.unlink(join)
+    expect floor == pair()
+  }
+}
+
+test "a new belt's own cells are taped off, and so is one whose tape it lifted" {
+  var floor = pair()
+  floor.close_belt(cell(7, 6))
+  earlier = copy floor
+  floor.lay_belt(grid.path_between(cell(7, 4), cell(7, 7)))
+  floor.close_what_is_new(earlier)
+  expect [4, 5, 6, 7].map(y => floor.tiles[cell(7, y)].is_closed) == [true, false, true, true]
+
+  for y in [4, 7] { floor.clear(cell(7, y)) }
+  for link in floor.closed_links() { floor.unlink(link) }
+  expect floor == earlier
+}
+
+test "what has gone since doesn't come back, as a belt or as tape" {
+  var floor = pair()
+  floor.close_belt(cell(7, 6))
+  earlier = copy floor
+  floor.clear(cell(7, 6))
+  cleared = copy floor
+  floor.close_what_is_new(earlier)
+  expect floor == cleared
+}
+
+test "a new station is closed with its doors, and they open again with it" {
+  var floor = pair()
+  id = floor.add(Station { stage: :bake, left: 10, top: 3 }) else panic("no room")
+  built = copy floor
+  floor.close_what_is_new(pair())
+  expect floor.open_stations(:bake) == [] and floor.closed_links() == []
+
+  // Its way in is the end of an old belt.
+  expect not floor.tiles[cell(9, 5)].is_closed and floor.tiles[cell(18, 5)].is_closed
+  floor.set_closed(id, false)
+  expect floor == built
+}
