@@ -1,6 +1,6 @@
 // The whole bakery: its floor, its schedule, and the orders that come in night after night.
 import json { Json }
-import ./floor/floor { Floor }
+import ./floor/floor { Floor, Link }
 import ./floor/connections { LooseDoor }
 import ./floor/layout
 import ./floor/station { Station }
@@ -9,7 +9,7 @@ import ./planning/ovens
 import ./rules/batch { Batch, Step, Tray, can_coexist }
 import ./rules/clock
 import ./rules/demand
-import ./rules/recipes { Recipe }
+import ./rules/recipes { Recipe, trays_per_batch }
 import ./rules/schedule {
   Schedule, Tally, count_of, is_balanced, is_rebooked, mixes_only_what_was_booked,
   spares_firm_batches,
@@ -47,6 +47,9 @@ pub type Bakery {
   diary: Diary = Diary(),
   thermometers: Thermometers = Thermometers(),
   tallies_at_dusk: [Tally; 6] = [Tally {}; 6],
+
+  // The floor just before the last belt or station was built, for as long as that can be undone.
+  earlier_floor: Floor? = none,
 }
   // Tonight's count leaves out only orders that were delivered or missed, so it still adds up.
   claim every recipe: Recipe {
@@ -367,42 +370,67 @@ fn Bakery.rewrite_diary(edit self) {
 
 // It's false if part of the belt was left out, because another runs the other way.
 pub fn Bakery.lay_belt(edit self, cells: [Int]) -> ignorable Bool {
+  before = copy @floor
   is_whole = @floor.lay_belt(cells)
+  if @floor != before { @earlier_floor = before }
   @loose_doors = connections.loose_doors(@floor)
   is_whole
 }
 
 // Adds a station and joins it to the belts nearby. It's none if there's no room.
 pub fn Bakery.build(edit self, station: Station) -> Int? {
-  belts = connections.feeders(@floor, station)
+  (before, belts) = (copy @floor, connections.feeders(@floor, station))
   id = try @floor.add(station)
   for belt in belts { @floor.lay_belt(belt) }
+  @earlier_floor = before
   @loose_doors = connections.loose_doors(@floor)
   id
 }
 
 pub fn Bakery.close_belts(edit self, cells: [Int]) {
+  before = copy @floor
   for cell in cells { @floor.close_belt(cell) }
-  @avoid_what_is_closed()
+  @after_removing(before)
 }
 
 pub fn Bakery.set_closed(edit self, station: Int, is_closed: Bool) {
+  before = copy @floor
   @floor.set_closed(station, is_closed)
+  @after_removing(before)
+}
+
+fn Bakery.after_removing(edit self, before: Floor) {
+  if @floor != before { @earlier_floor = none }
   @avoid_what_is_closed()
+  @rewrite_diary()
+  @clear_what_is_closed()
+  @loose_doors = connections.loose_doors(@floor)
+}
+
+pub fn Bakery.can_undo(self) -> Bool { @earlier_floor is not none }
+
+// Takes back the last belt or station. As with a removal, whatever a firm booking is counting on is
+// only taped off, and goes once that has passed.
+pub fn Bakery.undo(edit self) {
+  earlier = @earlier_floor.take() else return
+  @floor.close_what_is_new(earlier)
+  booked_before = @schedule.batches.size
+  @avoid_what_is_closed()
+
+  // A fresh diary forgets the batches that have finished, which can change an oven's next heat.
+  if @schedule.batches.size < booked_before { @rewrite_diary() }
+  @clear_what_is_closed()
+  @loose_doors = connections.loose_doors(@floor)
 }
 
 // The schedule only releases the bookings that aren't firm, and those are planned again.
 fn Bakery.avoid_what_is_closed(edit self) {
   affected = @schedule.batches.filter((_, batch) => batch.steps.any(step => @needs_closed(step)))
   for id, _ in affected { @schedule.release(id) }
-  @rewrite_diary()
-  @clear_what_is_closed()
-  @loose_doors = connections.loose_doors(@floor)
 }
 
 fn Bakery.needs_closed(self, step: Step) -> Bool {
-  @floor.stations.get(step.station)?.is_closed == true
-    or step.route.any(cell => @floor.tiles[cell].is_closed)
+  @floor.stations.get(step.station)?.is_closed == true or @floor.is_blocked(step.route)
 }
 
 fn Bakery.clear_what_is_closed(edit self) {
@@ -412,13 +440,33 @@ fn Bakery.clear_what_is_closed(edit self) {
     }
   }
 
+  // A door stays for as long as its station, which may yet be opened again.
   for cell in 0..@floor.tiles.size {
     if @floor.tiles[cell].is_closed
         and @floor.tiles[cell].station is none
-        and not @diary.is_belt_booked(cell, @now()) {
+        and not @diary.is_belt_booked(cell, @now())
+        and not @floor.is_door(cell) {
       @floor.clear(cell)
     }
   }
 
+  for link in @spent_links() { @floor.unlink(link) }
   @traffic.forget_what_has_gone(@floor)
+}
+
+// The closed links that no tray has still to ride. The diary can't tell, since it only knows cells.
+fn Bakery.spent_links(self) -> List<Link> {
+  closed = @floor.closed_links()
+  if closed.is_empty() { return [] }
+  var booked = Set<Link>()
+  for _, batch in @schedule.batches {
+    for step in batch.steps {
+      for i in max(@now() - trays_per_batch - step.departure(), 0)..step.route.size - 1 {
+        (from, to) = (step.route[i], step.route[i + 1])
+        if @floor.is_link_closed(from, to) { booked.add(Link { from, to }) }
+      }
+    }
+  }
+
+  closed.filter(link => not booked.has(link))
 }

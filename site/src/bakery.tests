@@ -4,6 +4,7 @@ import ./drawing/trays
 import ./floor/grid
 import ./floor/layout { cell }
 import ./ledger
+import ./looking { opening_bakery }
 import ./planning/journey { DeadEnds, Planner }
 import ./rules/recipes { Stage }
 
@@ -555,4 +556,95 @@ test "on any floor, a rush order gets the soonest place, and is refused only if 
       expect soonest is none
     }
   }
+}
+
+// ## Undo
+
+fn Bakery.draw(edit self, from: (Int, Int), to: (Int, Int)) {
+  @lay_belt(grid.path_between(cell(from.0, from.1), cell(to.0, to.1)))
+}
+
+fn Bakery.is_bare(self, from: (Int, Int), to: (Int, Int)) -> Bool {
+  grid.path_between(cell(from.0, from.1), cell(to.0, to.1)).all(it => @floor.tiles[it].is_bare())
+}
+
+fn Bakery.waiting_and_booked(self) -> (Int, Int) {
+  pieces = ledger.ledger_of(self)
+  (pieces.pieces(:waiting), pieces.pieces(:booked))
+}
+
+// The floors may differ in the number that the next station will get.
+fn Bakery.expect_same_as(self, other: Bakery) {
+  expect @floor.tiles == other.floor.tiles and @floor.stations == other.floor.stations
+  expect Set.of(@loose_doors) == Set.of(other.loose_doors)
+
+  // A Map's == ignores its order, which the planner goes by.
+  expect @floor.stations.keys() == other.floor.stations.keys()
+  expect @schedule.batches.keys() == other.schedule.batches.keys()
+  expect Bakery { ..self, floor: other.floor, loose_doors: other.loose_doors }
+    == Bakery { ..other, earlier_floor: none }
+}
+
+test "what's built and undone straight away leaves the whole bakery as it was" {
+  var bakery = opening_bakery()
+  expect not bakery.can_undo()
+  match each(0..3) {
+    0 => _ = bakery.build(Station.centered(:bake, 66, 6))
+    1 => bakery.draw((50, 19), (50, 23))
+    else => bakery.draw((35, 20), (36, 20))
+  }
+
+  expect bakery.can_undo() and bakery.floor.tiles != opening_bakery().floor.tiles
+  bakery.undo()
+  expect not bakery.can_undo()
+  bakery.expect_same_as(opening_bakery())
+}
+
+test "there's one step, and a try that changes nothing neither uses it up nor replaces it" {
+  var bakery = opening_bakery()
+  bakery.draw((74, 50), (86, 50))
+  with_first = copy bakery
+  bakery.draw((86, 50), (86, 45))
+
+  // These are no room, a belt that's there, one that runs the other way, and a tap.
+  expect bakery.build(Station.centered(:bake, 55, 6)) is none
+  bakery.draw((54, 2), (58, 2))
+  bakery.draw((58, 2), (54, 2))
+  bakery.lay_belt([])
+
+  // Remove does nothing to bare floor, a door or a dock.
+  bakery.close_belts([cell(0, 0), cell(39, 6)])
+  bakery.set_closed(bakery.floor.open_stations(:ship)[0], true)
+  for _ in 0..2 {
+    bakery.undo()
+    expect bakery.floor == with_first.floor and not bakery.can_undo()
+  }
+}
+
+test "there's nothing to undo after any change that's made with Remove" {
+  var bakery = opening_bakery()
+  open = bakery.floor.open_stations(:bake)
+  bakery.set_closed(open[0], true)
+  bakery.draw((74, 50), (86, 50))
+  match each(0..3) {
+    0 => bakery.close_belts([cell(37, 2)])
+    1 => bakery.set_closed(open[1], true)
+    else => bakery.set_closed(open[0], false)
+  }
+
+  expect not bakery.can_undo()
+}
+
+test "undoing the cold oven's belt out sends back just the batches that were to ride it" {
+  var bakery = opening_bakery()
+  bakery.join_spare_oven()
+  bakery.run_until(175 * clock.minute)
+  expect bakery.waiting_and_booked() == (642, 1488)
+  before = copy bakery.schedule
+  bakery.undo()
+  expect bakery.now() == before.now and bakery.waiting_and_booked() == (786, 1344)
+  bakery.expect_released(before, batch => batch.step(:cool).route.has(cell(70, 28)))
+  expect bakery.schedule.batches.size == before.batches.size - 6
+  expect bakery.is_bare((70, 27), (70, 29)) and bakery.floor.tiles[cell(61, 24)].is_belt()
+  expect bakery.loose_doors == [LooseDoor { cell: cell(70, 26), is_inlet: false }]
 }

@@ -174,6 +174,21 @@ pub fn Floor.close_what_is_new(edit self, earlier: Floor) {
 // Between two neighboring cells, the way that a tray would ride.
 pub data Link { from: Int, to: Int }
 
+pub fn Floor.is_link_closed(self, from: Int, to: Int) -> Bool {
+  @tiles[from].closed_sides != 0
+    and grid.direction_between(from, to) is some(side)
+    and @tiles[from].is_side_closed(side)
+}
+
+// Whether any cell of a route is closed, or any link between two of them.
+pub fn Floor.is_blocked(self, route: [Int]) -> Bool {
+  for i, cell in route {
+    if @tiles[cell].is_closed or (i > 0 and @is_link_closed(route[i - 1], cell)) { return true }
+  }
+
+  false
+}
+
 // A door's link is left out, since that goes with its station.
 pub fn Floor.closed_links(self) -> List<Link> {
   var links = List<Link>()
