@@ -1,8 +1,9 @@
 import random
 import ./drawing/steam
 import ./drawing/trays
-import ./floor/grid
+import ./floor/grid { Direction }
 import ./floor/layout { cell }
+import ./floor/plan { plan_of }
 import ./ledger
 import ./looking { opening_bakery }
 import ./planning/journey { DeadEnds, Planner }
@@ -328,10 +329,18 @@ test "a closed oven bakes the dough that's mixed for it, takes no more, and then
   expect not bakery.floor.stations.has(oven) and bakery.floor.tiles[cell(43, 6)].is_bare()
 }
 
-// Whether a journey uses a station or a cell that's taped off.
+// Whether a journey uses a station, a cell or a link that's taped off.
 fn Bakery.crosses_tape(self, batch: Batch) -> Bool {
   batch.steps.any(step => @floor.stations.get(step.station)?.is_closed == true)
     or batch.steps.flat_map(step => step.route).any(cell => @floor.tiles[cell].is_closed)
+    or batch.steps.any(step => links_of(step).any(it => @floor.is_link_closed(it.from, it.to)))
+}
+
+fn links_of(step: Step) -> List<Link> {
+  List.filled_by(max(step.route.size - 1, 0), i => Link {
+    from: step.route[i],
+    to: step.route[i + 1],
+  })
 }
 
 // Expects that a removal has sent back the unmixed standing orders that needed it, and no others.
@@ -458,7 +467,7 @@ fn Bakery.expect_no_bookings_on_tape(self, from_id: Int) {
 
 // Whatever is taped off is only still there because a firm booking has yet to pass it.
 fn Bakery.expect_tape_is_needed(self) {
-  var stations = Set<Int>(), cells = Set<Int>()
+  var stations = Set<Int>(), cells = Set<Int>(), links = Set<Link>()
   for _, batch in @schedule.batches {
     if not @schedule.is_firm(batch) {
       expect not @crosses_tape(batch)
@@ -470,9 +479,21 @@ fn Bakery.expect_tape_is_needed(self) {
       for i, cell in step.route {
         if step.departure() + i + recipes.trays_per_batch >= @now() { cells.add(cell) }
       }
+
+      for i, link in links_of(step) {
+        if step.departure() + i + recipes.trays_per_batch >= @now() { links.add(link) }
+      }
     }
   }
 
+  // An undo tapes off a station's doors too, and they stay for as long as it does.
+  for id in stations {
+    for door in @floor.station(id).doors() {
+      if @floor.tiles[door].closed_sides != 0 { cells.add(door) }
+    }
+  }
+
+  expect @floor.closed_links().all(link => links.has(link))
   for cell, tile in @floor.tiles {
     if not tile.is_closed { continue }
     expect if tile.station is some(id) { stations.has(id) } else { cells.has(cell) }
@@ -647,4 +668,185 @@ test "undoing the cold oven's belt out sends back just the batches that were to 
   expect bakery.schedule.batches.size == before.batches.size - 6
   expect bakery.is_bare((70, 27), (70, 29)) and bakery.floor.tiles[cell(61, 24)].is_belt()
   expect bakery.loose_doors == [LooseDoor { cell: cell(70, 26), is_inlet: false }]
+}
+
+// The cold oven has its belts, but the one in stops just short of the belt that brings dough.
+fn nearly_joined() -> Bakery {
+  var bakery = opening_bakery()
+  bakery.draw((61, 23), (61, 26))
+  bakery.draw((70, 26), (70, 30))
+  bakery
+}
+
+// That bakery an hour after it built an oven, a belt round the crowded corner, or the missing join.
+fn bakery_using(new_thing: Int) -> Bakery {
+  var bakery = nearly_joined()
+  match new_thing {
+    0 => _ = bakery.build(Station.centered(:bake, 66, 6))
+    1 => bakery.draw((74, 50), (86, 45))
+    else => bakery.draw((61, 22), (61, 23))
+  }
+
+  bakery.run_until(bakery.now() + clock.hour)
+  bakery
+}
+
+test "what mixed dough is counting on is taped off by an undo, and goes once that has passed" {
+  set_time_limit(120s)
+  first = nearly_joined().floor
+  var bakery = bakery_using(each(0..3))
+  (before, open) = (copy bakery.schedule, open_parts(first))
+  expect before.batches.any((_, batch) => before.is_firm(batch) and not open.can_carry(batch))
+
+  bakery.undo()
+  bakery.expect_released(before, batch => not open.can_carry(batch))
+  expect plan_of(bakery.floor) == plan_of(first) and bakery.floor.tiles != first.tiles
+  while bakery.floor.tiles != first.tiles {
+    bakery.watch(1)
+    bakery.expect_journeys_on_belts()
+    bakery.expect_tape_is_needed()
+  }
+
+  expect bakery.floor.stations == first.stations
+}
+
+test "a rush order keeps the new oven that it's booked in, even before it's mixed" {
+  var bakery = opening_bakery()
+  oven = bakery.build(Station.centered(:bake, 66, 6)) else panic("there's no room")
+  while not bakery.has_booking_at(oven) { _ = bakery.rush(:sourdough) else panic("refused") }
+  before = copy bakery.schedule
+  bakery.undo()
+  expect bakery.schedule == before and bakery.floor.station(oven).is_closed
+}
+
+test "an oven that's been undone can be opened again before it goes, and keeps its doors" {
+  var bakery = bakery_using(0)
+  oven = bakery.floor.tiles[cell(66, 6)].station else panic("there's no oven")
+  bakery.undo()
+  while not bakery.is_bare((61, 3), (61, 5)) { bakery.tick() }
+  bakery.set_closed(oven, false)
+  bakery.draw((61, 2), (61, 6))
+  bakery.draw((70, 6), (73, 6))
+  first_new = bakery.schedule.next_id
+  bakery.watch(30 * clock.minute)
+  expect bakery.schedule.batches.any(
+    (id, batch) => id >= first_new and batch.step(:bake).station == oven
+  )
+}
+
+// The slow way to see a floor: the stations and the links that a new booking could use.
+data OpenParts { stations: Set<Int>, links: Set<Link> }
+
+fn open_parts(floor: Floor) -> OpenParts {
+  var links = Set<Link>()
+  for from, tile in floor.tiles {
+    for direction in Direction.all {
+      to = floor.follow(from, direction, :downstream) else continue
+      expect floor.follow(to, grid.opposite(direction), :upstream) == from or tile.is_closed
+      if not tile.is_closed { links.add(Link { from, to }) }
+    }
+  }
+
+  OpenParts { stations: Set.of(Stage.all.flat_map(stage => floor.open_stations(stage))), links }
+}
+
+fn OpenParts.can_carry(self, batch: Batch) -> Bool {
+  batch.steps.all(step => @stations.has(step.station) and links_of(step).all(it => @links.has(it)))
+}
+
+// A short stroke from a cell of belt, so it often makes a shortcut, or lifts some tape.
+fn Bakery.random_stroke(self, edit rng: random.Rng) -> List<Int> {
+  var belts = List<Int>(), taped = List<Int>()
+  for it, tile in @floor.tiles {
+    if tile.is_belt() { belts.push(it) }
+    if tile.is_belt() and tile.is_closed { taped.push(it) }
+  }
+
+  starts = if taped.is_empty() or rng.below(2) == 0 { belts } else { taped }
+  from = starts[rng.below(starts.size)]
+  (x, y) = (grid.column_of(from) + rng.below(9) - 4, grid.row_of(from) + rng.below(9) - 4)
+  grid.path_between(from, grid.cell_at(x, y) else from)
+}
+
+fn Bakery.build_at_random(edit self, edit rng: random.Rng) {
+  if rng.below(3) > 0 {
+    @lay_belt(@random_stroke(edit rng))
+    return
+  }
+
+  stage = Stage.all[rng.below(4)]
+  for _ in 0..200 {
+    station = Station.centered(stage, rng.below(grid.width), rng.below(grid.height))
+    if @floor.has_room_for(station) and @build(station) is not none { return }
+  }
+}
+
+fn Bakery.expect_undo_to_bring(edit self, wanted: OpenParts) {
+  before = copy self
+  @undo()
+  expect open_parts(@floor) == wanted and @now() == before.now()
+  expect @schedule.batches == before.schedule.batches.filter(
+    (_, it) => before.schedule.is_firm(it) or wanted.can_carry(it)
+  )
+
+  // What has left the floor since it was built doesn't come back.
+  for it, tile in @floor.tiles {
+    was = before.floor.tiles[it]
+    expect (tile.exits & ~was.exits) == 0 and (tile.station is none or tile.station == was.station)
+  }
+}
+
+test "whatever is done meanwhile, an undo brings back the floor as it was, and moves no other batch" {
+  set_time_limit(300s)
+  seed = each(0..8)
+  var rng = random.new(seed), bakery = opened(), earlier: OpenParts? = none, undone = 0
+
+  // The last two go through dawn, or through dusk.
+  if seed >= 6 {
+    bakery.run_until((if seed == 6 { clock.night_length } else { clock.day }) - clock.hour)
+  }
+
+  for _ in 0..120 {
+    before = copy bakery
+    match rng.below(13) {
+      0..=3 => {
+        bakery.build_at_random(edit rng)
+        if bakery.floor != before.floor {
+          earlier = open_parts(before.floor)
+          var at_once = copy bakery
+          at_once.undo()
+          at_once.expect_same_as(before)
+        }
+      }
+      4..=6 => if earlier.take() is some(wanted) {
+        bakery.expect_undo_to_bring(wanted)
+        undone += 1
+      } else {
+        bakery.undo()
+        expect bakery == before
+      }
+      7 => {
+        id = bakery.floor.stations.keys()[rng.below(bakery.floor.stations.size)]
+        if rng.below(2) == 0 {
+          bakery.close_belts(bakery.random_stroke(edit rng))
+        } else {
+          bakery.set_closed(id, not bakery.floor.station(id).is_closed)
+        }
+
+        if bakery.floor != before.floor { earlier = none }
+      }
+      8 => if bakery.rush(Recipe.all[rng.below(6)]) is some(order) {
+        bakery.expect_no_bookings_on_tape(order.id)
+      }
+      else => bakery.watch(rng.below(30))
+    }
+
+    expect bakery.can_undo() == (earlier is not none)
+    bakery.expect_journeys_on_belts()
+    bakery.expect_tape_is_needed()
+    expect Set.of(bakery.loose_doors) == Set.of(connections.loose_doors(bakery.floor))
+    _ = trays.trays_of(bakery, F64(bakery.now()) + 0.5)
+  }
+
+  expect undone >= 5
 }
