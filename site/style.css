@@ -118,7 +118,8 @@ html, body { margin: 0; height: 100%; overflow: hidden; }
 .report li b { min-width: 2.6em; text-align: right; }
 .report .none { color: #ff9aa6; }
 
-footer.bar { position: relative; justify-content: space-between; }
+footer.bar { position: relative; }
+.undo { flex: none; margin-right: auto; }
 .rush { display: flex; align-items: center; gap: 0.35rem; }
 .rush > span { display: flex; align-items: center; gap: 0.2rem; margin-right: 0.3rem; font-weight: 600; color: #ff6fc5; }
 .rush button { white-space: nowrap; box-shadow: inset 0 -2px var(--heat); }
@@ -152,6 +153,21 @@ footer.bar { position: relative; justify-content: space-between; }
   .ledger ul { align-content: start; min-height: 2.6em; line-height: 1.3; margin-top: 0.2rem; }
 }
 
+@media (max-width: 1500px) {
+  .undo { width: 2.75rem; padding-inline: 0; }
+  .undo span { display: none; }
+}
+
+@media (max-width: 1420px) {
+  .rush button { padding-inline: 0.4rem; }
+}
+
+/* Buttons are larger on a touch screen, so the bottom bar runs out of room sooner. */
+@media (max-width: 1420px) and (pointer: coarse) {
+  .tools span { display: none; }
+  .rush button { font-size: 0.75rem; }
+}
+
 @media (max-width: 1260px) {
   .tools span { display: none; }
   header.bar { flex-wrap: wrap; row-gap: 0.3rem; }
@@ -172,9 +188,9 @@ footer.bar { position: relative; justify-content: space-between; }
   .traffic { padding-inline: 0.5rem; font-size: 0.75rem; }
   header .segmented button { min-width: 0; padding-inline: 0.3rem; }
   .forecast { flex: 1 1 6rem; width: auto; max-width: 12.5rem; font-size: 0.75rem; }
-  .tools, .rush { width: 100%; }
-  .tools button { flex: 1; }
-  .rush { display: grid; grid-template-columns: auto repeat(3, 1fr); }
+  .tools { flex: 1; }
+  .tools button { flex: 1; min-width: 0; padding-inline: 0.2rem; }
+  .rush { width: 100%; display: grid; grid-template-columns: auto repeat(3, 1fr); }
   .rush > span { grid-row: span 2; }
   .rush button { padding-inline: 0.2rem; font-size: 0.75rem; }
   .toasts { --toasts-inset: auto 1rem 11.5rem auto; }
@@ -209,7 +225,6 @@ footer.bar { position: relative; justify-content: space-between; }
 
 @media (max-height: 500px) and (560px <= width <= 960px) {
   footer.bar { flex-wrap: nowrap; }
-  .tools { flex: 1; width: auto; }
-  .tools button { min-width: 0; padding-inline: 0.3rem; }
+  .undo { width: 2.25rem; min-width: 0; }
   .rush { flex: 1; width: auto; }
 }

@@ -162,6 +162,12 @@ pub fn set_closed(station: Int, is_closed: Bool) {
   after_changing_floor()
 }
 
+pub fn undo() {
+  if not @bakery.can_undo() { return }
+  @bakery.undo()
+  after_changing_floor()
+}
+
 pub fn advance(seconds: F64) {
   @seconds_since_chosen += seconds
   if @speed == :paused { return }

@@ -7,7 +7,7 @@ import ./legend
 import ./report
 import ./tools { Tool }
 
-type Wish = tool(Tool) | rush(Recipe) | report | traffic | pause | help
+type Wish = tool(Tool) | undo | rush(Recipe) | report | traffic | pause | help
 
 const tool_commands =
   Tool.all.map(tool => Command { id: Wish.tool(tool), label: tool.label, keys: tool.shortcut })
@@ -19,6 +19,7 @@ const rush_commands = Recipe.all.map(recipe => Command {
 })
 
 const commands = tool_commands + rush_commands + [
+  Command { id: Wish.undo, label: "Undo", keys: "mod+z" },
   Command { id: Wish.report, label: "Report", keys: "n" },
   Command { id: Wish.traffic, label: "Traffic", keys: "t" },
   Command { id: Wish.pause, label: "Pause or go on", keys: "p" },
@@ -38,6 +39,7 @@ pub fn press(event: KeyEvent) {
       tools.pick_up(tool)
       Window.focus("floor")
     }
+    :undo => game.undo()
     :rush(recipe) => game.rush(recipe)
     :report => {
       report.toggle()

@@ -27,11 +27,11 @@ test "a key that's held down places one rush order" {
 
 test "no shortcut does any more for being held down" {
   set_time_limit(2m)
-  keys = commands[each(0..commands.size)].keys
+  keys = commands[each(0..commands.size)].keys.replace("mod+", "ctrl+").split('+').list()
   tab = open_tab("/")
-  tab.key_down(keys)
+  for key in keys { tab.key_down(key) }
   pressed_once = tab.screen()
-  tab.key_repeat(keys)
+  tab.key_repeat(keys[keys.size - 1])
   expect tab.screen() == pressed_once
 }
 
@@ -64,8 +64,8 @@ fn is_inside(inner: BoundingBox, outer: BoundingBox) -> Bool {
 
 // These include both sides of each size at which the style sheet changes the layout.
 const widths = [
-  320, 360, 390, 568, 600, 601, 667, 844, 900, 901, 960, 961, 1260, 1261, 1420, 1421, 1740, 1741,
-  1920,
+  320, 360, 390, 568, 600, 601, 667, 844, 900, 901, 960, 961, 1260, 1261, 1420, 1421, 1500, 1501,
+  1740, 1741, 1920,
 ]
 
 const heights = [320, 375, 500, 501, 800]
@@ -110,6 +110,27 @@ test "at any size of window, nothing in the top bar runs into anything else" {
       tab.resize(width, height)
       expect_apart_on_screen(tab.bounding_boxes(css("h1, .clock, header button")), width, height)
       expect not tab.overflows_horizontally(css("h1, .forecast"))
+    }
+  }
+}
+
+test "at any size of window, Undo, the tools and the rush buttons are on the screen, and apart" {
+  set_time_limit(5m)
+  tab = open_blank_tab()
+  if each(false, true) { tab.add_touch_screen() }
+  tab.visit("/")
+  for width in widths[..] + [559, 560, 1440] {
+    for height in [320, 640, 700, 800, 900] {
+      tab.resize(width, height)
+      boxes = tab.bounding_boxes(css("footer.bar button, .rush > span"))
+      expect boxes.size == 15
+      expect_apart_on_screen(boxes, width, height)
+      expect not tab.overflows_horizontally(css("footer.bar, footer.bar button"))
+
+      // Undo is beside the last tool.
+      (remove, undo) = (tab.bounding_box("Remove"), tab.bounding_box("Undo"))
+      expect (width, height, BoundingBox { ..remove, x: remove.x + 40.0 }.overlaps(undo))
+        == (width, height, true)
     }
   }
 }

@@ -1,4 +1,4 @@
-// The bar along the bottom, with the tools and the rush orders.
+// The bar along the bottom, with the tools, Undo and the rush orders.
 import icons { Icon }
 import ../rules/recipes { Recipe }
 import ./game
@@ -14,6 +14,12 @@ table icon_of(tool: Tool) -> icons.Drawing {
   :erase  => icons.eraser
 }
 
+// The button is about to be disabled, so it passes the focus on.
+fn undo() {
+  game.undo()
+  Window.focus("floor")
+}
+
 pub view Toolbar() {
   <footer class="bar">
     <div class="segmented tools" role="group" aria-label="Tools">
@@ -27,6 +33,15 @@ pub view Toolbar() {
         </button>
       }
     </div>
+    <button
+      class="undo"
+      aria-label="Undo"
+      data-tip="Undo the last belt or station"
+      disabled={not game.bakery.can_undo()}
+      on.click={undo()}
+    >
+      <Icon name={icons.undo_2}/><span>"Undo"</span>
+    </button>
     <p class="hint" role="status">{tools.hint()}</p>
     <div class="rush" role="group" aria-label="Rush orders">
       <span><Icon name={icons.zap}/>"Rush"</span>
