@@ -9,7 +9,7 @@ const rail = srgb(0x8e9aa3)
 pub const rubber = srgb(0x333b47)
 const tread = srgb(0x4e5967)
 
-pub data Belt { at: Vec2, exits: u32, entries: u32, is_closed: Bool, tint: Rgba }
+pub data Belt { at: Vec2, exits: u32, entries: u32, closed_sides: u32, is_closed: Bool, tint: Rgba }
 
 pub fn belts_of(bakery: Bakery, shows_traffic: Bool) -> List<Belt> {
   var belts = List<Belt>()
@@ -19,6 +19,7 @@ pub fn belts_of(bakery: Bakery, shows_traffic: Bool) -> List<Belt> {
         at: places.middle_of(cell),
         exits: tile.exits,
         entries: tile.entries,
+        closed_sides: tile.closed_sides,
         is_closed: tile.is_closed,
         tint: if shows_traffic { tint_for(bakery.belt_percent(cell)) } else { transparent },
       })
@@ -29,7 +30,7 @@ pub fn belts_of(bakery: Bakery, shows_traffic: Bool) -> List<Belt> {
 }
 
 // The arm that's nearest to a point, the way that it runs, and how many arms there are.
-data Arm { distance: F32 = 9, heading: Vec2 = vec2(1, 0), count: F32 = 0 }
+data Arm { distance: F32 = 9, heading: Vec2 = vec2(1, 0), count: F32 = 0, is_closed: Bool = false }
 
 fn Belt.nearest_arm(self, at: Vec2) -> Arm {
   var arm = Arm {}, side = vec2(1, 0), bit: u32 = 1
@@ -40,6 +41,7 @@ fn Belt.nearest_arm(self, at: Vec2) -> Arm {
       if distance < arm.distance {
         arm.distance = distance
         arm.heading = if (@exits & bit) != 0 { side } else { -side }
+        arm.is_closed = (@closed_sides & bit) != 0
       }
     }
 
@@ -68,6 +70,6 @@ pub Belt is Figure {
       ink.fill(max((chevron - 0.5).abs() - 0.09, arm.distance - 0.26), marks)
     }
 
-    if @is_closed { ink.tape_off(point) }
+    if @is_closed or arm.is_closed { ink.tape_off(point) }
   }
 }

@@ -3,9 +3,9 @@ import test_tabs { BrowserTab, becomes_true, css, open_tab, wait }
 import ../floor/floor { Floor }
 import ../floor/grid
 import ../floor/layout { cell }
-import ../looking { drag, open_bakery, paused_bakery, run_to, tap_floor }
-import ../saving { Saved }
 import ../floor/plan
+import ../looking { color_at, drag, is_rubber, look, paused_bakery, run_to, tap_floor }
+import ../saving { Saved }
 
 with test_tabs
 
@@ -209,4 +209,31 @@ test "the help lists Undo with its key" {
   tab.click("Help")
   sheet = tab.texts(css(".shortcuts dt, .shortcuts dd"))
   expect sheet.find("Undo") is some(at) and sheet[at + 1] == "Ctrl Z"
+}
+
+test "a join that mixed dough is counting on is drawn taped off, and goes once that has passed" {
+  set_time_limit(10m)
+  tab = paused_bakery()
+  draw(tab, (61, 23), (61, 26))
+  draw(tab, (70, 26), (70, 30))
+  unjoined = saved_floor(tab)
+  draw(tab, (61, 22), (61, 23))
+  run_to(tab, "00:15")
+  look(tab)
+  expect not shows_tape(tab)
+
+  tab.click("Undo")
+  look(tab)
+  expect shows_tape(tab) and saved_floor(tab) == unjoined
+  expect tab.texts(css(".door")) == ["Needs a belt in"]
+
+  run_to(tab, "02:00")
+  look(tab)
+  expect not shows_tape(tab) and not is_rubber(color_at(tab, 61.5, 23.0))
+}
+
+// The tape's stripes are slanted, and one crosses the join between (61, 22) and (61, 23) here.
+fn shows_tape(tab: BrowserTab) -> Bool {
+  color = color_at(tab, 61.75, 23.25)
+  color.r > color.b + 40
 }
