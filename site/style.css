@@ -153,7 +153,7 @@ footer.bar { position: relative; }
   .ledger ul { align-content: start; min-height: 2.6em; line-height: 1.3; margin-top: 0.2rem; }
 }
 
-@media (max-width: 1500px) {
+@media (max-width: 1420px), (max-width: 1500px) and (pointer: coarse) {
   .undo { width: 2.75rem; padding-inline: 0; }
   .undo span { display: none; }
 }
