@@ -83,6 +83,10 @@ pub type Bakery {
       and @demand_percent == old @demand_percent
       and every it: Recipe { is_rebooked(@tonight(it), old @tonight(it), 0) }
   }
+  // Time and rush orders leave the step that can be undone.
+  claim every method except [lay_belt, build, close_belts, set_closed, after_removing, undo] {
+    identical(@earlier_floor, old @earlier_floor)
+  }
 
 // Whether `earlier` counts only orders that are over and done with, and which `total` has too.
 spec fn is_settled(earlier: Tally, total: Tally) -> Bool {
@@ -412,6 +416,13 @@ pub fn Bakery.can_undo(self) -> Bool { @earlier_floor is not none }
 // Takes back the last belt or station. As with a removal, whatever a firm booking is counting on is
 // only taped off, and goes once that has passed.
 pub fn Bakery.undo(edit self) {
+  claim not @can_undo() and if not old @can_undo() { identical(self, old self) }
+
+  // A batch goes back to waiting if it isn't firm and needs what's closed, and no other is moved.
+  claim if old @earlier_floor is some(earlier) and closed_back_to(earlier, old @floor) returns it {
+    avoids(it, old @schedule, @schedule)
+  }
+
   earlier = @earlier_floor.take() else return
   @floor.close_what_is_new(earlier)
   booked_before = @schedule.batches.size
@@ -423,14 +434,41 @@ pub fn Bakery.undo(edit self) {
   @loose_doors = connections.loose_doors(@floor)
 }
 
-// The schedule only releases the bookings that aren't firm, and those are planned again.
-fn Bakery.avoid_what_is_closed(edit self) {
-  affected = @schedule.batches.filter((_, batch) => batch.steps.any(step => @needs_closed(step)))
-  for id, _ in affected { @schedule.release(id) }
+// Only the claim above uses this, which can't change a floor itself.
+fn closed_back_to(earlier: Floor, floor: Floor) -> Floor {
+  var closed = floor
+  closed.close_what_is_new(earlier)
+  closed
 }
 
-fn Bakery.needs_closed(self, step: Step) -> Bool {
-  @floor.stations.get(step.station)?.is_closed == true or @floor.is_blocked(step.route)
+spec fn avoids(floor: Floor, before: Schedule, after: Schedule) -> Bool {
+  every id, batch in before.batches {
+    if needs_closed(floor, batch) returns is_affected {
+      after.batches.get(id)
+        == (if is_affected and not before.is_firm(batch) { none } else { some(batch) })
+    }
+  }
+}
+
+// The schedule only releases the bookings that aren't firm, and those are planned again.
+fn Bakery.avoid_what_is_closed(edit self) {
+  claim avoids(old @floor, old @schedule, @schedule)
+
+  affected = @schedule.batches.filter((_, batch) => needs_closed(@floor, batch))
+  for id, _ in affected {
+    invariant every it, batch in old @schedule.batches {
+      spec is_released = affected.has(it) and not _rest.has(it) and not old @schedule.is_firm(batch)
+      @schedule.batches.get(it) == (if is_released { none } else { some(batch) })
+    }
+
+    @schedule.release(id)
+  }
+}
+
+fn needs_closed(floor: Floor, batch: Batch) -> Bool {
+  batch.steps.any(
+    step => floor.stations.get(step.station)?.is_closed == true or floor.is_blocked(step.route)
+  )
 }
 
 fn Bakery.clear_what_is_closed(edit self) {

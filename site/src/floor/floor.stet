@@ -159,6 +159,22 @@ pub fn Floor.set_closed(edit self, id: Int, is_closed: Bool) {
 // Closes all that's been built since the floor was `earlier`, and puts back any tape that was
 // lifted. What has left the floor since then stays gone.
 pub fn Floor.close_what_is_new(edit self, earlier: Floor) {
+  claim @stations.size == old @stations.size and every id, station in old @stations {
+    @stations.get(id)
+      == Station { ..station, is_closed: station.is_closed or not earlier.stations.has(id) }
+  }
+
+  // Nothing is laid or taken up yet. A link is open only if it was open then as well as now, and a
+  // cell is taped off if it's new or had tape.
+  claim @tiles.size == old @tiles.size and every cell, tile in old @tiles {
+    spec now = @tiles[cell]
+    (now.exits, now.entries, now.station) == (tile.exits, tile.entries, tile.station)
+      and if not tile.is_bare() and earlier.tiles.get(cell) is some(was) {
+        now.open_sides() == (tile.open_sides() & was.open_sides())
+          and now.is_closed == (tile.is_closed or was.is_closed or was.is_bare())
+      }
+  }
+
   for id, edit station in @stations {
     if not earlier.stations.has(id) { station.is_closed = true }
   }
