@@ -35,11 +35,12 @@ as dawn comes. A night lasts about seven minutes, and a first visit opens a thir
   the last belt, or the last station and the belts by which that joined itself. New joins between old
   belts go too, and any tape that was lifted goes back. Batches that were booked to use what goes are
   planned again, and every other booking stays. But mixed dough and rush orders always keep their
-  bookings, so whatever they're counting on is taped off, and goes once they've passed. There's one
-  step and no redo. It keeps through rush orders, dawn, dusk and tries that change nothing, and is lost
-  at a change made with Remove, a reload, Start over, or a restart by another tab. If you build while
-  paused and undo straight away, the night goes exactly as if you hadn't, but it's still been a change
-  to the floor, so a reload opens at 21:00.
+  bookings, so whatever they're counting on is taped off, and goes once they've passed. Until then it
+  can be opened again, like anything that's been removed.
+  There's one step and no redo. It keeps through rush orders, dawn, dusk and tries that change nothing,
+  and is lost at a change made with Remove, a reload, Start over, or a restart by another tab. If you
+  build while paused and undo straight away, the night goes exactly as if you hadn't, but it's still
+  been a change to the floor, so a reload opens at 21:00.
 - **Tap in rush orders.** They're pink, and push aside standing orders that aren't mixed yet. Each
   takes the soonest place, however many batches that moves. One that can't reach an oven within two
   and a half hours is refused. If a kind of station has none open, the refusal names the first such
@@ -93,8 +94,14 @@ floor. The proofs cover calls that return, and don't rule out a panic.
   for as long as any tray is in it, even if the oven is taped off.
 - **Two trays never meet** on one cell of belt, whether they're of one batch or of two. Two batches
   never share a slot of a station.
-- **Rush orders never spoil dough that's already mixed,** and nor does a tick or a removal. A batch
-  that's mixed, or is itself a rush order, keeps all of its bookings until its last tray is delivered.
+- **Rush orders never spoil dough that's already mixed,** and nor does a tick, a removal or an undo. A
+  batch that's mixed, or is itself a rush order, keeps all of its bookings until its last tray is
+  delivered.
+- **An undo tapes off just what's new,** compared with the floor that it goes back to, and whatever had
+  tape then. It sends back just the unmixed standing orders that are found to need something taped
+  off, and leaves the clock alone. It uses up its one step, and with none it changes nothing. No tick
+  or rush order touches the step. Which floor is kept for it, finding what a batch needs, and clearing
+  away what's taped off are only tested.
 - **A rush order that's taken** is booked as the recipe that was asked for, reaches an oven within two
   and a half hours, and moves only what's in its way. One that's refused changes nothing.
 - **Every piece is accounted for.** The ledger's six figures add up to the pieces ordered tonight, and
@@ -136,6 +143,10 @@ removals and vans. So tests, and no proofs, show:
   under mixed dough, even while the floor is changed at random through night, dawn and dusk;
 - that what's taped off takes no more bookings, moves only the unmixed batches that needed it, goes
   once the last tray has passed, and can be opened again;
+- that an undo leaves open just the belts, joins and stations that were open before the last thing was
+  built, against a slow model, while the floor is changed at random through night, dawn and dusk;
+- that building and undoing at once leaves the bakery as it was, down to the planner's diary;
+- what ends the step and what doesn't, and that an undo is saved and other tabs follow it;
 - that the planner finds journeys at all, and fills most of the orders;
 - that a rush order gets the soonest place in any oven, and is refused only if there's none. Each ride
   takes the shortest free way to its station, and the planner needn't try detours, so a place that
@@ -147,8 +158,9 @@ removals and vans. So tests, and no proofs, show:
   that looks at every tray on every tick, while the floor is changed at random;
 - that measuring and forecasting change no booking, by checksums of three nights from before either;
 - the wording of the note at dawn and of a refusal, and the kind of station that they name;
-- that neither the hint nor a toast covers the zoom buttons, at 95 sizes of window, that nothing in the
-  top bar overlaps, and that on a phone the report fits and "Show me" leaves its cell uncovered;
+- that neither the hint nor a toast covers the zoom buttons, at 105 sizes of window, that nothing in
+  either bar overlaps or is off the screen, and that on a phone the report fits and "Show me" leaves
+  its cell uncovered;
 - that each tool does the same by the keyboard as by the pointer;
 - the size of the standing orders, and the pieces in a batch;
 - that an oven warms and cools by degrees, and stands empty for the whole of a changeover;
