@@ -2,8 +2,8 @@
 
 ## 2027-01-09, at d674212
 
-Each input starts from a first visit at 1440 by 900, paused at 23:45. A cell is (column, row). All of
-it was seen in the built page, in Chromium with a software GPU. Drawing was off while anything was timed.
+Each input starts from a first visit at 1440 by 900, paused at 23:45. A cell is (column, row). Each
+bug was seen in the built page, in Chromium with a software GPU. Drawing was off while anything was timed.
 
 ### Bugs, worst first
 
