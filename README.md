@@ -85,7 +85,9 @@ To change its heat, an oven stands empty for a minute for every 10°C.
 
 ## The rules, and what's proved
 These are proved whatever the planner proposes, and after any ticks, rush orders and changes to the
-floor. The proofs cover calls that return, and don't rule out a panic.
+floor. The proofs cover calls that return, and don't rule out a panic. They also take the floor on trust.
+Only tests show that the belts and slots in a booking are really there, and stay until its trays have
+passed.
 
 - **A batch starts only when every later step is booked.** It's booked whole, before its mixing
   begins. Each stay and each ride is within its recipe's limits, with no pause between, and every
@@ -97,31 +99,31 @@ floor. The proofs cover calls that return, and don't rule out a panic.
 - **Rush orders never spoil dough that's already mixed,** and nor does a tick, a removal or an undo. A
   batch that's mixed, or is itself a rush order, keeps all of its bookings until its last tray is
   delivered.
-- **An undo tapes off just what's new,** compared with the floor that it goes back to, and whatever had
-  tape then. It sends back just the unmixed standing orders that are found to need something taped
-  off, and leaves the clock alone. It uses up its one step, and with none it changes nothing. No tick
-  or rush order touches the step. Which floor is kept for it, finding what a batch needs, and clearing
-  away what's taped off are only tested.
+- **An undo takes back only what you last built.** It's proved to leave the clock alone, and to send
+  back just the unmixed standing orders that are found to need what goes. It works once, and changes
+  nothing if there's nothing to undo. No tick or rush order uses it up. That the floor ends up as it
+  was is only tested, apart from one step: taping off is proved to mark just what's new or had tape
+  before. Finding what a batch needs is only tested too.
 - **A rush order that's taken** is booked as the recipe that was asked for, reaches an oven within two
   and a half hours, and moves only what's in its way. One that's refused changes nothing.
 - **Every piece is accounted for.** The ledger's six figures add up to the pieces ordered tonight, and
   each is just the pieces of the batches that stand there. A batch moves as one: it's dough from the
   start of its mixing until its first tray is in the oven, and is in the vans once its last tray is
-  through a dock. A batch that's pushed aside goes back to waiting. Changing the floor orders,
-  delivers and misses nothing.
+  through a dock. A batch that's pushed aside goes back to waiting. A change to the floor can send
+  batches back too, but leaves the counts of what's ordered, in the vans and missed as they were.
 - **Each night is settled.** A standing order that keeps its booking is delivered by dawn. What's
   waiting then is missed, and nothing is missed at any other time. At dusk the ledger starts again
   with just the unfinished orders and the new ones, and orders grow by a tenth of the usual amount
   if, and only if, none was missed.
-- **A night grows the orders once at most.** Only a dawn changes the night that's still to play. It
-  moves on by one, with a tenth more if none was missed, and dusk doesn't add that again.
+- **A night grows the orders once at most.** Dawn settles the next night's number and the size of its
+  orders. Nothing else changes those, and dusk doesn't add the tenth again.
 - **Only Start over lowers the saved night.** Of two nights the later is kept, with its own size of
-  orders, and of two sizes for one night the larger. A bakery that's opened from what's saved is on
-  that night, at 21:00, with its first orders waiting and nothing else in its ledger, unless it's a
-  first visit's. When the page saves and opens is only tested.
-- **The forecast is what dawn misses,** recipe by recipe, if the bakery only ticks until then. It's
-  worked out on a copy, by code that can't change the bakery or save anything. That the page asks again
-  after every change, and shows no old answer meanwhile, is only tested.
+  orders, and of two sizes for one night the larger. Except on a first visit, the saved night opens at
+  21:00, with its first orders waiting and nothing else in its ledger. When the page saves, and when it
+  restarts a tab, are only tested.
+- **The forecast is what dawn misses,** recipe by recipe, if you touch nothing until then. It's worked
+  out on a copy, so it can't change the bakery. That the page asks again after every change, and shows
+  no old answer meanwhile, is only tested.
 - **The report accounts for every piece.** In each row and in the total, what's ordered is waiting, on
   the way, in the vans or missed, and the totals are the ledger's. That each figure is in the right
   row and column is tested.
@@ -136,11 +138,11 @@ floor. The proofs cover calls that return, and don't rule out a panic.
 accept just those that keep its rules. The bakery panics if one is refused. That this never happens is
 only tested.
 
-**Only tested.** The schedule knows cells and stations only as numbers, and a planner that found
-nothing would keep every rule above. The owner has decided that tests are enough for the routes,
-removals and vans. So tests, and no proofs, show:
-- that each route follows real belts to a station of the right kind, and that nothing is removed from
-  under mixed dough, even while the floor is changed at random through night, dawn and dusk;
+**Only tested.** A planner that found nothing would keep every rule above. The owner has decided that
+tests are enough for the routes, removals and vans. So tests, and no proofs, show:
+- that each route follows real belts to a station of the right kind, that no station takes more batches
+  than it has slots, and that nothing is removed from under mixed dough, even while the floor is changed
+  at random through night, dawn and dusk;
 - that what's taped off takes no more bookings, moves only the unmixed batches that needed it, goes
   once the last tray has passed, and can be opened again;
 - that an undo leaves open just the belts, joins and stations that were open before the last thing was
