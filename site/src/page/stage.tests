@@ -1,4 +1,4 @@
-import test_tabs { BrowserTab, css, open_tab, wait }
+import test_tabs { BrowserTab, css, open_blank_tab, open_tab, wait }
 import ../looking { color_at, door_labels, drag, is_marker, look, open_bakery }
 import ./tools { Tool }
 
@@ -105,4 +105,51 @@ test "the cursor is drawn, and the view follows it as far as the wall" {
   tab.press("l")
   walk(tab, middle, (-20, 26))
   expect 0.0 < tab.bounding_box(mixers).x < 200.0
+}
+
+// ## A finger
+
+// A first visit on a touch screen, paused before its first tick.
+fn open_phone(width: Int, height: Int, browser: Str = "tab") -> BrowserTab {
+  tab = open_blank_tab(browser: browser)
+  tab.add_gpu()
+  tab.add_touch_screen()
+  tab.resize(width, height)
+  tab.set_frame_rate(4)
+  tab.visit("/")
+  tab.set_gpu_drawing(false)
+  tab.click("Pause")
+  wait(500ms)
+  tab
+}
+
+// The pixels are counted from the window's top left.
+fn touch(tab: BrowserTab, x: F64, y: F64) {
+  tab.finger_down(css("main"), x, y)
+  tab.finger_up()
+  wait(500ms)
+}
+
+fn card_title(tab: BrowserTab) -> List<Text> { tab.texts(css(".subject h2")) }
+
+test "a card that opens under the finger stays as it is, until a further tap works its buttons" {
+  set_time_limit(5m)
+  tab = open_phone(390, 800)
+  touch(tab, 208.0, 297.0)
+  expect card_title(tab) == ["Oven at 240°C"]
+  touch(tab, 208.0, 297.0)
+  expect card_title(tab) == ["Baguettes"]
+  tab.tap("Close")
+
+  touch(tab, 123.0, 237.0)
+  expect card_title(tab) == ["Milk buns"]
+  tab.tap("Close")
+
+  tab.finger_down(css("main"), 150.0, 450.0)
+  tab.finger_move(css("main"), 294.0, 423.0)
+  tab.finger_up()
+  touch(tab, 352.0, 189.0)
+  expect card_title(tab) == ["Sourdough"]
+  touch(tab, 352.0, 189.0)
+  expect card_title(tab) == []
 }
