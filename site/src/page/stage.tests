@@ -1,4 +1,5 @@
-import test_tabs { BrowserTab, css, open_blank_tab, open_tab, wait }
+import random
+import test_tabs { BoundingBox, BrowserTab, css, open_blank_tab, open_tab, wait }
 import ../looking { color_at, door_labels, drag, is_marker, look, open_bakery }
 import ./tools { Tool }
 
@@ -110,8 +111,8 @@ test "the cursor is drawn, and the view follows it as far as the wall" {
 // ## A finger
 
 // A first visit on a touch screen, paused before its first tick.
-fn open_phone(width: Int, height: Int, browser: Str = "tab") -> BrowserTab {
-  tab = open_blank_tab(browser: browser)
+fn open_phone(width: Int, height: Int) -> BrowserTab {
+  tab = open_blank_tab()
   tab.add_gpu()
   tab.add_touch_screen()
   tab.resize(width, height)
@@ -152,4 +153,35 @@ test "a card that opens under the finger stays as it is, until a further tap wor
   expect card_title(tab) == ["Sourdough"]
   touch(tab, 352.0, 189.0)
   expect card_title(tab) == []
+}
+
+// What a tap has left on the screen, and whether the keys would now go to the floor.
+fn outcome(tab: BrowserTab) -> (Text, Bool) { (tab.screen(), tab.is_focused(css("canvas"))) }
+
+test "anywhere on the floor, a finger gets just what a mouse does" {
+  set_time_limit(10m)
+  (width, height) = each((390, 800), (320, 640), (844, 390))
+  tab = open_phone(width, height)
+  (floor, zoom) = (tab.bounding_box(css("canvas")), tab.bounding_box("Zoom in"))
+  var rng = random.new(1), covered = 0
+  for _ in 0..30 {
+    (x, y) = (rng.float() * floor.width, floor.y + rng.float() * (zoom.y - floor.y))
+    tab.point_at(css("main"), x, y)
+    tab.pointer_down()
+    tab.pointer_up()
+    by_mouse = outcome(tab)
+    if tab.is_visible("Close") {
+      spot = BoundingBox { x, y, width: 1.0, height: 1.0 }
+      if tab.bounding_box(css(".subject")).overlaps(spot) { covered += 1 }
+      tab.click("Close")
+    }
+
+    touch(tab, x, y)
+    expect outcome(tab) == by_mouse
+    if tab.is_visible("Close") { tab.tap("Close") }
+    expect card_title(tab) == []
+  }
+
+  // Some of the cards opened over the very spot that was tapped.
+  expect covered > 0
 }
