@@ -100,6 +100,13 @@ fn lift(event: PointerEvent) {
   tools.cancel()
 }
 
+// After a tap, the browser would click whatever is then under the finger, such as a card that the
+// tap has just opened. That click is also what would have given the floor the focus.
+fn end_touch(event: BasicEvent) {
+  event.prevent_default()
+  if @screen is some(canvas) { canvas.focus(focus_visible: false) }
+}
+
 fn cancel(event: PointerEvent) {
   @pointers.cancel(event)
   tools.cancel()
@@ -149,6 +156,7 @@ pub view Stage() {
       on.pointerdown={press(event)}
       on.pointermove={move(event)}
       on.pointerup={lift(event)}
+      on.touchend={end_touch(event)}
       on.pointercancel={cancel(event)}
       on.pointerleave={if not tools.is_dragging() { tools.cancel() }}
       on.contextmenu.prevent={}

@@ -182,6 +182,18 @@ test "anywhere on the floor, a finger gets just what a mouse does" {
     expect card_title(tab) == []
   }
 
-  // Some of the cards opened over the very spot that was tapped.
-  expect covered > 0
+  // Some cards opened over the very spot that was tapped. On a phone's side they have room not to.
+  expect covered > 0 or width > height
+}
+
+test "a notice that comes up under the finger isn't dismissed by the same tap" {
+  set_time_limit(5m)
+  tab = open_phone(390, 800)
+  tab.tap("Room")
+  touch(tab, 208.0, 297.0)
+  dismiss = tab.bounding_box(css(".toast button"))
+  wait(5s)
+  expect tab.count(css(".toast")) == 0
+  touch(tab, dismiss.x + dismiss.width / 2.0, dismiss.y + dismiss.height / 2.0)
+  expect tab.is_visible("There's no room for a new rising room there.")
 }
