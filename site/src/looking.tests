@@ -87,6 +87,16 @@ pub fn tap_floor(tab: BrowserTab, x: F64, y: F64) {
   tab.pointer_up()
 }
 
+pub fn draw(tab: BrowserTab, from: (Int, Int), to: (Int, Int)) {
+  tab.click("Belt")
+  drag(tab, (F64(from.0) + 0.5, F64(from.1) + 0.5), (F64(to.0) + 0.5, F64(to.1) + 0.5))
+}
+
+pub fn use_tool(tab: BrowserTab, tool: Str, x: Int, y: Int) {
+  tab.click(tool)
+  tap_floor(tab, F64(x) + 0.5, F64(y) + 0.5)
+}
+
 // The blue that marks whatever has been chosen.
 pub fn is_marker(color: TestColor) -> Bool { color.b > color.r + 50 and color.b > 170 }
 

@@ -2,7 +2,9 @@ import json
 import random
 import test_tabs { BrowserTab, becomes_true, css, open_tab, wait }
 import ../bakery { Night }
-import ../looking { close_up, door_labels, drag, open_bakery, paused_bakery, run_to, tap_floor }
+import ../looking {
+  close_up, door_labels, drag, draw, open_bakery, paused_bakery, run_to, tap_floor, use_tool,
+}
 import ./tools { Tool }
 
 with test_tabs
@@ -327,6 +329,35 @@ test "a dawn that a crash had taken comes back after the page opens, and the pag
   tab.store(:unsent, "floor", json.encode(later))
   wait(250ms)
   expect_dusk(tab, 3, "1,038")
+}
+
+// ## Tries that change nothing
+
+test "after an oven has gone, a try that changes nothing leaves another tab's night alone" {
+  set_time_limit(10m)
+  first = paused_bakery()
+  use_tool(first, "Remove", 44, 6)
+  run_to(first, "02:00")
+  second = paused_bakery()
+  run_to(second, "23:00")
+  second.click("Sourdough")
+  wait(5s)
+
+  for attempt in 0..3 {
+    match attempt {
+      0 => use_tool(first, "Oven", 55, 6)
+      1 => draw(first, (54, 2), (58, 2))
+      else => use_tool(first, "Remove", 1, 1)
+    }
+
+    wait(500ms)
+    expect heading(second) == "Night 1, 23:00, 4,554"
+    expect second.count(css(".rushed")) == 1 and second.count(css(".toast")) == 0
+  }
+
+  use_tool(first, "Oven", 66, 6)
+  wait(500ms)
+  expect_dusk(second, 1, "876")
 }
 
 // ## A kind of station with none open

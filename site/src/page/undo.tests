@@ -4,20 +4,10 @@ import ../floor/floor { Floor }
 import ../floor/grid
 import ../floor/layout { cell }
 import ../floor/plan
-import ../looking { color_at, drag, is_rubber, look, paused_bakery, run_to, tap_floor }
+import ../looking { color_at, draw, is_rubber, look, paused_bakery, run_to, use_tool }
 import ../saving { Saved }
 
 with test_tabs
-
-fn draw(tab: BrowserTab, from: (Int, Int), to: (Int, Int)) {
-  tab.click("Belt")
-  drag(tab, (F64(from.0) + 0.5, F64(from.1) + 0.5), (F64(to.0) + 0.5, F64(to.1) + 0.5))
-}
-
-fn use_tool(tab: BrowserTab, tool: Str, x: Int, y: Int) {
-  tab.click(tool)
-  tap_floor(tab, F64(x) + 0.5, F64(y) + 0.5)
-}
 
 // Whether a tap with Look finds nothing on any of these cells.
 fn is_bare(tab: BrowserTab, from: (Int, Int), to: (Int, Int)) -> Bool {
