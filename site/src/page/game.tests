@@ -360,6 +360,44 @@ test "after an oven has gone, a try that changes nothing leaves another tab's ni
   expect_dusk(second, 1, "876")
 }
 
+// Changes the floor somewhere in its southern half.
+fn change_at_random(tab: BrowserTab, edit rng: random.Rng) {
+  (x, y) = (10 + rng.below(80), 28 + rng.below(20))
+  stations = layout.first_floor().stations.values().filter(it => it.top > 25 and it.stage != :ship)
+  station = stations[rng.below(stations.size)]
+  match rng.below(6) {
+    0 => draw(tab, (x, y), (x + rng.below(9), y + rng.below(4)))
+    1 => use_tool(tab, "Oven", 55, 46)
+    2 => tab.press("ctrl+z")
+    3 => for dx in 0..3 { use_tool(tab, "Remove", 35 + dx, y) }
+    else => use_tool(tab, "Remove", station.left, station.top)
+  }
+}
+
+// Another tab hears only what's saved.
+test "whatever was done earlier, a try that changes nothing saves nothing" {
+  set_time_limit(10m)
+  tab = paused_bakery()
+  var rng = random.new(each(0..3)), saves = Set<Text?>()
+  for hour in ["01:00", "02:00", "03:00", "04:00", "05:00", "06:00"] {
+    tab.set_storage_full(rng.below(4) == 0)
+    for _ in 0..2 { change_at_random(tab, edit rng) }
+    tab.set_storage_full(false)
+    run_to(tab, hour)
+
+    before = tab.stored(:unsent, "floor")
+    saves.add(before)
+    use_tool(tab, ["Oven", "Room", "Spiral"][rng.below(3)], 0, 0)
+    draw(tab, (54, 2), (58, 2))
+    draw(tab, (58, 2), (54, 2))
+    for (x, y) in [(1, 1), (9, 6), (98, 5)] { use_tool(tab, "Remove", x, y) }
+    is_as_before = tab.stored(:unsent, "floor") == before
+    expect is_as_before
+  }
+
+  expect saves.size >= 3
+}
+
 // ## A kind of station with none open
 
 test "with no mixer open, a refusal and the note at dawn both say so" {
