@@ -97,6 +97,10 @@ pub fn use_tool(tab: BrowserTab, tool: Str, x: Int, y: Int) {
   tap_floor(tab, F64(x) + 0.5, F64(y) + 0.5)
 }
 
+pub fn dismiss_notices(tab: BrowserTab) {
+  while tab.count(css(".toast")) > 0 { tab.click(css(".toast:last-of-type button")) }
+}
+
 // The blue that marks whatever has been chosen.
 pub fn is_marker(color: TestColor) -> Bool { color.b > color.r + 50 and color.b > 170 }
 

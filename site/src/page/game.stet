@@ -72,18 +72,25 @@ pub fn start_over() {
   reopen()
 }
 
-fn after_changing_floor() {
+// A save restarts the other tabs, so there's none unless this very try changes the plan. Comparing
+// with the saved plan can't tell, since a station that goes reorders the rest.
+fn change_floor<T: Owned>(attempt: fn(edit Bakery) -> T) -> T {
+  before = plan_of(@bakery.floor)
+  outcome = attempt(edit @bakery)
+  is_changed = plan_of(@bakery.floor) != before
   @revision += 1
   forget_what_has_gone()
 
   // If this tab has missed another's change, it follows that now, and not partway through the save.
   @saved.read_again()
   latest = plan_of(@bakery.floor)
-  if latest != (@saved.value.plan else plan_of(layout.first_floor())) {
+  if is_changed and latest != (@saved.value.plan else plan_of(layout.first_floor())) {
     game = @seen.game
     @seen.keep_floor(game, latest)
     @saved.change(it => it.keep_floor(game, latest))
   }
+
+  outcome
 }
 
 fn save_night() {
@@ -135,37 +142,25 @@ pub fn rush(recipe: Recipe) {
 }
 
 pub fn lay_belt(cells: [Int]) {
-  if not @bakery.lay_belt(cells) {
+  if not change_floor(it => it.lay_belt(cells)) {
     toasts.show(
       "Part of that wasn't laid, since a belt runs the other way. Remove that one, and draw again once it's gone.",
       kind: :warning,
       duration: 8s,
     )
   }
-
-  after_changing_floor()
 }
 
-pub fn build(station: Station) -> Bool {
-  id = @bakery.build(station)
-  after_changing_floor()
-  id is not none
-}
+pub fn build(station: Station) -> Bool { change_floor(it => it.build(station)) is not none }
 
-pub fn close_belts(cells: [Int]) {
-  @bakery.close_belts(cells)
-  after_changing_floor()
-}
+pub fn close_belts(cells: [Int]) { change_floor(it => it.close_belts(cells)) }
 
 pub fn set_closed(station: Int, is_closed: Bool) {
-  @bakery.set_closed(station, is_closed)
-  after_changing_floor()
+  change_floor(it => it.set_closed(station, is_closed))
 }
 
 pub fn undo() {
-  if not @bakery.can_undo() { return }
-  @bakery.undo()
-  after_changing_floor()
+  if @bakery.can_undo() { change_floor(it => it.undo()) }
 }
 
 pub fn advance(seconds: F64) {

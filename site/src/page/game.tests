@@ -3,7 +3,8 @@ import random
 import test_tabs { BrowserTab, becomes_true, css, open_tab, wait }
 import ../bakery { Night }
 import ../looking {
-  close_up, door_labels, drag, draw, open_bakery, paused_bakery, run_to, tap_floor, use_tool,
+  close_up, door_labels, drag, dismiss_notices, draw, open_bakery, paused_bakery, run_to, tap_floor,
+  use_tool,
 }
 import ./tools { Tool }
 
@@ -360,8 +361,9 @@ test "after an oven has gone, a try that changes nothing leaves another tab's ni
   expect_dusk(second, 1, "876")
 }
 
-// Changes the floor somewhere in its southern half.
+// Changes the floor somewhere in its southern half, once no notice is in the way.
 fn change_at_random(tab: BrowserTab, edit rng: random.Rng) {
+  dismiss_notices(tab)
   (x, y) = (10 + rng.below(80), 28 + rng.below(20))
   stations = layout.first_floor().stations.values().filter(it => it.top > 25 and it.stage != :ship)
   station = stations[rng.below(stations.size)]
