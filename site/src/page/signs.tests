@@ -1,12 +1,12 @@
 import json
 import random
-import test_tabs { BoundingBox, BrowserTab, css, wait }
+import test_tabs { BoundingBox, BrowserTab, becomes_true, css, wait }
 import ../floor/connections
 import ../floor/grid
 import ../floor/layout { cell, first_floor }
 import ../floor/plan { plan_of }
 import ../floor/station { Station }
-import ../looking { open_bakery }
+import ../looking { color_at, door_labels, draw, look, open_bakery, paused_bakery, use_tool }
 import ../rules/recipes { Stage }
 
 with test_tabs
@@ -96,4 +96,45 @@ fn is_beside(label: BoundingBox, ring: BoundingBox, is_west: Bool) -> Bool {
   gap < 20.0
     and gap > 0.0
     and (label.y + label.height / 2.0 - ring.y - ring.height / 2.0).abs() < 1.0
+}
+
+// ## Belts that are too long
+
+const cold_oven: List<Text> = ["Needs a belt in", "Needs a belt out"]
+
+// Whether a cell has a green ring in the picture that was last drawn.
+fn has_ring(tab: BrowserTab, x: Int, y: Int) -> Bool {
+  [-0.1, 0.0, 0.1].any(dy => {
+    color = color_at(tab, F64(x) + 0.5, F64(y) + dy)
+    color.g > color.r + 40 and color.g > color.b + 15
+  })
+}
+
+test "a mixer whose belt to the rooms is 74 cells long keeps its ring, and its label says why" {
+  set_time_limit(10m)
+  tab = paused_bakery()
+  use_tool(tab, "Mixer", 66, 6)
+  expect door_labels(tab) == ["Needs a belt out"] + cold_oven
+  for (from, to) in [((69, 6), (69, 0)), ((69, 0), (11, 0)), ((11, 0), (11, 6))] {
+    draw(tab, from, to)
+  }
+
+  expect door_labels(tab) == ["Belt too long"] + cold_oven
+  look(tab)
+  expect has_ring(tab, 69, 6)
+  expect becomes_true(1s, () => tab.is_visible("On course to miss 426"))
+}
+
+test "a mixer may be 36 cells from a room, and not 37" {
+  set_time_limit(10m)
+  (x, is_too_far) = each((32, false), (33, true))
+  tab = paused_bakery()
+  use_tool(tab, "Mixer", x, 50)
+  for (from, to) in [((x + 3, 50), (x + 3, 52)), ((x + 3, 52), (11, 52)), ((11, 52), (11, 46))] {
+    draw(tab, from, to)
+  }
+
+  expect door_labels(tab) == if is_too_far { ["Belt too long"] + cold_oven } else { cold_oven }
+  look(tab)
+  expect has_ring(tab, x + 3, 50) == is_too_far
 }
