@@ -1,4 +1,5 @@
 import ./layout { cell, first_floor }
+import ./samples { random_floor, rides_on }
 
 test "at first, only the spare oven's doors are loose" {
   expect loose_doors(first_floor()) == [
@@ -23,4 +24,40 @@ test "a new oven is fed from the belt that carries dough, though the one for bre
 
 test "a station that's far from the belts it needs gets no feeders" {
   expect feeders(first_floor(), Station { stage: :mix, left: 80, top: 49 }) == [List<Int>()]
+}
+
+test "on any floor, a door is loose unless its shortest ride is one that some recipe allows" {
+  set_time_limit(120s)
+  var lengths_seen = Set<(Int, Int)>()
+  for seed in 0..300 {
+    floor = random_floor(seed)
+    rides = rides_on(floor)
+    var expected = List<LooseDoor>()
+    for id, station in floor.stations {
+      for is_inlet in [true, false] {
+        door = (if is_inlet { station.inlet() } else { station.outlet() }) else continue
+        if station.is_closed { continue }
+        most = if station.stage == (if is_inlet { Stage.rise } else { Stage.mix }) {
+          36
+        } else {
+          60
+        }
+
+        shortest = rides
+          .filter(it => id == if is_inlet { it.to } else { it.from })
+          .map(it => it.length)
+          .min()
+        if shortest is some(length) {
+          lengths_seen.add((most, length))
+          if length <= most { continue }
+        }
+
+        expected.push(LooseDoor { cell: door, is_inlet })
+      }
+    }
+
+    expect Set.of(loose_doors(floor)) == Set.of(expected)
+  }
+
+  expect [(36, 36), (36, 37), (60, 60), (60, 61)].all(it => lengths_seen.has(it))
 }
