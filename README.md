@@ -26,9 +26,13 @@ as dawn comes. A night lasts about seven minutes, and a first visit opens a thir
   shows: quiet below 40%, busy from 40% and crowded from 70%. It starts off, and isn't saved.
 - **Draw belts,** the way that the trays should go. One cold oven is waiting for its two. A stretch
   that runs against another belt isn't laid, even if that one is taped off, and the page says so.
-- **Find the loose doors.** A door that needs a belt has a green ring, and up to six have a label
-  beside that. At any zoom, no label covers another, or the ring of a loose door. Where there's no room
-  for a label it's left out, since the ring still marks its door.
+- **Find the loose doors.** A door has a green ring until open belts link it to an open station of the
+  kind before or after, by a ride that some recipe allows. That's at most 36 cells from a mixer to a
+  room and 60 for each later ride, by the shortest way, counting the cells outside both doors. Up to six
+  loose doors have a label, which reads "Belt too long" if the door's only links are longer. At any zoom,
+  no label covers another, or the ring of a loose door. Where there's no room for a label it's left
+  out, since the ring still marks its door. A belt that's drawn from or to a cell beside a ring goes to
+  that door.
 - **Add ovens,** rising rooms, spirals and mixers, or remove them. A new one joins itself to belts
   nearby. What you remove is taped off, and stays until the dough that's counting on it has passed.
 - **Undo what you last built,** with the button beside the tools or Ctrl+Z (⌘Z on a Mac). It takes back

@@ -1,5 +1,5 @@
 // Which doors lead somewhere, and the short belts that join a new station to the rest.
-import ../rules/recipes { Stage }
+import ../rules/recipes { Recipe, Stage, longest_ride }
 import ./floor { Floor, Flow }
 import ./grid { Direction }
 import ./station { Station }
@@ -7,50 +7,66 @@ import ./station { Station }
 // A new station joins itself to belts that are no farther than this from its doors.
 const feeder_reach = 6
 
-// The belts that bring trays for a stage, going downstream from the stage before it, or those that
-// take its trays on, going upstream from the stage after it.
-fn belts_serving(floor: Floor, stage: Stage, flow: Flow) -> Set<Int> {
-  other = (if flow == :downstream { stage.previous() } else { stage.next() }) else return Set()
-  var pending = floor.open_stations(other).filter_map(id => if flow == :downstream {
-    floor.station(id).outlet()
+// The open belts that lead from these stations, going downstream, or to them, going upstream. Each
+// cell has the length of its shortest ride, which counts itself and the cell outside the door.
+fn ride_lengths(floor: Floor, stations: [Int], flow: Flow) -> Map<Int, Int> {
+  var found = stations.filter_map(id => if flow == :downstream {
+    floor.station(id).outlet().map(door => (door, 1))
   } else {
-    floor.station(id).inlet()
+    floor.station(id).inlet().map(door => (door, 1))
   })
 
-  var found = Set.of(pending)
-  while pending.pop() is some(cell) {
+  var lengths = Map.of(found, it => it), at = 0
+  while at < found.size {
+    (cell, length) = found[at]
+    at += 1
     for direction in Direction.all {
       next = floor.follow(cell, direction, flow) else continue
-      if floor.tiles[next].is_belt() and not found.has(next) {
-        found.add(next)
-        pending.push(next)
+      if floor.tiles[next].is_belt() and not lengths.has(next) {
+        lengths[next] = length + 1
+        found.push((next, length + 1))
       }
     }
   }
 
-  found
+  lengths
 }
 
-// One cell can be outside both a station's outlet and its neighbor's inlet.
-pub data LooseDoor { cell: Int, is_inlet: Bool }
+// The belts that bring trays for a stage, going downstream from the stage before it, or those that
+// take its trays on, going upstream from the stage after it.
+fn belts_serving(floor: Floor, stage: Stage, flow: Flow) -> Map<Int, Int> {
+  other = (if flow == :downstream { stage.previous() } else { stage.next() }) else return Map()
+  ride_lengths(floor, floor.open_stations(other), flow)
+}
+
+// One cell can be outside both a station's outlet and its neighbor's inlet. `is_too_far` means that
+// belts do link the door, but only by rides that no recipe allows.
+pub data LooseDoor { cell: Int, is_inlet: Bool, is_too_far: Bool = false }
 
 pub fn LooseDoor.belongs_to(self, station: Station) -> Bool {
   (if @is_inlet { station.inlet() } else { station.outlet() }) == @cell
 }
 
-// The doors that no belt links to the stage before or after.
+fn any_recipe_allows(length: Int?, to: Stage) -> Bool {
+  length is some(cells) and Recipe.all.any(recipe => cells <= longest_ride(recipe.family, to))
+}
+
+// The doors that no belt links to the stage before or after, by a ride that some recipe allows.
 pub fn loose_doors(floor: Floor) -> List<LooseDoor> {
   var doors = List<LooseDoor>()
   for stage in Stage.all {
     (supply, outflow) =
       (belts_serving(floor, stage, :downstream), belts_serving(floor, stage, :upstream))
     for id in floor.open_stations(stage) {
-      if floor.station(id).inlet() is some(cell) and not supply.has(cell) {
-        doors.push(LooseDoor { cell, is_inlet: true })
+      if floor.station(id).inlet() is some(cell)
+          and not any_recipe_allows(supply.get(cell), stage) {
+        doors.push(LooseDoor { cell, is_inlet: true, is_too_far: supply.has(cell) })
       }
 
-      if floor.station(id).outlet() is some(cell) and not outflow.has(cell) {
-        doors.push(LooseDoor { cell, is_inlet: false })
+      if floor.station(id).outlet() is some(cell)
+          and stage.next() is some(next)
+          and not any_recipe_allows(outflow.get(cell), next) {
+        doors.push(LooseDoor { cell, is_inlet: false, is_too_far: outflow.has(cell) })
       }
     }
   }
@@ -71,7 +87,7 @@ pub fn feeders(floor: Floor, station: Station) -> List<List<Int>> {
 
 // The shortest way over bare floor from a door to one of the goals. It's empty if there's none
 // near.
-fn way_to(goals: Set<Int>, floor: Floor, station: Station, door: Int) -> List<Int> {
+fn way_to(goals: Map<Int, Int>, floor: Floor, station: Station, door: Int) -> List<Int> {
   var ways: List<List<Int>> = [[door]], seen = Set.of(station.cells() + [door]), at = 0
   while at < ways.size {
     way = copy ways[at]

@@ -52,7 +52,7 @@ test "on any floor, a door is loose unless its shortest ride is one that some re
           if length <= most { continue }
         }
 
-        expected.push(LooseDoor { cell: door, is_inlet })
+        expected.push(LooseDoor { cell: door, is_inlet, is_too_far: shortest is not none })
       }
     }
 

@@ -11,11 +11,13 @@ import ./station { Station }
 pub fn random_floor(seed: Int) -> Floor {
   var rng = random.new(seed)
   var floor = if seed % 2 == 0 { layout.first_floor() } else { scattered(edit rng) }
-  for id in floor.stations.keys() {
-    if rng.below(10) < (if seed % 2 == 0 { 7 } else { 1 }) { floor.set_closed(id, true) }
+  for stage in Stage.all {
+    var ids = floor.open_stations(stage)
+    rng.shuffle(edit ids)
+    for id in ids[min(1 + rng.below(3), ids.size)..] { floor.set_closed(id, true) }
   }
 
-  for _ in 0..rng.below(60) { floor.close_belt(rng.below(grid.cell_count)) }
+  for _ in 0..rng.below(15) { floor.close_belt(rng.below(grid.cell_count)) }
   earlier = copy floor
   for _ in 0..rng.below(8) {
     floor.lay_belt(grid.path_between(rng.below(grid.cell_count), rng.below(grid.cell_count)))
@@ -36,10 +38,9 @@ fn scattered(edit rng: random.Rng) -> Floor {
   for stage in Stage.all[..4] {
     for from in floor.open_stations(stage) {
       for to in floor.open_stations(Stage.all[Int(stage) + 1]) {
-        (some(outlet), some(inlet)) = (floor.station(from).outlet(), floor.station(to).inlet())
-          else panic("a door is missing")
+        (some(outlet), some(inlet)) =
+          (floor.station(from).outlet(), floor.station(to).inlet()) else panic("a door is missing")
         bend = cell(grid.column_of(outlet), rng.below(53))
-        if rng.below(3) == 0 { continue }
         floor.lay_belt(grid.path_between(outlet, bend))
         floor.lay_belt(grid.path_between(bend, inlet))
       }
@@ -66,7 +67,8 @@ pub fn rides_on(floor: Floor) -> List<Ride> {
       }
 
       for it in ahead { passed.add(it) }
-      onward = ahead.flat_map(it => Direction.all.filter_map(way => floor.follow(it, way, :downstream)))
+      onward =
+        ahead.flat_map(it => Direction.all.filter_map(way => floor.follow(it, way, :downstream)))
       ahead = []
       for it in onward {
         if floor.tiles[it].is_belt() and not passed.has(it) and not ahead.has(it) { ahead.push(it) }

@@ -16,7 +16,7 @@ const ring_reach = F64(cell_ring_radius) + 0.25
 // In pixels from the floor's north-west corner.
 pub data Area { left: F64, top: F64, right: F64, bottom: F64 }
 
-pub data Label { is_inlet: Bool, area: Area }
+pub data Label { door: LooseDoor, area: Area }
 
 fn are_apart(a: Area, b: Area) -> Bool {
   a.right <= b.left or b.right <= a.left or a.bottom <= b.top or b.bottom <= a.top
@@ -37,10 +37,7 @@ fn label_of(door: LooseDoor, scale: F64) -> Label {
   ring = ring_of(door.cell, scale)
   left = if door.is_inlet { ring.left - 2.0 - label_width } else { ring.right + 2.0 }
   top = (ring.top + ring.bottom - label_height) / 2.0
-  Label {
-    is_inlet: door.is_inlet,
-    area: Area { left, top, right: left + label_width, bottom: top + label_height },
-  }
+  Label { door, area: Area { left, top, right: left + label_width, bottom: top + label_height } }
 }
 
 fn spares(label: Label, marked: Int?, scale: F64) -> Bool {

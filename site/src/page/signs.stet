@@ -1,5 +1,6 @@
 // Words that are pinned to places on the floor.
 import extra/gestures { Placement }
+import ../floor/connections { LooseDoor }
 import ./game
 import ./labels { label_height, label_width, labels_for }
 
@@ -12,6 +13,11 @@ const signs = [
   Sign { text: "Cooling spirals", column: 86.5 },
   Sign { text: "Vans", column: 104.0 },
 ]
+
+fn wording_of(door: LooseDoor) -> Str {
+  if door.is_too_far { return "Belt too long" }
+  if door.is_inlet { "Needs a belt in" } else { "Needs a belt out" }
+}
 
 pub view Signs(place: Placement) {
   for sign in signs {
@@ -31,7 +37,7 @@ pub view Signs(place: Placement) {
       style.width="{label_width}px"
       style.height="{label_height}px"
     >
-      if label.is_inlet { "Needs a belt in" } else { "Needs a belt out" }
+      {wording_of(label.door)}
     </Pinned>
   }
 }

@@ -5,6 +5,7 @@ import ../floor/connections
 import ../floor/grid
 import ../floor/layout { cell, first_floor }
 import ../floor/plan { plan_of }
+import ../floor/samples { random_floor }
 import ../floor/station { Station }
 import ../looking { color_at, door_labels, draw, look, open_bakery, paused_bakery, use_tool }
 import ../rules/recipes { Stage }
@@ -51,8 +52,8 @@ test "on any floor and at any zoom, each label is beside a loose door, and cover
   set_time_limit(10m)
   tab = open_bakery()
   tab.click("Pause")
-  var rng = random.new(1), labels_seen = 0
-  for turn in 0..12 {
+  var rng = random.new(1), labels_seen = 0, words_seen = Set<Text>()
+  for turn in 0..14 {
     // The first floor comes first. Some later ones have far more loose doors than labels.
     var floor = first_floor()
     for _ in 0..turn / 4 {
@@ -66,6 +67,8 @@ test "on any floor and at any zoom, each label is beside a loose door, and cover
       )
     }
 
+    // The last two have belts that are too long.
+    if turn >= 12 { floor = random_floor(turn + 8) }
     tab.store(:unsent, "floor", "\{\"plan\":{json.encode(plan_of(floor))}}")
     doors = connections.loose_doors(plan_of(floor).built())
     tab.resize(320 + rng.below(1200), 600)
@@ -76,19 +79,27 @@ test "on any floor and at any zoom, each label is beside a loose door, and cover
       rings = rings_at(tab, doors.map(door => door.cell))
       expect_uncovered(labels, rings)
       for i, label in labels {
-        is_inlet = texts[i] == "Needs a belt in"
         expect any at, ring in rings {
-          doors[at].is_inlet == is_inlet and is_beside(label, ring, is_inlet)
+          texts[i] == words_for(doors[at]) and is_beside(label, ring, doors[at].is_inlet)
         }
       }
 
       labels_seen += labels.size
+      for text in texts { words_seen.add(text) }
       if tab.is_disabled("Zoom in") { break }
       tab.click("Zoom in")
     }
   }
 
-  expect labels_seen > 200
+  expect labels_seen > 200 and words_seen.size == 3
+}
+
+fn words_for(door: LooseDoor) -> Text {
+  if door.is_too_far {
+    "Belt too long"
+  } else {
+    "Needs a belt {if door.is_inlet { "in" } else { "out" }}"
+  }
 }
 
 fn is_beside(label: BoundingBox, ring: BoundingBox, is_west: Bool) -> Bool {
