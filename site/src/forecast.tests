@@ -1,7 +1,8 @@
+import tasks
 import ./floor/grid
 import ./floor/layout { cell }
 import ./floor/station { Station }
-import ./looking { opening_bakery }
+import ./looking { moving_the_spirals, opening_bakery }
 
 type Change = nothing | new_oven | bypass | cold_oven | croissants | no_mixers
 
@@ -52,3 +53,17 @@ test "the forecast is the same at every hour of the night, and is what dawn brin
 
 expect Shortfall { counts: [0, 54, 0, 12, 168, 192] }.shortest() == :swirl
 expect Shortfall { counts: [6, 72, 72, 0, 72, 24] }.shortest() == :baguette
+
+// ## Floors on which nothing can be baked
+
+// A test counts steps in place of time, so this is the same on any machine. The first floor's
+// forecast uses more than half of the limit.
+fn quick_forecast(bakery: Bakery) -> Int {
+  tasks.isolated(limits: tasks.Limits { cpu: :total(2s) }, () => forecast_of(bakery).total())
+}
+
+test "when no spiral leads to a dock, the forecast is as quick as the first floor's" {
+  set_time_limit(120s)
+  expect quick_forecast(opening_bakery()) == 426
+  expect quick_forecast(moving_the_spirals(has_more_belts: each(true, false))) == 7440
+}
