@@ -1,6 +1,8 @@
 import tasks
+import ./bakery { Night }
 import ./floor/grid
 import ./floor/layout { cell }
+import ./floor/samples { joins_up, random_floor, rides_on }
 import ./floor/station { Station }
 import ./looking { moving_the_spirals, opening_bakery }
 
@@ -66,4 +68,27 @@ test "when no spiral leads to a dock, the forecast is as quick as the first floo
   set_time_limit(120s)
   expect quick_forecast(opening_bakery()) == 426
   expect quick_forecast(moving_the_spirals(has_more_belts: each(true, false))) == 7440
+}
+
+test "on any floor that gives no recipe a whole journey, a whole night's forecast is as quick" {
+  set_time_limit(300s)
+  var tried = 0
+  for seed in 0..60 {
+    var floor = random_floor(seed)
+
+    // The first few have all their stations, and are cut from north to south.
+    if seed < 9 {
+      floor = layout.first_floor()
+      for it in grid.path_between(cell(10 + 10 * seed, 0), cell(10 + 10 * seed, 52)) {
+        floor.close_belt(it)
+      }
+    }
+
+    rides = rides_on(floor)
+    if Recipe.all.any(recipe => joins_up(floor, rides, recipe)) { continue }
+    expect quick_forecast(Bakery.at_dusk(floor, Night {})) == 10_632
+    tried += 1
+  }
+
+  expect tried >= 20
 }

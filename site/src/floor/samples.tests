@@ -1,6 +1,6 @@
 // Floors that are drawn at random, and a slow way to measure their rides, for tests.
 import random
-import ../rules/recipes { Stage }
+import ../rules/recipes { Recipe, Stage, longest_ride }
 import ./floor { Floor }
 import ./grid { Direction }
 import ./layout { cell }
@@ -77,4 +77,17 @@ pub fn rides_on(floor: Floor) -> List<Ride> {
   }
 
   rides
+}
+
+// Whether there's a chain of rides from a mixer to a dock, each within a recipe's limit.
+pub fn joins_up(floor: Floor, rides: [Ride], recipe: Recipe) -> Bool {
+  floor.open_stations(:mix).any(mixer => leads_to_dock(floor, rides, recipe, mixer))
+}
+
+fn leads_to_dock(floor: Floor, rides: [Ride], recipe: Recipe, station: Int) -> Bool {
+  floor.station(station).stage == :ship or rides.any(
+    ride => ride.from == station
+      and ride.length <= longest_ride(recipe.family, floor.station(ride.to).stage)
+      and leads_to_dock(floor, rides, recipe, ride.to)
+  )
 }
