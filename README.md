@@ -15,8 +15,9 @@ as dawn comes. A night lasts about seven minutes, and a first visit opens a thir
   busy it is, or an empty belt for how busy that cell is.
 - **See what will be missed.** The top bar says what dawn will bring if you touch nothing more, counting
   the orders still to come. After a rush order, a change to the floor or a dusk, it says "Working it
-  out" until that's known again. That's about a second on the first floor, and can be ten or more on a
-  poor one. From 06:00 until dusk it reads "Night's report".
+  out" until that's known again. That's about a second on the first floor, and no longer on one that
+  gives no recipe a whole journey, but can be ten or more on a poor one that still bakes. From 06:00
+  until dusk it reads "Night's report".
 - **Read the report,** by tapping the forecast or pressing N. It has tonight's pieces for each recipe,
   how busy each kind of station is, and the busiest cell of belt, leaving out what's taped off. Short
   is the forecast, or from dawn what was missed, and a rush order is never short. "Show me" closes the

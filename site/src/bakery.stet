@@ -40,6 +40,7 @@ pub type Bakery {
   pub readonly schedule: Schedule,
   pub readonly floor: Floor,
   pub readonly loose_doors: List<LooseDoor>,
+  bakeable: List<Recipe>,
   pub readonly yard: Yard,
   pub readonly demand_percent: Size,
   pub readonly recent_bookings: List<Booking> = [],
@@ -106,6 +107,7 @@ pub fn Bakery.at_dusk(floor: Floor, night: Night) -> Bakery {
     demand_percent: night.demand_percent,
     floor,
     loose_doors: connections.loose_doors(floor),
+    bakeable: connections.bakeable_recipes(floor),
     yard: Yard(floor.open_stations(:ship)),
   }
 
@@ -334,6 +336,7 @@ pub fn Bakery.rush(edit self, recipe: Recipe) -> Rush? {
       }
   }
 
+  if not @bakeable.has(recipe) { return none }
   batch = try ovens.propose_rush(@schedule, @floor, recipe)
   booked_before = @schedule.batches.size
   id = @schedule.rush(batch) catch refusal { panic("a rush order was refused: {refusal.name}") }
@@ -346,7 +349,7 @@ fn Bakery.fill_next_oven(edit self) {
   claim every it: Recipe { @tonight(it).waiting <= old @tonight(it).waiting }
 
   // No journey can be found then, and searching for one all night would hold up the forecast.
-  if @floor.missing_stage() is not none { return }
+  if @bakeable.is_empty() { return }
   open = @floor.open_stations(:bake).filter(id => @is_joined_up(@floor.station(id)))
   if open.is_empty() { return }
   oven = open[@now() % open.size]
@@ -377,7 +380,7 @@ pub fn Bakery.lay_belt(edit self, cells: [Int]) -> ignorable Bool {
   before = copy @floor
   is_whole = @floor.lay_belt(cells)
   if @floor != before { @earlier_floor = before }
-  @loose_doors = connections.loose_doors(@floor)
+  @survey_floor()
   is_whole
 }
 
@@ -387,7 +390,7 @@ pub fn Bakery.build(edit self, station: Station) -> Int? {
   id = try @floor.add(station)
   for belt in belts { @floor.lay_belt(belt) }
   @earlier_floor = before
-  @loose_doors = connections.loose_doors(@floor)
+  @survey_floor()
   id
 }
 
@@ -408,7 +411,13 @@ fn Bakery.after_removing(edit self, before: Floor) {
   @avoid_what_is_closed()
   @rewrite_diary()
   @clear_what_is_closed()
+  @survey_floor()
+}
+
+// A tick only takes away what's closed, so these hold until the floor is next changed.
+fn Bakery.survey_floor(edit self) {
   @loose_doors = connections.loose_doors(@floor)
+  @bakeable = connections.bakeable_recipes(@floor)
 }
 
 pub fn Bakery.can_undo(self) -> Bool { @earlier_floor is not none }
@@ -431,7 +440,7 @@ pub fn Bakery.undo(edit self) {
   // A fresh diary forgets the batches that have finished, which can change an oven's next heat.
   if @schedule.batches.size < booked_before { @rewrite_diary() }
   @clear_what_is_closed()
-  @loose_doors = connections.loose_doors(@floor)
+  @survey_floor()
 }
 
 // Only the claim above uses this, which can't change a floor itself.

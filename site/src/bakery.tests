@@ -553,6 +553,7 @@ test "whatever is done to the floor, mixed dough keeps its journey and its belts
 
     // They're in no particular order, since a station that goes changes that of the rest.
     expect Set.of(bakery.loose_doors) == Set.of(connections.loose_doors(bakery.floor))
+    expect bakery.bakeable == connections.bakeable_recipes(bakery.floor)
 
     // These would panic if a tray were in a station that had been removed.
     _ = trays.trays_of(bakery, F64(bakery.now()) + 0.5)
@@ -845,6 +846,7 @@ test "whatever is done meanwhile, an undo brings back the floor as it was, and m
     bakery.expect_journeys_on_belts()
     bakery.expect_tape_is_needed()
     expect Set.of(bakery.loose_doors) == Set.of(connections.loose_doors(bakery.floor))
+    expect bakery.bakeable == connections.bakeable_recipes(bakery.floor)
     _ = trays.trays_of(bakery, F64(bakery.now()) + 0.5)
   }
 

@@ -73,15 +73,13 @@ test "when no spiral leads to a dock, the forecast is as quick as the first floo
 test "on any floor that gives no recipe a whole journey, a whole night's forecast is as quick" {
   set_time_limit(300s)
   var tried = 0
-  for seed in 0..60 {
+  for seed in 0..90 {
     var floor = random_floor(seed)
 
     // The first few have all their stations, and are cut from north to south.
-    if seed < 9 {
+    if [10, 13, 34, 37, 72, 75].get(seed) is some(x) {
       floor = layout.first_floor()
-      for it in grid.path_between(cell(10 + 10 * seed, 0), cell(10 + 10 * seed, 52)) {
-        floor.close_belt(it)
-      }
+      for it in grid.path_between(cell(x, 0), cell(x, 52)) { floor.close_belt(it) }
     }
 
     rides = rides_on(floor)

@@ -1,4 +1,5 @@
-// Which doors lead somewhere, and the short belts that join a new station to the rest.
+// Which doors lead somewhere, which recipes can go all the way, and the short belts that join a new
+// station to the rest.
 import ../rules/recipes { Recipe, Stage, longest_ride }
 import ./floor { Floor, Flow }
 import ./grid { Direction }
@@ -47,8 +48,12 @@ pub fn LooseDoor.belongs_to(self, station: Station) -> Bool {
   (if @is_inlet { station.inlet() } else { station.outlet() }) == @cell
 }
 
+fn allows(recipe: Recipe, length: Int?, to: Stage) -> Bool {
+  length is some(cells) and cells <= longest_ride(recipe.family, to)
+}
+
 fn any_recipe_allows(length: Int?, to: Stage) -> Bool {
-  length is some(cells) and Recipe.all.any(recipe => cells <= longest_ride(recipe.family, to))
+  Recipe.all.any(recipe => allows(recipe, length, to))
 }
 
 // The doors that no belt links to the stage before or after, by a ride that some recipe allows.
@@ -72,6 +77,22 @@ pub fn loose_doors(floor: Floor) -> List<LooseDoor> {
   }
 
   doors
+}
+
+// The recipes that have a whole journey, by open belts and stations from a mixer to a dock, with
+// each ride within their limits.
+pub fn bakeable_recipes(floor: Floor) -> List<Recipe> {
+  Recipe.all.filter(recipe => {
+    var reached = floor.open_stations(:mix)
+    for stage in Stage.all[1..] {
+      lengths = ride_lengths(floor, reached, :downstream)
+      reached = floor.open_stations(stage).filter(
+        id => floor.station(id).inlet() is some(door) and allows(recipe, lengths.get(door), stage)
+      )
+    }
+
+    not reached.is_empty()
+  })
 }
 
 // The belts to lay for a station that's about to be added, each in the order that it's ridden.

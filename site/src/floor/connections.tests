@@ -1,5 +1,5 @@
 import ./layout { cell, first_floor }
-import ./samples { random_floor, rides_on }
+import ./samples { joins_up, random_floor, rides_on }
 
 test "at first, only the spare oven's doors are loose" {
   expect loose_doors(first_floor()) == [
@@ -60,4 +60,18 @@ test "on any floor, a door is loose unless its shortest ride is one that some re
   }
 
   expect [(36, 36), (36, 37), (60, 60), (60, 61)].all(it => lengths_seen.has(it))
+}
+
+test "on any floor, a recipe can be baked if a chain of rides within its limits reaches a dock" {
+  set_time_limit(120s)
+  var counts_seen = Set<Int>()
+  for seed in 0..300 {
+    floor = random_floor(seed)
+    rides = rides_on(floor)
+    expect bakeable_recipes(floor) == Recipe.all.filter(recipe => joins_up(floor, rides, recipe))
+    counts_seen.add(bakeable_recipes(floor).size)
+  }
+
+  // These are nothing, just the loaves, all but the pastries, and everything.
+  expect counts_seen == Set.of([0, 3, 4, 6])
 }
