@@ -75,3 +75,20 @@ test "on any floor, a recipe can be baked if a chain of rides within its limits 
   // These are nothing, just the loaves, all but the pastries, and everything.
   expect counts_seen == Set.of([0, 3, 4, 6])
 }
+
+test "with one mixer that's 36 cells from a room, the belts to the other eight are too long" {
+  var floor = first_floor()
+  for id in floor.open_stations(:mix) { floor.set_closed(id, true) }
+  _ = floor.add(Station.centered(:mix, 32, 50))
+  floor.lay_belt(grid.path_between(cell(35, 50), cell(35, 52)))
+  floor.lay_belt(grid.path_between(cell(35, 52), cell(11, 46)))
+
+  too_far = List.filled_by(8, i => LooseDoor {
+    cell: cell(14 + i % 2 * 10, 6 + 5 * i),
+    is_inlet: true,
+    is_too_far: true,
+  })
+
+  expect loose_doors(floor) == too_far + loose_doors(first_floor())
+  expect bakeable_recipes(floor) == [Recipe.sourdough, :baguette, :tin_loaf]
+}

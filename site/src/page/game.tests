@@ -3,9 +3,10 @@ import random
 import test_tabs { BrowserTab, becomes_true, css, open_tab, wait }
 import ../bakery { Night }
 import ../looking {
-  close_up, door_labels, drag, dismiss_notices, draw, open_bakery, paused_bakery, run_to, tap_floor,
-  use_tool,
+  close_up, door_labels, drag, dismiss_notices, draw, moving_the_spirals, open_bakery,
+  paused_bakery, run_to, tap_floor, use_tool,
 }
+import ../rules/recipes { Recipe }
 import ./tools { Tool }
 
 with test_tabs
@@ -400,7 +401,7 @@ test "whatever was done earlier, a try that changes nothing saves nothing" {
   expect saves.size >= 3
 }
 
-// ## A kind of station with none open
+// ## Refusals
 
 test "with no mixer open, a refusal and the note at dawn both say so" {
   set_time_limit(10m)
@@ -427,4 +428,68 @@ test "a refusal names the first kind on a tray's journey that has none open" {
     tab.click("Sourdough")
     expect tab.texts(css(".toast")) == ["There's no open {kind}. ×"]
   }
+}
+
+const about_belts = "The belts don't join up for that recipe, or a ride would be too long."
+const about_dough = "There's no way to bake that soon without spoiling other dough."
+
+// Expects a rush order to be refused in these words, and to change nothing.
+fn expect_refusal(tab: BrowserTab, recipe: Str, words: Str) {
+  dismiss_notices(tab)
+  before = (tab.texts(css(".ledger li, .subject")), tab.stored(:unsent, "floor"))
+  tab.click(recipe)
+  expect tab.texts(css(".toast")) == ["{words} ×"]
+  expect (tab.texts(css(".ledger li, .subject")), tab.stored(:unsent, "floor")) == before
+}
+
+test "with the mixers cut off, every refusal is about the belts, and still is after a reload" {
+  set_time_limit(10m)
+  tab = paused_bakery()
+  tab.click("Remove")
+  drag(tab, (10.5, 0.5), (10.5, 52.5))
+  for _ in 0..2 {
+    for recipe in Recipe.all { expect_refusal(tab, recipe.title, about_belts) }
+    reload(tab)
+  }
+}
+
+test "when no spiral leads to a dock, a refusal is about the belts" {
+  set_time_limit(2m)
+  var kept = Saved()
+  kept.keep_floor(0, plan_of(moving_the_spirals(has_more_belts: each(true, false)).floor))
+  tab = open_tab("/")
+  tab.store(:unsent, "floor", json.encode(kept))
+  wait(1s)
+  expect_refusal(tab, "Sourdough", about_belts)
+}
+
+test "a mixer that's 36 cells from a room takes rush orders for loaves, and no others" {
+  set_time_limit(10m)
+  tab = paused_bakery()
+  for y in 6..=46 by 5 { use_tool(tab, "Remove", 5, y) }
+  expect_refusal(tab, "Sourdough", "There's no open mixer.")
+
+  dismiss_notices(tab)
+  use_tool(tab, "Mixer", 32, 50)
+  for (from, to) in [((35, 50), (35, 52)), ((35, 52), (11, 52)), ((11, 52), (11, 46))] {
+    draw(tab, from, to)
+  }
+
+  for recipe in ["Croissants", "Milk buns", "Cinnamon swirls"] {
+    expect_refusal(tab, recipe, about_belts)
+  }
+
+  for recipe in ["Sourdough", "Baguettes", "Tin loaves"] {
+    dismiss_notices(tab)
+    tab.click(recipe)
+    expect tab.has_text(css(".toast"), "{recipe} will be in the van by")
+  }
+}
+
+test "the first floor takes 102 rush orders for sourdough, and then other dough is in the way" {
+  set_time_limit(5m)
+  tab = open_tab("/")
+  for _ in 0..102 { tab.click("Sourdough") }
+  expect heading(tab) == "Night 1, 23:45, 6,204"
+  expect_refusal(tab, "Sourdough", about_dough)
 }
