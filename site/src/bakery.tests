@@ -4,6 +4,7 @@ import ./drawing/trays
 import ./floor/grid { Direction }
 import ./floor/layout { cell }
 import ./floor/plan { plan_of }
+import ./floor/samples { random_floor }
 import ./ledger
 import ./looking { opening_bakery }
 import ./planning/journey { DeadEnds, Planner }
@@ -577,6 +578,17 @@ test "on any floor, a rush order gets the soonest place, and is refused only if 
     } else {
       expect soonest is none
     }
+  }
+}
+
+// A refusal blames other dough just when the recipe is bakeable, so this is what makes that true.
+test "with nothing booked, the planner can place a rush order for just the bakeable recipes" {
+  set_time_limit(300s)
+  for seed in 0..150 {
+    floor = random_floor(seed)
+    empty = Schedule(now: seed * 97)
+    placed = Recipe.all.filter(recipe => ovens.propose_rush(empty, floor, recipe) is not none)
+    expect Bakery.at_dusk(floor, Night {}).bakeable == placed
   }
 }
 

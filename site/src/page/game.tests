@@ -2,6 +2,7 @@ import json
 import random
 import test_tabs { BrowserTab, becomes_true, css, open_tab, wait }
 import ../bakery { Night }
+import ../floor/samples { joins_up, random_floor, rides_on }
 import ../looking {
   close_up, door_labels, drag, dismiss_notices, draw, moving_the_spirals, open_bakery,
   paused_bakery, run_to, tap_floor, use_tool,
@@ -492,4 +493,31 @@ test "the first floor takes 102 rush orders for sourdough, and then other dough 
   for _ in 0..102 { tab.click("Sourdough") }
   expect heading(tab) == "Night 1, 23:45, 6,204"
   expect_refusal(tab, "Sourdough", about_dough)
+}
+
+// A saved floor opens with nothing booked.
+test "on any floor with nothing booked, a rush order is taken or its refusal gives the true reason" {
+  set_time_limit(10m)
+  tab = open_tab("/")
+  var kept = Saved(), outcomes = Set<Bool>()
+  for seed in 0..60 {
+    (floor, recipe) = (random_floor(seed), Recipe.all[seed / 2 % 6])
+    kept.keep_floor(0, plan_of(floor))
+    tab.store(:unsent, "floor", json.encode(kept), is_heard: false)
+    tab.reload()
+    tab.click(recipe.title)
+    is_taken = joins_up(floor, rides_on(floor), recipe)
+    outcomes.add(is_taken)
+    wanted = if is_taken {
+      "{recipe.title} will be in the van by"
+    } else if floor.missing_stage() is not none {
+      "There's no open"
+    } else {
+      about_belts
+    }
+
+    expect tab.texts(css(".toast")) is [notice] and notice.starts_with(wanted)
+  }
+
+  expect outcomes.size == 2
 }
