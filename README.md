@@ -49,10 +49,12 @@ as dawn comes. A night lasts about seven minutes, and a first visit opens a thir
 - **Tap in rush orders.** They're pink, and push aside standing orders that aren't mixed yet. Each
   takes the soonest place, however many batches that moves. One that can't reach an oven within two
   and a half hours is refused. If a kind of station has none open, the refusal names the first such
-  kind on a tray's journey.
+  kind on a tray's journey. Otherwise it blames the belts if the recipe has no whole journey, which
+  goes by open belts and stations from a mixer to a dock, with each ride within the recipe's limit. It
+  blames other dough only if the order would be taken on the same floor with nothing booked.
 - **Fill the night's orders.** The first floor falls a little short, and what has no booking at dawn
   is missed. The note at dawn then names the recipe that fell shortest in pieces, or the earlier of
-  two, and any kind of station as a refusal does. After a night with nothing missed, the orders grow.
+  two, and the first kind of station that has none open. After a night with nothing missed, the orders grow.
 - **Come back to your floor and your nights.** The browser saves the floor, the night's number and the
   size of the orders, but not the clock, the dough or rush orders. A reload opens at 21:00: on the same
   night before 06:00, and on the next from then on. Until there's been a dawn or a change to the floor,

@@ -40,7 +40,7 @@ pub type Bakery {
   pub readonly schedule: Schedule,
   pub readonly floor: Floor,
   pub readonly loose_doors: List<LooseDoor>,
-  bakeable: List<Recipe>,
+  pub readonly bakeable: List<Recipe>,
   pub readonly yard: Yard,
   pub readonly demand_percent: Size,
   pub readonly recent_bookings: List<Booking> = [],

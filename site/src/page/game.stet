@@ -123,10 +123,18 @@ fn missing_station() -> Text? {
   "There's no open {if stage == :ship { "dock" } else { stage.machine }}."
 }
 
+fn reason_to_refuse(recipe: Recipe) -> Text {
+  if missing_station() is some(reason) { return reason }
+  if @bakery.bakeable.has(recipe) {
+    "There's no way to bake that soon without spoiling other dough."
+  } else {
+    "The belts don't join up for that recipe, or a ride would be too long."
+  }
+}
+
 pub fn rush(recipe: Recipe) {
   order = @bakery.rush(recipe) else {
-    reason = missing_station() else "There's no way to bake that soon without spoiling other dough."
-    toasts.show(reason, kind: :warning)
+    toasts.show(reason_to_refuse(recipe), kind: :warning)
     return
   }
 
