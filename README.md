@@ -12,7 +12,8 @@ as dawn comes. A night lasts about seven minutes, and a first visit opens a thir
 
 ## What you can do
 - **Look.** Drag and zoom. Tap a tray for its ticket and its route, a station for its bookings and how
-  busy it is, or an empty belt for how busy that cell is.
+  busy it is, or an empty belt for how busy that cell is. A finger chooses just what a mouse does, and a
+  card that opens under it waits for a further tap.
 - **See what will be missed.** The top bar says what dawn will bring if you touch nothing more, counting
   the orders still to come. After a rush order, a change to the floor or a dusk, it says "Working it
   out" until that's known again. That's about a second on the first floor, and no longer on one that
@@ -61,11 +62,21 @@ as dawn comes. A night lasts about seven minutes, and a first visit opens a thir
   it opens as a first visit does. A floor that was saved with no night opens on night 1.
 - **Open several tabs.** A dawn in one doesn't disturb another. The later night is kept, with its own
   size of orders, and on the same night the larger orders are. A change to the floor restarts the other
-  tabs at 21:00 on the night that's kept.
+  tabs at 21:00 on the night that's kept, but a try that changes nothing leaves them alone.
 - **Start over,** in the help. It brings back the first floor, night 1 and the usual orders, in every
   tab. Nothing else goes back to an earlier night.
 - **Use the keyboard.** A tool's key puts the focus on the floor. The arrows then move a cursor, which
   the view follows, and Enter uses the tool, once at each end of a belt. Press ? for the other keys.
+
+## Known limits
+- **A spiral takes up a square,** though it's drawn round. Remove on a corner that looks like bare floor
+  removes the spiral, and Undo can't bring it back.
+- **A finger can't draw a very short belt without zooming in.** A drag of a cell or two counts as a tap,
+  so it lays nothing, and nothing says so.
+- **On a phone on its side, some things are covered.** At 568 by 320, a notice lies over the speed buttons
+  and Help, the open report covers the floor and the zoom buttons, and the signs above the floor overlap.
+- **After a browser crash,** the page may say that the floor was changed in another tab when there's no
+  other. It has only recovered your last change, and nothing is lost.
 
 ## How busy
 Busy is the share of the last hour, which is this tick and the 179 before, in which a cell of belt or a
@@ -163,14 +174,21 @@ tests are enough for the routes, removals and vans. So tests, and no proofs, sho
 - that a saved floor is read back as it was, less what was taped off;
 - that the page saves at each dawn, opens what was saved, and follows other tabs as described above,
   even if it has missed one's save, or the browser recovers a night after a crash;
+- that a try that changes nothing saves nothing, after changes at random through a night;
+- which doors are loose, which of those have a belt that's too long, and which recipes have a whole
+  journey, against a slow model on random floors;
+- that with no whole journey, the forecast's work stays under twice the first floor's;
 - that each belt's and station's figure is that of the trays that really passed, against a slow model
   that looks at every tray on every tick, while the floor is changed at random;
 - that measuring and forecasting change no booking, by checksums of three nights from before either;
 - the wording of the note at dawn and of a refusal, and the kind of station that they name;
+- that with nothing booked, a rush order is taken just when its recipe has a whole journey, so a refusal
+  doesn't blame other dough wrongly;
 - that neither the hint nor a toast covers the zoom buttons, at 105 sizes of window, that nothing in
   either bar overlaps or is off the screen, and that on a phone the report fits and "Show me" leaves
   its cell uncovered;
-- that each tool does the same by the keyboard as by the pointer;
+- that each tool does the same by the keyboard as by the pointer, and that a tap with Look does the same
+  by finger as by mouse. The finger is Chromium's emulation, and no real phone has been tried;
 - the size of the standing orders, and the pieces in a batch;
 - that an oven warms and cools by degrees, and stands empty for the whole of a changeover;
 - that the vans carry away all that's delivered, at most eight batches to a van. Bread that comes
@@ -185,7 +203,7 @@ It's all in site/src.
 | | |
 |-|-|
 | rules/ | Recipes, batches, the schedule and the ovens' thermometers. promises.stet restates the schedule's rules for one tray at one moment. |
-| floor/ | Belts and stations, the first layout, and the plan that's saved. |
+| floor/ | Belts and stations, what they join up, the first layout, and the plan that's saved. |
 | planning/ | Choosing a heat for an oven, and finding a journey around a place in it. |
 | bakery.stet | Runs those together, a tick of twenty seconds at a time. |
 | ledger.stet | Turns the night's batches into the pieces that the page shows. |
