@@ -85,9 +85,10 @@ pub fn joins_up(floor: Floor, rides: [Ride], recipe: Recipe) -> Bool {
 }
 
 fn leads_to_dock(floor: Floor, rides: [Ride], recipe: Recipe, station: Int) -> Bool {
-  floor.station(station).stage == :ship or rides.any(
-    ride => ride.from == station
-      and ride.length <= longest_ride(recipe.family, floor.station(ride.to).stage)
-      and leads_to_dock(floor, rides, recipe, ride.to)
-  )
+  floor.station(station).stage == :ship
+    or rides.any(
+      ride => ride.from == station
+        and ride.length <= longest_ride(recipe.family, floor.station(ride.to).stage)
+        and leads_to_dock(floor, rides, recipe, ride.to)
+    )
 }
