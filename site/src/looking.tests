@@ -36,11 +36,15 @@ pub fn tray_color(tab: BrowserTab, bakery: Bakery, batch: Batch, time: F64) -> T
   color_at(tab, F64(pose.at.x) + 0.22, F64(pose.at.y))
 }
 
+const small_window = (1000, 660)
+pub const large_window = (1440, 900)
+
 // Drawing in software is slow, so the tab only draws when it's asked to `look`.
-pub fn open_bakery() -> BrowserTab {
+pub fn open_bakery(size: (Int, Int) = small_window, has_touch: Bool = false) -> BrowserTab {
   tab = open_blank_tab()
   tab.add_gpu()
-  tab.resize(1000, 660)
+  if has_touch { tab.add_touch_screen() }
+  tab.resize(size.0, size.1)
   tab.set_frame_rate(4)
   tab.visit("/")
   tab.set_gpu_drawing(false)
@@ -48,8 +52,8 @@ pub fn open_bakery() -> BrowserTab {
 }
 
 // A first visit that's paused before its first tick, at 23:45.
-pub fn paused_bakery() -> BrowserTab {
-  tab = open_bakery()
+pub fn paused_bakery(size: (Int, Int) = small_window, has_touch: Bool = false) -> BrowserTab {
+  tab = open_bakery(size: size, has_touch: has_touch)
   tab.click("Pause")
   wait(500ms)
   tab

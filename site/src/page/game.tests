@@ -4,7 +4,7 @@ import test_tabs { BrowserTab, becomes_true, css, open_tab, wait }
 import ../bakery { Night }
 import ../floor/samples { joins_up, random_floor, rides_on }
 import ../looking {
-  close_up, door_labels, drag, dismiss_notices, draw, moving_the_spirals, open_bakery,
+  close_up, door_labels, drag, dismiss_notices, draw, moving_the_spirals, large_window, open_bakery,
   paused_bakery, run_to, tap_floor, use_tool,
 }
 import ../rules/recipes { Recipe }
@@ -94,6 +94,19 @@ test "a saved floor opens at dusk, until the person agrees to start over" {
   expect door_labels(tab).size == 2
   tab.reload()
   expect door_labels(tab).size == 2 and tab.texts(css(".clock")) == ["23:45"]
+}
+
+test "a save that can't be read opens as a first visit does" {
+  set_time_limit(5m)
+  tab = paused_bakery(size: large_window)
+
+  // The second has a belt that starts off the floor.
+  text = each("nonsense", `{"plan":{"sites":[],"links":[{"from":5300,"to":5200}]}}`)
+  tab.store(:unsent, "floor", text, is_heard: false)
+  reload(tab)
+  tab.click("Pause")
+  expect becomes_true(1s, () => tab.is_visible("On course to miss 426"))
+  expect heading(tab) == "Night 1, 23:45, 5,592" and tab.count(css(".toast")) == 0
 }
 
 // ## Nights
@@ -248,6 +261,20 @@ test "Start over reaches every tab each time, even if the floor has never been c
   }
 }
 
+test "a Start over brings a notice in the other tab, and none in its own" {
+  set_time_limit(5m)
+  first = paused_bakery(size: large_window)
+  use_tool(first, "Oven", 66, 6)
+  second = paused_bakery(size: large_window)
+  expect_dusk(second, 1, "876")
+  agree_to_start_over(first)
+  wait(500ms)
+  expect heading(second) == "Night 1, 23:45, 5,592"
+  expect second.texts(css(".toast"))
+    == ["You started over in another tab, so it's the first night again. ×"]
+  expect first.count(css(".toast")) == 0
+}
+
 test "a tab that slept through a Start over doesn't bring back its nights or its floor" {
   set_time_limit(10m)
   tab = open_on(saved_on(4, 100), open_bakery())
@@ -400,6 +427,35 @@ test "whatever was done earlier, a try that changes nothing saves nothing" {
   }
 
   expect saves.size >= 3
+}
+
+// ## Rush orders
+
+test "a rush order's notice says when it will be in the van, and how many batches it moved" {
+  set_time_limit(5m)
+  (recipe, notice) = each(
+    ("Sourdough", "Sourdough will be in the van by 02:01, ahead of 8 unmixed batches."),
+    ("Milk buns", "Milk buns will be in the van by 01:25, ahead of 1 unmixed batch."),
+  )
+  tab = paused_bakery(size: large_window)
+  tab.click(recipe)
+  expect tab.texts(css(".toast")) == ["{notice} ×"]
+}
+
+test "at dusk, a rush order moves nothing, and its notice gives just the time" {
+  set_time_limit(5m)
+  tab = paused_bakery(size: large_window)
+  draw(tab, (61, 22), (61, 26))
+  expect becomes_true(1s, () => tab.is_visible("On course to miss 426"))
+  draw(tab, (70, 26), (70, 30))
+  reload(tab)
+  tab.click("Pause")
+  expect becomes_true(1s, () => tab.is_visible("On course to miss 168"))
+  expect heading(tab) == "Night 1, 21:00, 876"
+
+  tab.click("Sourdough")
+  expect tab.texts(css(".toast")) == ["Sourdough will be in the van by 23:16. ×"]
+  expect heading(tab) == "Night 1, 21:00, 882"
 }
 
 // ## Refusals

@@ -1,4 +1,5 @@
 import test_tabs { BoundingBox, css, open_blank_tab, open_tab, wait }
+import ../looking { large_window, paused_bakery }
 
 with test_tabs
 
@@ -16,6 +17,19 @@ test "keys pick up tools, place rush orders and open the help" {
   expect tab.is_visible("Rising dough can't be paused")
   tab.click("Back to the floor")
   expect not tab.is_visible("Rising dough can't be paused")
+}
+
+test "P pauses a clock that's racing, and then has it go on at the normal speed" {
+  set_time_limit(5m)
+  tab = paused_bakery(size: large_window)
+  tab.click("Ten times as fast")
+
+  // A minute of the night takes three quarters of a second at the normal speed.
+  for (speed, time) in [("Pause", "23:45"), ("Normal speed", "23:49")] {
+    tab.press("p")
+    wait(3s)
+    expect tab.attribute(speed, "aria-pressed") == "true" and tab.texts(css(".clock")) == [time]
+  }
 }
 
 test "a key that's held down places one rush order" {

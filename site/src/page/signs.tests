@@ -7,7 +7,9 @@ import ../floor/layout { cell, first_floor }
 import ../floor/plan { plan_of }
 import ../floor/samples { random_floor }
 import ../floor/station { Station }
-import ../looking { color_at, door_labels, draw, look, open_bakery, paused_bakery, use_tool }
+import ../looking {
+  color_at, door_labels, draw, large_window, look, open_bakery, paused_bakery, use_tool,
+}
 import ../rules/recipes { Stage }
 
 with test_tabs
@@ -148,4 +150,21 @@ test "a mixer may be 36 cells from a room, and not 37" {
   expect door_labels(tab) == if is_too_far { ["Belt too long"] + cold_oven } else { cold_oven }
   look(tab)
   expect has_ring(tab, x + 3, 50) == is_too_far
+}
+
+test "a long belt's label follows a cut, a mend and an undo" {
+  set_time_limit(10m)
+  tab = paused_bakery(size: large_window)
+  use_tool(tab, "Mixer", 33, 50)
+  for (from, to) in [((36, 50), (36, 52)), ((36, 52), (11, 52)), ((11, 52), (11, 46))] {
+    draw(tab, from, to)
+  }
+
+  expect door_labels(tab) == ["Belt too long"] + cold_oven
+  use_tool(tab, "Remove", 20, 52)
+  expect door_labels(tab) == ["Needs a belt out"] + cold_oven
+  draw(tab, (21, 52), (19, 52))
+  expect door_labels(tab) == ["Belt too long"] + cold_oven
+  tab.click("Undo")
+  expect door_labels(tab) == ["Needs a belt out"] + cold_oven
 }

@@ -1,6 +1,8 @@
 import random
-import test_tabs { BoundingBox, BrowserTab, css, open_blank_tab, open_tab, wait }
-import ../looking { color_at, door_labels, drag, is_marker, look, open_bakery }
+import test_tabs { BoundingBox, BrowserTab, css, open_tab, wait }
+import ../looking {
+  color_at, door_labels, drag, is_marker, large_window, look, open_bakery, paused_bakery,
+}
 import ./tools { Tool }
 
 with test_tabs
@@ -108,21 +110,16 @@ test "the cursor is drawn, and the view follows it as far as the wall" {
   expect 0.0 < tab.bounding_box(mixers).x < 200.0
 }
 
-// ## A finger
-
-// A first visit on a touch screen, paused before its first tick.
-fn open_phone(width: Int, height: Int) -> BrowserTab {
-  tab = open_blank_tab()
-  tab.add_gpu()
-  tab.add_touch_screen()
-  tab.resize(width, height)
-  tab.set_frame_rate(4)
-  tab.visit("/")
-  tab.set_gpu_drawing(false)
-  tab.click("Pause")
-  wait(500ms)
-  tab
+test "with Belt in hand, scrolling up zooms in and lays nothing" {
+  set_time_limit(5m)
+  tab = paused_bakery(size: large_window)
+  tab.click("Belt")
+  expect tab.is_disabled("Show all")
+  tab.scroll_by(css("canvas"), 0.0, -300.0)
+  expect tab.is_enabled("Show all") and tab.is_disabled("Undo")
 }
+
+// ## A finger
 
 // The pixels are counted from the window's top left.
 fn touch(tab: BrowserTab, x: F64, y: F64) {
@@ -135,7 +132,7 @@ fn card_title(tab: BrowserTab) -> List<Text> { tab.texts(css(".subject h2")) }
 
 test "a card that opens under the finger stays as it is, until a further tap works its buttons" {
   set_time_limit(5m)
-  tab = open_phone(390, 800)
+  tab = paused_bakery(size: (390, 800), has_touch: true)
   touch(tab, 208.0, 297.0)
   expect card_title(tab) == ["Oven at 240°C"]
   touch(tab, 208.0, 297.0)
@@ -161,7 +158,7 @@ fn outcome(tab: BrowserTab) -> (Text, Bool) { (tab.screen(), tab.is_focused(css(
 test "anywhere on the floor, a finger gets just what a mouse does" {
   set_time_limit(10m)
   (width, height) = each((390, 800), (320, 640), (844, 390))
-  tab = open_phone(width, height)
+  tab = paused_bakery(size: (width, height), has_touch: true)
   (floor, zoom) = (tab.bounding_box(css("canvas")), tab.bounding_box("Zoom in"))
   var rng = random.new(1), covered = 0
   for _ in 0..30 {
@@ -188,7 +185,7 @@ test "anywhere on the floor, a finger gets just what a mouse does" {
 
 test "a notice that comes up under the finger isn't dismissed by the same tap" {
   set_time_limit(5m)
-  tab = open_phone(390, 800)
+  tab = paused_bakery(size: (390, 800), has_touch: true)
   tab.tap("Room")
   touch(tab, 208.0, 297.0)
   dismiss = tab.bounding_box(css(".toast button"))
@@ -196,4 +193,23 @@ test "a notice that comes up under the finger isn't dismissed by the same tap" {
   expect tab.count(css(".toast")) == 0
   touch(tab, dismiss.x + dismiss.width / 2.0, dismiss.y + dismiss.height / 2.0)
   expect tab.is_visible("There's no room for a new rising room there.")
+}
+
+test "with Belt in hand, two fingers that spread zoom in, and lay and save nothing" {
+  set_time_limit(5m)
+  tab = paused_bakery(size: (1024, 768), has_touch: true)
+  tab.tap("Belt")
+  expect tab.is_disabled("Show all")
+  for (finger, x) in [(1, 450.0), (2, 550.0)] {
+    tab.finger_down(css("main"), x, 380.0, finger: finger)
+  }
+
+  for (finger, x) in [(1, 350.0), (2, 650.0)] {
+    tab.finger_move(css("main"), x, 380.0, finger: finger)
+  }
+
+  for finger in [1, 2] { tab.finger_up(finger: finger) }
+  wait(500ms)
+  expect tab.is_enabled("Show all") and tab.is_disabled("Undo")
+  expect tab.stored(:unsent, "floor") is none
 }

@@ -1,5 +1,8 @@
 import test_tabs { css, wait }
-import ../looking { color_at, drag, is_rubber, look, open_bakery, point_at, tap_floor }
+import ../looking {
+  color_at, drag, is_rubber, large_window, look, open_bakery, paused_bakery, point_at, tap_floor,
+  use_tool,
+}
 
 with test_tabs
 
@@ -78,4 +81,16 @@ test "with three more ovens, the word at dawn is that none was missed" {
   expect tab.is_visible(
     "Dawn. 10,632 pieces are on their way, and none was missed. Tomorrow's orders will be larger."
   )
+}
+
+test "a dock can't be removed, and its card is its van's" {
+  set_time_limit(5m)
+  tab = paused_bakery(size: large_window)
+  use_tool(tab, "Remove", 98, 5)
+  expect tab.texts(css(".toast")) == ["The docks are part of the building. ×"]
+  expect tab.stored(:unsent, "floor") is none
+
+  use_tool(tab, "Look", 98, 4)
+  expect tab.texts(css(".subject h2, .subject .muted, .subject .busy"))
+    == ["Van", "22 batches booked", "15% busy in the last hour"]
 }
