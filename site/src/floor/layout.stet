@@ -63,7 +63,7 @@ fn add_trunks(edit floor: Floor, column: Int, north_end: Int, south_end: Int) {
 
 fn place(edit floor: Floor, stage: Stage, left: Int, door_row: Int) {
   station = Station { stage, left, top: door_row - shape_of(stage).height / 2 }
-  _ = floor.add(station) else panic("the layout has no room for a {stage.machine}")
+  _ = floor.add(station) else panic("the layout has no room for a {stage.station}")
 }
 
 fn lay(edit floor: Floor, from: (Int, Int), to: (Int, Int)) {

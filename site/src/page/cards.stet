@@ -112,12 +112,17 @@ fn bookings_at(id: Int, stage: Stage) -> List<Booking> {
 
 fn percent(ticks: Int) -> F64 { F64(ticks) * 100.0 / F64(shown_span) }
 
+// A dock's card goes by the van that its batches are loaded into.
+fn title_of(stage: Stage) -> Str {
+  if stage == :ship { "van" } else { stage.station }
+}
+
 view Bookings(id: Int, station: Station) {
   live bookings = bookings_at(id, station.stage)
   live start = game.bakery.now() - shown_past
 
   <h2 class="machine">
-    {station.stage.machine}
+    {title_of(station.stage)}
     if station.stage == :bake { " at {game.bakery.celsius(id)}°C" }
   </h2>
   <p class="muted">"{@bookings.size.with_noun("batch", "batches")} booked"</p>

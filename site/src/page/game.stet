@@ -6,11 +6,10 @@ import ../drawing/overlay { Subject }
 import ../floor/layout
 import ../floor/plan { plan_of }
 import ../floor/station { Station }
-import ../forecast { missed_tonight }
-import ../ledger { ledger_of }
 import ../rules/clock
 import ../rules/recipes { Recipe }
 import ../saving { Saved }
+import ./notices
 
 const ticks_per_second = 4.0
 
@@ -118,45 +117,16 @@ fn forget_what_has_gone() {
   if not is_there { @chosen = none }
 }
 
-fn missing_station() -> Text? {
-  stage = try @bakery.floor.missing_stage()
-  "There's no open {if stage == :ship { "dock" } else { stage.machine }}."
-}
-
-fn reason_to_refuse(recipe: Recipe) -> Text {
-  if missing_station() is some(reason) { return reason }
-  if @bakery.bakeable.has(recipe) {
-    "There's no way to bake that soon without spoiling other dough."
-  } else {
-    "The belts don't join up for that recipe, or a ride would be too long."
-  }
-}
-
 pub fn rush(recipe: Recipe) {
-  order = @bakery.rush(recipe) else {
-    toasts.show(reason_to_refuse(recipe), kind: :warning)
-    return
-  }
-
+  order = @bakery.rush(recipe) else return notices.show_refusal(@bakery, recipe)
   @revision += 1
   choose(:batch(order.id))
   batch = @bakery.schedule.batches.get(order.id) else return
-  promise = "{recipe.title} will be in the van by {clock.time_of_day(batch.finish())}"
-  moved = order.moved.with_noun("unmixed batch", "unmixed batches")
-  toasts.show(
-    if order.moved == 0 { "{promise}." } else { "{promise}, ahead of {moved}." },
-    duration: 4s,
-  )
+  notices.show_rush(batch, order.moved)
 }
 
 pub fn lay_belt(cells: [Int]) {
-  if not change_floor(it => it.lay_belt(cells)) {
-    toasts.show(
-      "Part of that wasn't laid, since a belt runs the other way. Remove that one, and draw again once it's gone.",
-      kind: :warning,
-      duration: 8s,
-    )
-  }
+  if not change_floor(it => it.lay_belt(cells)) { notices.show_belt_not_laid() }
 }
 
 pub fn build(station: Station) -> Bool { change_floor(it => it.build(station)) is not none }
@@ -186,27 +156,8 @@ pub fn advance(seconds: F64) {
     @bakery.tick()
     forget_what_has_gone()
     if @bakery.now() == clock.dawn_of(@bakery.now()) {
-      report_night()
+      notices.show_dawn(@bakery)
       save_night()
     }
-  }
-}
-
-fn report_night() {
-  ledger = ledger_of(@bakery)
-  delivered = "Dawn. {ledger.pieces(:delivered).with_commas()} pieces are on their way"
-  if ledger.pieces(:missed) == 0 {
-    toasts.show(
-      "{delivered}, and none was missed. Tomorrow's orders will be larger.",
-      kind: :success,
-      duration: 20s,
-    )
-  } else {
-    missed = missed_tonight(@bakery)
-    shortest = missed.shortest()
-    var note = "{delivered}, but {missed.total().with_commas()} were missed."
-    note.add(" {shortest.title} fell shortest, by {missed.pieces(shortest).with_commas()}.")
-    if missing_station() is some(reason) { note.add(" {reason}") }
-    toasts.show(note, kind: :warning, duration: 20s)
   }
 }

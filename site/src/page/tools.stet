@@ -90,7 +90,7 @@ pub fn tap(point: Vec2) {
   cell = cell_under(point) else return
   if @tool.builds is some(stage) {
     if not game.build(strokes.station_near(cell, stage, game.bakery.floor)) {
-      toasts.show("There's no room for a new {stage.machine} there.", kind: :warning, duration: 3s)
+      toasts.show("There's no room for a new {stage.station} there.", kind: :warning, duration: 3s)
     }
   } else if @tool == :erase {
     remove(cell)

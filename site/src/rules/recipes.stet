@@ -5,12 +5,12 @@ import ./clock { minute }
 pub const trays_per_batch = 6
 
 // Every batch goes through these, in this order.
-pub table Stage | verb: Str | machine: Str     | stations: Str {
+pub table Stage | verb: Str | station: Str     | stations: Str {
   mix           | "Mix"     | "mixer"          | "Mixers"
   rise          | "Rise"    | "rising room"    | "Rising rooms"
   bake          | "Bake"    | "oven"           | "Ovens"
   cool          | "Cool"    | "cooling spiral" | "Cooling spirals"
-  ship          | "Ship"    | "van"            | "Docks"
+  ship          | "Ship"    | "dock"           | "Docks"
 }
 
 pub fn Stage.previous(self) -> Stage? { Stage.all.get(Int(self) - 1) }
