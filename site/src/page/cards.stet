@@ -7,13 +7,14 @@ import ../floor/station { Station }
 import ../rules/batch { Batch, Step }
 import ../rules/clock { hour, minute, time_of_day }
 import ../rules/recipes { Recipe, Stage, longest_ride, stay_limits, trays_per_batch }
+import ./choice
 import ./game
 
 pub view Card() {
-  subject = game.chosen else return
+  subject = choice.chosen else return
 
   <aside class="card subject" class.east={is_in_the_west(subject)} class.belt={subject is :belt(_)}>
-    <button class="ghost icon small close" aria-label="Close" on.click={game.choose(none)}>
+    <button class="ghost icon small close" aria-label="Close" on.click={choice.choose(none)}>
       <Icon name={icons.x}/>
     </button>
     match subject {
@@ -69,7 +70,7 @@ view Ticket(batch: Batch) {
 
       <li class="stay" class.current={step.from <= @now < step.to} class.done={step.to <= @now}>
         <time>{time_of_day(step.from)}</time>" "
-        <button class="link" on.click={game.choose(:station(step.station))}>{stage.verb}</button>
+        <button class="link" on.click={choice.choose(:station(step.station))}>{stage.verb}</button>
         " {minutes(step.to - step.from)} min "
         <small>{allowance(batch.recipe, stage)}</small>
       </li>
@@ -136,7 +137,7 @@ view Bookings(id: Int, station: Station) {
         style.left="{percent(booking.step.from - @start)}%"
         style.width="{percent(booking.step.to - booking.step.from)}%"
         style.top="{F64(booking.step.slot) * 1.1}rem"
-        on.click={game.choose(:batch(booking.id))}
+        on.click={choice.choose(:batch(booking.id))}
       >
         {booking.recipe.title}
       </button>

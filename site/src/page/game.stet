@@ -1,27 +1,16 @@
-// The bakery that the page shows, the clock that runs it, and what's saved of it.
+// The bakery that the page shows, and what's saved of it.
 import storage
 import widgets/toasts
 import ../bakery { Bakery }
-import ../drawing/overlay { Subject }
 import ../floor/layout
 import ../floor/plan { plan_of }
 import ../floor/station { Station }
 import ../rules/clock
 import ../rules/recipes { Recipe }
 import ../saving { Saved }
+import ./choice
 import ./notices
-
-const ticks_per_second = 4.0
-
-// Nothing happens by day, so that goes by in about twelve seconds.
-const resting_ticks_per_second = 220.0
-
-pub table Speed | label: Str            | factor: Int {
-  paused        | "Pause"               | 0
-  normal        | "Normal speed"        | 1
-  quick         | "Three times as fast" | 3
-  racing        | "Ten times as fast"   | 10
-}
+import ./pace
 
 live saved = storage.slot("floor", Saved(), area: :unsent, on.outside_change: follow_other_tab())
 
@@ -30,20 +19,16 @@ var seen = @saved.value
 var loaded_at = Clock.now()
 
 pub var bakery: Bakery = @saved.value.opened()
-pub var speed = Speed.normal
-pub var chosen: Subject? = none
-pub var seconds_since_chosen = 0.0
 
 // Counts everything but time that may have changed the bakery, and so what dawn will bring.
 pub var revision = 0
 
-// How far it is from one tick to the next.
-var fraction = 0.0
-
 fn reopen() {
   @seen = @saved.value
-  (@bakery, @chosen, @fraction) = (@seen.opened(), none, 0.0)
+  @bakery = @seen.opened()
   @revision += 1
+  choice.choose(none)
+  pace.reset()
 }
 
 // A tab that kept its own floor would undo the other's work at its next save.
@@ -78,7 +63,7 @@ fn change_floor<T: Owned>(attempt: fn(edit Bakery) -> T) -> T {
   outcome = attempt(edit @bakery)
   is_changed = plan_of(@bakery.floor) != before
   @revision += 1
-  forget_what_has_gone()
+  choice.forget_what_has_gone()
 
   // If this tab has missed another's change, it follows that now, and not partway through the save.
   @saved.read_again()
@@ -97,30 +82,19 @@ fn save_night() {
   @saved.change(it => it.keep_night(game, night, now))
 }
 
-pub fn time() -> F64 { F64(@bakery.now()) + @fraction }
-
-pub fn set_speed(wanted: Speed) { @speed = wanted }
-
-pub fn choose(subject: Subject?) {
-  (@chosen, @seconds_since_chosen) = (subject, 0.0)
-  forget_what_has_gone()
-}
-
-fn forget_what_has_gone() {
-  subject = @chosen else return
-  is_there = match subject {
-    :batch(id) => @bakery.schedule.batches.has(id)
-    :station(id) => @bakery.floor.stations.has(id)
-    :belt(cell) => @bakery.floor.tiles[cell].is_belt()
+pub fn tick() {
+  @bakery.tick()
+  choice.forget_what_has_gone()
+  if @bakery.now() == clock.dawn_of(@bakery.now()) {
+    notices.show_dawn(@bakery)
+    save_night()
   }
-
-  if not is_there { @chosen = none }
 }
 
 pub fn rush(recipe: Recipe) {
   order = @bakery.rush(recipe) else return notices.show_refusal(@bakery, recipe)
   @revision += 1
-  choose(:batch(order.id))
+  choice.choose(:batch(order.id))
   batch = @bakery.schedule.batches.get(order.id) else return
   notices.show_rush(batch, order.moved)
 }
@@ -139,25 +113,4 @@ pub fn set_closed(station: Int, is_closed: Bool) {
 
 pub fn undo() {
   if @bakery.can_undo() { change_floor(it => it.undo()) }
-}
-
-pub fn advance(seconds: F64) {
-  @seconds_since_chosen += seconds
-  if @speed == :paused { return }
-  pace = if @bakery.is_resting() {
-    resting_ticks_per_second
-  } else {
-    ticks_per_second * F64(@speed.factor)
-  }
-
-  @fraction += seconds * pace
-  while @fraction >= 1.0 {
-    @fraction -= 1.0
-    @bakery.tick()
-    forget_what_has_gone()
-    if @bakery.now() == clock.dawn_of(@bakery.now()) {
-      notices.show_dawn(@bakery)
-      save_night()
-    }
-  }
 }

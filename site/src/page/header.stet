@@ -2,10 +2,11 @@
 import icons { Icon }
 import ../ledger { Standing, ledger_of }
 import ../rules/clock
-import ./game { Speed }
+import ./game
 import ./help
 import ./legend
 import ./outlook
+import ./pace { Speed }
 import ./report
 
 pub view Header() {
@@ -39,8 +40,8 @@ view Controls() {
       for speed in Speed.all {
         <button
           aria-label={speed.label}
-          aria-pressed={game.speed == speed}
-          on.click={game.set_speed(speed)}
+          aria-pressed={pace.speed == speed}
+          on.click={pace.set_speed(speed)}
         >
           if speed == :paused { <Icon name={icons.pause}/> } else { "{speed.factor}×" }
         </button>

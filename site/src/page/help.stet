@@ -4,6 +4,7 @@ import widgets/shortcuts { Command }
 import ../rules/recipes { Recipe }
 import ./game
 import ./legend
+import ./pace
 import ./report
 import ./tools { Tool }
 
@@ -46,7 +47,7 @@ pub fn press(event: KeyEvent) {
       Window.focus(if report.is_open { "report" } else { "floor" })
     }
     :traffic => legend.toggle()
-    :pause => game.set_speed(if game.speed == :paused { :normal } else { :paused })
+    :pause => pace.set_speed(if pace.speed == :paused { :normal } else { :paused })
     :help => open()
   }
 }

@@ -1,6 +1,7 @@
 // Words that are pinned to places on the floor.
 import extra/gestures { Placement }
 import ../floor/connections { LooseDoor }
+import ./choice
 import ./game
 import ./labels { label_height, label_width, labels_for }
 
@@ -26,7 +27,7 @@ pub view Signs(place: Placement) {
     </Pinned>
   }
 
-  marked: Int? = if game.chosen is some(:belt(cell)) { cell } else { none }
+  marked: Int? = if choice.chosen is some(:belt(cell)) { cell } else { none }
 
   for i, label in labels_for(game.bakery.loose_doors, marked, place.scale) key i {
     <Pinned

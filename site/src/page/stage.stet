@@ -11,8 +11,10 @@ import ../drawing/scene
 import ../floor/grid { Direction }
 import ./cards { Card }
 import ./camera { Camera }
+import ./choice
 import ./game
 import ./legend { Legend }
+import ./pace
 import ./tools
 import ./signs { Signs }
 
@@ -43,18 +45,20 @@ task play {
     now = await Window.next_frame()
 
     // A hidden tab gets no frames, so the gap is limited.
-    game.advance(min(now - last_frame, 250.0) / 1000.0)
+    seconds = min(now - last_frame, 250.0) / 1000.0
+    choice.advance(seconds)
+    pace.advance(seconds)
     last_frame = now
     graphics.resize_to_display(canvas)
     @camera.resize(F64(canvas.client_width), F64(canvas.client_height))
-    scene.draw(canvas, @camera.rectangle(), game.bakery, game.time(), current_overlay())
+    scene.draw(canvas, @camera.rectangle(), game.bakery, pace.time(), current_overlay())
   }
 }
 
 fn current_overlay() -> Overlay {
   var shown = Overlay { shows_traffic: legend.is_on }
-  if game.chosen is some(subject) {
-    shown.point_out(subject, game.bakery, game.time(), F32(game.seconds_since_chosen))
+  if choice.chosen is some(subject) {
+    shown.point_out(subject, game.bakery, pace.time(), F32(choice.seconds_since_chosen))
   }
 
   shown.mark_loose_doors(game.bakery)
@@ -64,7 +68,7 @@ fn current_overlay() -> Overlay {
 
 // Marks a cell of belt in the middle of the view, where the keyboard's cursor will then start.
 pub fn show_belt(cell: Int) {
-  game.choose(:belt(cell))
+  choice.choose(:belt(cell))
   tools.cancel()
   @camera.center_on(middle_of(cell))
   Window.focus("floor")

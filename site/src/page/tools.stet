@@ -6,7 +6,9 @@ import ../drawing/places { cell_under, middle_of, nearest_cell }
 import ../floor/grid { Direction }
 import ../floor/strokes
 import ../rules/recipes { Stage }
+import ./choice
 import ./game
+import ./pace
 
 pub table Tool | label: Str | shortcut: Str | builds: Stage? {
   look         | "Look"     | "l"           | none
@@ -84,7 +86,7 @@ fn dragged_cells() -> List<Int> {
 pub fn tap(point: Vec2) {
   @anchor = none
   if @tool == :look {
-    return game.choose(subject_at(point, game.bakery, game.time()))
+    return choice.choose(subject_at(point, game.bakery, pace.time()))
   }
 
   cell = cell_under(point) else return
