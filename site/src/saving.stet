@@ -66,3 +66,18 @@ pub fn Saved.opened(self) -> Bakery {
   if @plan is none and @night == Night {} { bakery.run_until(opening_time) }
   bakery
 }
+
+// Why a tab has to give up its bakery for the one that's saved.
+pub type Restart = started_over | floor_changed | night_recovered
+
+// This is for a tab that was loaded at `loaded_at`, knows of `seen`, and has got to `playing`.
+pub fn Saved.reason_to_restart(self, seen: Saved, playing: Night, loaded_at: Moment) -> Restart? {
+  if @game != seen.game { return :started_over }
+
+  // A tab that kept its own floor would undo the other's work at its next save.
+  if @plan != seen.plan { return :floor_changed }
+
+  // A dawn that a crash took comes back after the page opens. Any newer one is another tab's.
+  is_from_before = @night_saved_at is some(saved_at) and saved_at < loaded_at
+  if @night > playing and is_from_before { :night_recovered } else { none }
+}

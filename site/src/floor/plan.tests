@@ -30,6 +30,7 @@ test "any floor is read back as it would be once all that's taped off had gone" 
   }
 
   read_back = reloaded(floor)
+  expect plan_of(read_back) == plan_of(floor)
   for cell in 0..grid.cell_count {
     if floor.tiles[cell].is_closed { floor.clear(cell) }
   }

@@ -2,12 +2,14 @@ import json
 import random
 import test_tabs { BrowserTab, becomes_true, css, open_tab, wait }
 import ../bakery { Night }
+import ../floor/layout
 import ../floor/samples { joins_up, random_floor, rides_on }
 import ../looking {
   close_up, door_labels, drag, dismiss_notices, draw, moving_the_spirals, large_window, open_bakery,
   paused_bakery, run_to, tap_floor, use_tool,
 }
 import ../rules/recipes { Recipe }
+import ../saving { Saved }
 import ./tools { Tool }
 
 with test_tabs

@@ -6,6 +6,7 @@ import ./game
 import ./legend
 import ./pace
 import ./report
+import ./tabs
 import ./tools { Tool }
 
 type Wish = tool(Tool) | undo | rush(Recipe) | report | traffic | pause | help
@@ -62,7 +63,7 @@ action ask_to_start_over() {
     accept: "Go back to the first floor",
     is_destructive: true,
   )
-  if is_sure { game.start_over() }
+  if is_sure { tabs.start_over() }
 }
 
 pub view Help() {

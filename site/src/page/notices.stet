@@ -1,4 +1,4 @@
-// What the page says about a rush order, a belt that wasn't all laid, and dawn.
+// What the page says about a rush order, a belt that wasn't all laid, dawn and a restart.
 import widgets/toasts
 import ../bakery { Bakery }
 import ../forecast { missed_tonight }
@@ -6,6 +6,7 @@ import ../ledger { ledger_of }
 import ../rules/batch { Batch }
 import ../rules/clock
 import ../rules/recipes { Recipe, Stage }
+import ../saving { Restart }
 
 // `moved` is how many unmixed batches made way for it.
 pub fn show_rush(batch: Batch, moved: Int) {
@@ -53,4 +54,14 @@ pub fn show_dawn(bakery: Bakery) {
     if bakery.floor.missing_stage() is some(stage) { note.add(" {say_none_is_open(stage)}") }
     toasts.show(note, kind: :warning, duration: 20s)
   }
+}
+
+pub fn show_restart(reason: Restart) {
+  words = match reason {
+    :started_over => "You started over in another tab, so it's the first night again."
+    :floor_changed => "The floor was changed in another tab, so the night has begun again."
+    :night_recovered => return
+  }
+
+  toasts.show(words, duration: 4s)
 }
