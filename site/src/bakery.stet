@@ -1,7 +1,7 @@
 // The whole bakery: its floor, its schedule, and the orders that come in night after night.
 import json { Json }
 import ./floor/floor { Floor, Link }
-import ./floor/connections { LooseDoor }
+import ./floor/connections { Survey, survey_of }
 import ./floor/layout
 import ./floor/station { Station }
 import ./planning/diary { Diary }
@@ -39,8 +39,7 @@ pub Night is Json
 pub type Bakery {
   pub readonly schedule: Schedule,
   pub readonly floor: Floor,
-  pub readonly loose_doors: List<LooseDoor>,
-  pub readonly bakeable: List<Recipe>,
+  pub readonly survey: Survey,
   pub readonly yard: Yard,
   pub readonly demand_percent: Size,
   pub readonly recent_bookings: List<Booking> = [],
@@ -106,8 +105,7 @@ pub fn Bakery.at_dusk(floor: Floor, night: Night) -> Bakery {
     schedule: Schedule(now: night.index * clock.day),
     demand_percent: night.demand_percent,
     floor,
-    loose_doors: connections.loose_doors(floor),
-    bakeable: connections.bakeable_recipes(floor),
+    survey: survey_of(floor),
     yard: Yard(floor.open_stations(:ship)),
   }
 
@@ -336,7 +334,7 @@ pub fn Bakery.rush(edit self, recipe: Recipe) -> Rush? {
       }
   }
 
-  if not @bakeable.has(recipe) { return none }
+  if not @survey.bakeable.has(recipe) { return none }
   batch = try ovens.propose_rush(@schedule, @floor, recipe)
   booked_before = @schedule.batches.size
   id = @schedule.rush(batch) catch refusal { panic("a rush order was refused: {refusal.name}") }
@@ -349,8 +347,8 @@ fn Bakery.fill_next_oven(edit self) {
   claim every it: Recipe { @tonight(it).waiting <= old @tonight(it).waiting }
 
   // No journey can be found then, and searching for one all night would hold up the forecast.
-  if @bakeable.is_empty() { return }
-  open = @floor.open_stations(:bake).filter(id => @is_joined_up(@floor.station(id)))
+  if @survey.bakeable.is_empty() { return }
+  open = @floor.open_stations(:bake).filter(id => not @survey.has_loose_door(@floor.station(id)))
   if open.is_empty() { return }
   oven = open[@now() % open.size]
   for _ in 0..bookings_per_tick {
@@ -362,10 +360,6 @@ fn Bakery.fill_next_oven(edit self) {
     @diary.add(batch)
     @recent_bookings.push(Booking { id, time: @now() })
   }
-}
-
-fn Bakery.is_joined_up(self, station: Station) -> Bool {
-  not @loose_doors.any(door => door.belongs_to(station))
 }
 
 fn Bakery.rewrite_diary(edit self) {
@@ -414,11 +408,8 @@ fn Bakery.after_removing(edit self, before: Floor) {
   @survey_floor()
 }
 
-// A tick only takes away what's closed, so these hold until the floor is next changed.
-fn Bakery.survey_floor(edit self) {
-  @loose_doors = connections.loose_doors(@floor)
-  @bakeable = connections.bakeable_recipes(@floor)
-}
+// A tick only takes away what's closed, so a survey holds until the floor is next changed.
+fn Bakery.survey_floor(edit self) { @survey = survey_of(@floor) }
 
 pub fn Bakery.can_undo(self) -> Bool { @earlier_floor is not none }
 

@@ -1,6 +1,7 @@
 import random
 import ./drawing/steam
 import ./drawing/trays
+import ./floor/connections { LooseDoor }
 import ./floor/grid { Direction }
 import ./floor/layout { cell }
 import ./floor/plan { plan_of }
@@ -363,7 +364,7 @@ test "a closed belt carries the dough that's mixed for it, takes no more, and th
   (cut, before) = (cell(37, 2), copy bakery.schedule)
   bakery.close_belts([cut])
   bakery.expect_released(before, batch => batch.step(:bake).route.has(cut))
-  expect bakery.loose_doors.has(LooseDoor { cell: cell(39, 6), is_inlet: true })
+  expect bakery.survey.loose_doors.has(LooseDoor { cell: cell(39, 6), is_inlet: true })
 
   arrivals = bakery.schedule.batches.values().filter_map(
     batch => batch.step(:bake).route.find(cut).map(at => batch.step(:bake).departure() + at)
@@ -553,8 +554,8 @@ test "whatever is done to the floor, mixed dough keeps its journey and its belts
     bakery.expect_tape_is_needed()
 
     // They're in no particular order, since a station that goes changes that of the rest.
-    expect Set.of(bakery.loose_doors) == Set.of(connections.loose_doors(bakery.floor))
-    expect bakery.bakeable == connections.bakeable_recipes(bakery.floor)
+    expect Set.of(bakery.survey.loose_doors) == Set.of(connections.loose_doors(bakery.floor))
+    expect bakery.survey.bakeable == connections.bakeable_recipes(bakery.floor)
 
     // These would panic if a tray were in a station that had been removed.
     _ = trays.trays_of(bakery, F64(bakery.now()) + 0.5)
@@ -588,7 +589,7 @@ test "with nothing booked, the planner can place a rush order for just the bakea
     floor = random_floor(seed)
     empty = Schedule(now: seed * 97)
     placed = Recipe.all.filter(recipe => ovens.propose_rush(empty, floor, recipe) is not none)
-    expect Bakery.at_dusk(floor, Night {}).bakeable == placed
+    expect Bakery.at_dusk(floor, Night {}).survey.bakeable == placed
   }
 }
 
@@ -610,12 +611,13 @@ fn Bakery.waiting_and_booked(self) -> (Int, Int) {
 // The floors may differ in the number that the next station will get.
 fn Bakery.expect_same_as(self, other: Bakery) {
   expect @floor.tiles == other.floor.tiles and @floor.stations == other.floor.stations
-  expect Set.of(@loose_doors) == Set.of(other.loose_doors)
+  expect Set.of(@survey.loose_doors) == Set.of(other.survey.loose_doors)
+  expect @survey.bakeable == other.survey.bakeable
 
   // A Map's == ignores its order, which the planner goes by.
   expect @floor.stations.keys() == other.floor.stations.keys()
   expect @schedule.batches.keys() == other.schedule.batches.keys()
-  expect Bakery { ..self, floor: other.floor, loose_doors: other.loose_doors }
+  expect Bakery { ..self, floor: other.floor, survey: other.survey }
     == Bakery { ..other, earlier_floor: none }
 }
 
@@ -680,7 +682,7 @@ test "undoing the cold oven's belt out sends back just the batches that were to 
   bakery.expect_released(before, batch => batch.step(:cool).route.has(cell(70, 28)))
   expect bakery.schedule.batches.size == before.batches.size - 6
   expect bakery.is_bare((70, 27), (70, 29)) and bakery.floor.tiles[cell(61, 24)].is_belt()
-  expect bakery.loose_doors == [LooseDoor { cell: cell(70, 26), is_inlet: false }]
+  expect bakery.survey.loose_doors == [LooseDoor { cell: cell(70, 26), is_inlet: false }]
 }
 
 // The cold oven has its belts, but the one in stops just short of the belt that brings dough.
@@ -857,8 +859,8 @@ test "whatever is done meanwhile, an undo brings back the floor as it was, and m
     expect bakery.can_undo() == (earlier is not none)
     bakery.expect_journeys_on_belts()
     bakery.expect_tape_is_needed()
-    expect Set.of(bakery.loose_doors) == Set.of(connections.loose_doors(bakery.floor))
-    expect bakery.bakeable == connections.bakeable_recipes(bakery.floor)
+    expect Set.of(bakery.survey.loose_doors) == Set.of(connections.loose_doors(bakery.floor))
+    expect bakery.survey.bakeable == connections.bakeable_recipes(bakery.floor)
     _ = trays.trays_of(bakery, F64(bakery.now()) + 0.5)
   }
 

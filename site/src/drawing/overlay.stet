@@ -52,7 +52,7 @@ pub fn Overlay.propose_station(edit self, station: Station, floor: Floor) {
 pub fn Overlay.mark_cursor(edit self, cell: Int) { @halos.push(cell_halo(cell, marker)) }
 
 pub fn Overlay.mark_loose_doors(edit self, bakery: Bakery) {
-  for door in bakery.loose_doors { @halos.push(cell_halo(door.cell, allowed)) }
+  for door in bakery.survey.loose_doors { @halos.push(cell_halo(door.cell, allowed)) }
 }
 
 // `seconds` is how long ago it was chosen.

@@ -44,7 +44,7 @@ fn belts_serving(floor: Floor, stage: Stage, flow: Flow) -> Map<Int, Int> {
 // belts do link the door, but only by rides that no recipe allows.
 pub data LooseDoor { cell: Int, is_inlet: Bool, is_too_far: Bool = false }
 
-pub fn LooseDoor.belongs_to(self, station: Station) -> Bool {
+fn LooseDoor.belongs_to(self, station: Station) -> Bool {
   (if @is_inlet { station.inlet() } else { station.outlet() }) == @cell
 }
 
@@ -93,6 +93,17 @@ pub fn bakeable_recipes(floor: Floor) -> List<Recipe> {
 
     not reached.is_empty()
   })
+}
+
+// What a floor's open belts and stations join up. It's slow to find, so the bakery keeps one.
+pub data Survey { loose_doors: List<LooseDoor>, bakeable: List<Recipe> }
+
+pub fn survey_of(floor: Floor) -> Survey {
+  Survey { loose_doors: loose_doors(floor), bakeable: bakeable_recipes(floor) }
+}
+
+pub fn Survey.has_loose_door(self, station: Station) -> Bool {
+  @loose_doors.any(door => door.belongs_to(station))
 }
 
 // The belts to lay for a station that's about to be added, each in the order that it's ridden.

@@ -18,7 +18,7 @@ pub fn show_rush(batch: Batch, moved: Int) {
 pub fn show_refusal(bakery: Bakery, recipe: Recipe) {
   reason = if bakery.floor.missing_stage() is some(stage) {
     say_none_is_open(stage)
-  } else if not bakery.bakeable.has(recipe) {
+  } else if not bakery.survey.bakeable.has(recipe) {
     "The belts don't join up for that recipe, or a ride would be too long."
   } else {
     "There's no way to bake that soon without spoiling other dough."

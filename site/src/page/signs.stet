@@ -29,7 +29,7 @@ pub view Signs(place: Placement) {
 
   marked: Int? = if choice.chosen is some(:belt(cell)) { cell } else { none }
 
-  for i, label in labels_for(game.bakery.loose_doors, marked, place.scale) key i {
+  for i, label in labels_for(game.bakery.survey.loose_doors, marked, place.scale) key i {
     <Pinned
       place={place}
       x={label.area.left}

@@ -79,7 +79,7 @@ fn dragged_cells() -> List<Int> {
   if from == to {
     []
   } else {
-    strokes.belt_between(from, to, game.bakery.floor, game.bakery.loose_doors)
+    strokes.belt_between(from, to, game.bakery.floor, game.bakery.survey.loose_doors)
   }
 }
 
