@@ -84,7 +84,7 @@ pub type Bakery {
       and every it: Recipe { is_rebooked(@tonight(it), old @tonight(it), 0) }
   }
   // Time and rush orders leave the step that can be undone.
-  claim every method except [lay_belt, build, close_belts, set_closed, after_removing, undo] {
+  claim every method except [lay_belt, build, close_belts, set_closed, undo] {
     identical(@earlier_floor, old @earlier_floor)
   }
 
@@ -391,21 +391,16 @@ pub fn Bakery.build(edit self, station: Station) -> Int? {
 pub fn Bakery.close_belts(edit self, cells: [Int]) {
   before = copy @floor
   for cell in cells { @floor.close_belt(cell) }
-  @after_removing(before)
+  if @floor != before { @earlier_floor = none }
+  @follow_tape(rewrite: :always)
 }
 
+// Tapes a station off, or opens it again.
 pub fn Bakery.set_closed(edit self, station: Int, is_closed: Bool) {
   before = copy @floor
   @floor.set_closed(station, is_closed)
-  @after_removing(before)
-}
-
-fn Bakery.after_removing(edit self, before: Floor) {
   if @floor != before { @earlier_floor = none }
-  @avoid_what_is_closed()
-  @rewrite_diary()
-  @clear_what_is_closed()
-  @survey_floor()
+  @follow_tape(rewrite: :always)
 }
 
 // A tick only takes away what's closed, so a survey holds until the floor is next changed.
@@ -425,13 +420,7 @@ pub fn Bakery.undo(edit self) {
 
   earlier = @earlier_floor.take() else return
   @floor.close_what_is_new(earlier)
-  booked_before = @schedule.batches.size
-  @avoid_what_is_closed()
-
-  // A fresh diary forgets the batches that have finished, which can change an oven's next heat.
-  if @schedule.batches.size < booked_before { @rewrite_diary() }
-  @clear_what_is_closed()
-  @survey_floor()
+  @follow_tape(rewrite: :if_a_batch_moved)
 }
 
 // Only the claim above uses this, which can't change a floor itself.
@@ -439,6 +428,20 @@ fn closed_back_to(earlier: Floor, floor: Floor) -> Floor {
   var closed = floor
   closed.close_what_is_new(earlier)
   closed
+}
+
+// When to write the diary afresh. That forgets the batches that have finished, which can change an
+// oven's next heat, and so the night's bookings. Remove does it every time, even on bare floor. An
+// undo does it only if it must, so that building and undoing at once leaves the night as it was.
+type DiaryRewrite = always | if_a_batch_moved
+
+// Brings the bookings, the floor and its survey into line with tape that's been put on or lifted.
+fn Bakery.follow_tape(edit self, rewrite: DiaryRewrite) {
+  booked_before = @schedule.batches.size
+  @avoid_what_is_closed()
+  if rewrite == :always or @schedule.batches.size < booked_before { @rewrite_diary() }
+  @clear_what_is_closed()
+  @survey_floor()
 }
 
 spec fn avoids(floor: Floor, before: Schedule, after: Schedule) -> Bool {

@@ -657,6 +657,19 @@ test "there's one step, and a try that changes nothing neither uses it up nor re
   }
 }
 
+test "Remove writes the diary afresh even on bare floor, and an undo that moves no batch doesn't" {
+  var bakery = opening_bakery(), fresh = opening_bakery()
+  before = copy bakery.diary
+  fresh.rewrite_diary()
+  expect fresh.diary != before
+
+  bakery.draw((50, 19), (50, 23))
+  bakery.undo()
+  expect bakery.diary == before
+  bakery.close_belts([cell(0, 0)])
+  expect bakery.diary == fresh.diary
+}
+
 test "there's nothing to undo after any change that's made with Remove" {
   var bakery = opening_bakery()
   open = bakery.floor.open_stations(:bake)
