@@ -1,12 +1,11 @@
 import shading { vec2 }
 import test_tabs { BrowserTab, css, open_tab, wait }
+import ./bakeries { first_visit_bakery }
 import ./drawing/trays { trays_of }
 import ./ledger { ledger_of }
+import ./looking { color_at, drag, is_cream, is_rubber, look, open_bakery, tray_color }
 import ./rules/clock
 import ./rules/recipes { Recipe }
-import ./looking {
-  color_at, drag, is_cream, is_rubber, look, open_bakery, opening_bakery, tray_color,
-}
 
 with test_tabs
 
@@ -31,7 +30,7 @@ test "each kind of station is drawn in its place, and only an oven that has work
   expect room.g > room.r + 15 and room.g < 130
 
   // Trays pass over the corners of an oven, so this takes the first that has none.
-  in_sight = trays_of(opening_bakery(), 497.0)
+  in_sight = trays_of(first_visit_bakery(), 497.0)
   y = [8.5, 18.5, 28.5, 38.5, 48.5].first_where(
     row => in_sight.all(tray => (tray.pose.at - vec2(40.5, F32(row))).length() > 0.95)
   ) else panic("every corner is covered")
@@ -52,7 +51,7 @@ test "each kind of station is drawn in its place, and only an oven that has work
 
 test "dough is white in the mixers, pale in the rising rooms and brown in the ovens" {
   set_time_limit(10m)
-  bakery = opening_bakery()
+  bakery = first_visit_bakery()
   batches = bakery.schedule.batches.values()
   loaves = batches.filter(batch => batch.recipe == :sourdough)
   rising = loaves.first_where(it => 510 < it.step(:rise).to < 570) else panic("none is rising")
@@ -94,7 +93,7 @@ test "ripples cross the floor, and it has gone from cream to brown by sunrise" {
   expect dawn_floor.b < 100 and dawn_floor.r > dawn_floor.g + 30
   expect dawn_yard.r > dawn_yard.b and dawn_yard.r > night_yard.r + 50
 
-  var bakery = opening_bakery()
+  var bakery = first_visit_bakery()
   bakery.run_until(clock.night_length)
   (delivered, missed) = (ledger_of(bakery).pieces(:delivered), ledger_of(bakery).pieces(:missed))
   wait(1s)
@@ -122,7 +121,7 @@ test "the ledger's figures add up to what was ordered" {
 }
 
 test "each of the ledger's figures is shown with its own label" {
-  bakery = opening_bakery()
+  bakery = first_visit_bakery()
   var booked = 0, dough = 0, baked = 0, waiting = 0, delivered = 0
   for _, batch in bakery.schedule.batches {
     match batch.steps.count(step => step.from <= bakery.now()) {

@@ -1,4 +1,5 @@
 import random
+import ./bakeries { draw_belt, first_visit_bakery, join_cold_oven, midnight_bakery, station_at }
 import ./drawing/steam
 import ./drawing/trays
 import ./floor/connections { LooseDoor }
@@ -7,7 +8,6 @@ import ./floor/layout { cell }
 import ./floor/plan { plan_of }
 import ./floor/samples { random_floor }
 import ./ledger
-import ./looking { opening_bakery }
 import ./planning/journey { DeadEnds, Planner }
 import ./rules/recipes { Stage }
 
@@ -63,8 +63,7 @@ test "a night's batches ride real belts, and nearly all of its orders are in the
 }
 
 test "different recipes of one heat share an oven, and every heat is in use" {
-  var bakery = Bakery()
-  bakery.run_until(3 * clock.hour)
+  bakery = midnight_bakery()
   baking = bakery.schedule.batches.values().filter(it => it.step(:bake).holds(0, bakery.now()))
   expect baking.any(
     a => baking.any(b => a.step(:bake).station == b.step(:bake).station and a.recipe != b.recipe)
@@ -73,8 +72,7 @@ test "different recipes of one heat share an oven, and every heat is in use" {
 }
 
 test "the work is spread over every rising room and every spiral" {
-  var bakery = Bakery()
-  bakery.run_until(3 * clock.hour)
+  bakery = midnight_bakery()
   stage = each(Stage.rise, Stage.cool)
   for id in bakery.floor.open_stations(stage) {
     expect bakery.schedule.batches.any((_, batch) => batch.step(stage).station == id)
@@ -113,8 +111,7 @@ test "all that's delivered leaves in a van, and no van is overloaded" {
 
 test "a flood of rush orders moves only unmixed batches, and all that was mixed is delivered" {
   set_time_limit(120s)
-  var bakery = Bakery(), moved = 0
-  bakery.run_until(3 * clock.hour)
+  var bakery = midnight_bakery(), moved = 0
   mixed = bakery.schedule.batches.filter((_, batch) => batch.start() <= bakery.now())
   for i in 0..30 {
     before = bakery.schedule.batches.keys()
@@ -136,8 +133,7 @@ test "a flood of rush orders moves only unmixed batches, and all that was mixed 
 }
 
 test "a rush order is baked before the standing orders that were booked last" {
-  var bakery = Bakery()
-  bakery.run_until(3 * clock.hour)
+  var bakery = midnight_bakery()
   last = bakery.schedule.batches.values()
     .filter(it => it.recipe == :milk_bun)
     .map(it => it.finish())
@@ -148,7 +144,7 @@ test "a rush order is baked before the standing orders that were booked last" {
 }
 
 test "a rush order goes to whichever oven could take it soonest" {
-  bakery = opened()
+  bakery = midnight_bakery()
   (recipe, open) = (each(Recipe.sourdough, Recipe.swirl), bakery.floor.open_stations(:bake))
   times = open.filter_map(oven => {
     var floor = copy bakery.floor
@@ -181,8 +177,7 @@ fn Bakery.soonest_bake(self, recipe: Recipe) -> Int? {
 
 test "on the first floor, no rush order is refused while there's still a place for it" {
   set_time_limit(120s)
-  var bakery = Bakery(), taken = 0
-  bakery.run_until(165 * clock.minute)
+  var bakery = first_visit_bakery(), taken = 0
   while bakery.rush(Recipe.all[taken % 6]) is not none { taken += 1 }
   expect bakery.soonest_bake(Recipe.all[taken % 6]) == none
 }
@@ -239,24 +234,13 @@ test "a later night opens at dusk, runs on real belts, and is settled at its own
 
 // ## Changing the floor
 
-fn opened() -> Bakery {
-  var bakery = Bakery()
-  bakery.run_until(3 * clock.hour)
-  bakery
-}
-
-fn Bakery.join_spare_oven(edit self) {
-  @lay_belt(grid.path_between(cell(61, 22), cell(61, 26)))
-  @lay_belt(grid.path_between(cell(70, 26), cell(70, 30)))
-}
-
-test "the spare oven is booked within a few minutes of getting its belts" {
-  var bakery = opened()
-  spare = bakery.floor.tiles[cell(64, 26)].station
-  expect not bakery.schedule.batches.any((_, batch) => batch.step(:bake).station == spare)
-  bakery.join_spare_oven()
+test "the cold oven is booked within a few minutes of getting its belts" {
+  var bakery = midnight_bakery()
+  oven = station_at(bakery, 64, 26)
+  expect not bakery.has_booking_at(oven)
+  join_cold_oven(edit bakery)
   bakery.run_until(bakery.now() + 5 * clock.minute)
-  expect bakery.schedule.batches.any((_, batch) => batch.step(:bake).station == spare)
+  expect bakery.has_booking_at(oven)
 }
 
 fn Bakery.has_booking_at(self, oven: Int) -> Bool {
@@ -265,7 +249,7 @@ fn Bakery.has_booking_at(self, oven: Int) -> Bool {
 
 test "an oven still gets work when a mixer that leads nowhere is built at its door" {
   var bakery = Bakery()
-  oven = bakery.floor.tiles[cell(64, 46)].station else panic("there's no oven")
+  oven = station_at(bakery, 64, 46)
   expect bakery.build(Station { stage: :mix, left: 55, top: 45 }) is not none
   bakery.run_until(10 * clock.minute)
   expect bakery.has_booking_at(oven)
@@ -304,15 +288,15 @@ test "whatever is built around them, the ovens that get work are just those that
 
 test "three more ovens by midnight are enough to fill the first night's orders" {
   set_time_limit(120s)
-  var bakery = opened()
-  bakery.join_spare_oven()
+  var bakery = midnight_bakery()
+  join_cold_oven(edit bakery)
   for y in [26, 46] { _ = bakery.build(Station.centered(:bake, 55, y)) }
   bakery.run_until(clock.night_length)
   expect bakery.total(it => it.missed) == 0
 }
 
 test "a closed oven bakes the dough that's mixed for it, takes no more, and then goes" {
-  var bakery = opened()
+  var bakery = midnight_bakery()
   oven = bakery.floor.open_stations(:bake)[0]
   mixed = bakery.schedule.batches.filter(
     (_, batch) => batch.step(:bake).station == oven and batch.start() <= bakery.now()
@@ -352,7 +336,7 @@ fn Bakery.expect_released(self, before: Schedule, is_affected: fn(Batch) -> Bool
 }
 
 test "closing a station moves just the unmixed batches that were to use it" {
-  var bakery = opened()
+  var bakery = midnight_bakery()
   (stage, before) = (Stage.all[each(0..4)], copy bakery.schedule)
   id = bakery.floor.open_stations(stage)[1]
   bakery.set_closed(id, true)
@@ -360,7 +344,7 @@ test "closing a station moves just the unmixed batches that were to use it" {
 }
 
 test "a closed belt carries the dough that's mixed for it, takes no more, and then goes" {
-  var bakery = opened()
+  var bakery = midnight_bakery()
   (cut, before) = (cell(37, 2), copy bakery.schedule)
   bakery.close_belts([cut])
   bakery.expect_released(before, batch => batch.step(:bake).route.has(cut))
@@ -378,7 +362,7 @@ test "a closed belt carries the dough that's mixed for it, takes no more, and th
 }
 
 test "a station that's opened again before it goes takes bookings again" {
-  var bakery = opened()
+  var bakery = midnight_bakery()
   (stage, floor) = (Stage.all[each(0..4)], copy bakery.floor)
   id = floor.open_stations(stage)[1]
   bakery.set_closed(id, true)
@@ -395,7 +379,7 @@ test "a station that's opened again before it goes takes bookings again" {
 // The planner once took most of a minute over this, searching for mixers that weren't there.
 test "with one mixer left, the bakery goes on" {
   set_time_limit(60s)
-  var bakery = opened()
+  var bakery = midnight_bakery()
   for mixer in bakery.floor.open_stations(:mix)[1..] { bakery.set_closed(mixer, true) }
   bakery.run_until(5 * clock.hour)
   expect bakery.schedule.batches.count((_, batch) => batch.start() > 4 * clock.hour) > 10
@@ -403,7 +387,7 @@ test "with one mixer left, the bakery goes on" {
 }
 
 test "with every oven closed, nothing more is mixed and a rush order is refused" {
-  var bakery = opened()
+  var bakery = midnight_bakery()
   for oven in bakery.floor.open_stations(:bake) { bakery.set_closed(oven, true) }
   expect bakery.rush(:baguette) is none
   bakery.run_until(6 * clock.hour)
@@ -502,6 +486,20 @@ fn Bakery.expect_tape_is_needed(self) {
   }
 }
 
+// All that has to hold after any change to the floor.
+fn Bakery.expect_sound_floor(self) {
+  @expect_journeys_on_belts()
+  @expect_tape_is_needed()
+
+  // They're in no particular order, since a station that goes changes that of the rest.
+  expect Set.of(@survey.loose_doors) == Set.of(connections.loose_doors(@floor))
+  expect @survey.bakeable == connections.bakeable_recipes(@floor)
+
+  // These would panic if a tray were in a station that had been removed.
+  _ = trays.trays_of(self, F64(@now()) + 0.5)
+  _ = steam.puffs_of(self, F64(@now()) + 0.5)
+}
+
 // Runs on, and looks at every tick.
 fn Bakery.watch(edit self, ticks: Int) {
   for _ in 0..ticks {
@@ -513,6 +511,15 @@ fn Bakery.watch(edit self, ticks: Int) {
   }
 }
 
+// Most of the floor is taken, so it may need many tries.
+fn Bakery.build_anywhere(edit self, edit rng: random.Rng) {
+  stage = Stage.all[rng.below(4)]
+  for _ in 0..200 {
+    station = Station.centered(stage, rng.below(grid.width), rng.below(grid.height))
+    if @floor.has_room_for(station) and @build(station) is not none { return }
+  }
+}
+
 // Does one thing that a person might, anywhere on the floor.
 fn Bakery.meddle(edit self, edit rng: random.Rng) {
   stroke = grid.path_between(rng.below(grid.cell_count), rng.below(grid.cell_count))
@@ -520,14 +527,7 @@ fn Bakery.meddle(edit self, edit rng: random.Rng) {
   match rng.below(10) {
     0 | 1 => @lay_belt(stroke)
     2 => @close_belts(stroke[..min(stroke.size, 12)])
-    3 => {
-      // Most of the floor is taken, so it may need many tries.
-      stage = Stage.all[rng.below(4)]
-      for _ in 0..200 {
-        station = Station.centered(stage, rng.below(grid.width), rng.below(grid.height))
-        if @floor.has_room_for(station) and @build(station) is not none { return }
-      }
-    }
+    3 => @build_anywhere(edit rng)
     4 => @set_closed(id, not @floor.station(id).is_closed)
     5 => if @rush(Recipe.all[rng.below(6)]) is some(order) { @expect_no_bookings_on_tape(order.id) }
     else => @watch(rng.below(40))
@@ -537,7 +537,7 @@ fn Bakery.meddle(edit self, edit rng: random.Rng) {
 test "whatever is done to the floor, mixed dough keeps its journey and its belts" {
   set_time_limit(300s)
   seed = each(0..12)
-  var rng = random.new(seed), bakery = opened()
+  var rng = random.new(seed), bakery = midnight_bakery()
 
   // The last few go through dawn, or through dusk.
   if seed >= 8 {
@@ -550,23 +550,14 @@ test "whatever is done to the floor, mixed dough keeps its journey and its belts
     expect firm.all(
       (id, it) => it.finish() <= bakery.now() or bakery.schedule.batches.get(id) == it
     )
-    bakery.expect_journeys_on_belts()
-    bakery.expect_tape_is_needed()
-
-    // They're in no particular order, since a station that goes changes that of the rest.
-    expect Set.of(bakery.survey.loose_doors) == Set.of(connections.loose_doors(bakery.floor))
-    expect bakery.survey.bakeable == connections.bakeable_recipes(bakery.floor)
-
-    // These would panic if a tray were in a station that had been removed.
-    _ = trays.trays_of(bakery, F64(bakery.now()) + 0.5)
-    _ = steam.puffs_of(bakery, F64(bakery.now()) + 0.5)
+    bakery.expect_sound_floor()
   }
 }
 
 test "on any floor, a rush order gets the soonest place, and is refused only if there's none" {
   set_time_limit(300s)
   seed = each(0..5)
-  var rng = random.new(seed), bakery = opened()
+  var rng = random.new(seed), bakery = midnight_bakery()
   for _ in 0..10 { bakery.meddle(edit rng) }
 
   // Each kind of station in turn is made scarce, apart from the docks, which can't be closed.
@@ -595,10 +586,6 @@ test "with nothing booked, the planner can place a rush order for just the bakea
 
 // ## Undo
 
-fn Bakery.draw(edit self, from: (Int, Int), to: (Int, Int)) {
-  @lay_belt(grid.path_between(cell(from.0, from.1), cell(to.0, to.1)))
-}
-
 fn Bakery.is_bare(self, from: (Int, Int), to: (Int, Int)) -> Bool {
   grid.path_between(cell(from.0, from.1), cell(to.0, to.1)).all(it => @floor.tiles[it].is_bare())
 }
@@ -622,30 +609,30 @@ fn Bakery.expect_same_as(self, other: Bakery) {
 }
 
 test "what's built and undone straight away leaves the whole bakery as it was" {
-  var bakery = opening_bakery()
+  var bakery = first_visit_bakery()
   expect not bakery.can_undo()
   match each(0..3) {
     0 => _ = bakery.build(Station.centered(:bake, 66, 6))
-    1 => bakery.draw((50, 19), (50, 23))
-    else => bakery.draw((35, 20), (36, 20))
+    1 => draw_belt(edit bakery, (50, 19), (50, 23))
+    else => draw_belt(edit bakery, (35, 20), (36, 20))
   }
 
-  expect bakery.can_undo() and bakery.floor.tiles != opening_bakery().floor.tiles
+  expect bakery.can_undo() and bakery.floor.tiles != first_visit_bakery().floor.tiles
   bakery.undo()
   expect not bakery.can_undo()
-  bakery.expect_same_as(opening_bakery())
+  bakery.expect_same_as(first_visit_bakery())
 }
 
 test "there's one step, and a try that changes nothing neither uses it up nor replaces it" {
-  var bakery = opening_bakery()
-  bakery.draw((74, 50), (86, 50))
+  var bakery = first_visit_bakery()
+  draw_belt(edit bakery, (74, 50), (86, 50))
   with_first = copy bakery
-  bakery.draw((86, 50), (86, 45))
+  draw_belt(edit bakery, (86, 50), (86, 45))
 
   // These are no room, a belt that's there, one that runs the other way, and a tap.
   expect bakery.build(Station.centered(:bake, 55, 6)) is none
-  bakery.draw((54, 2), (58, 2))
-  bakery.draw((58, 2), (54, 2))
+  draw_belt(edit bakery, (54, 2), (58, 2))
+  draw_belt(edit bakery, (58, 2), (54, 2))
   bakery.lay_belt([])
 
   // Remove does nothing to bare floor, a door or a dock.
@@ -658,12 +645,12 @@ test "there's one step, and a try that changes nothing neither uses it up nor re
 }
 
 test "Remove writes the diary afresh even on bare floor, and an undo that moves no batch doesn't" {
-  var bakery = opening_bakery(), fresh = opening_bakery()
+  var bakery = first_visit_bakery(), fresh = first_visit_bakery()
   before = copy bakery.diary
   fresh.rewrite_diary()
   expect fresh.diary != before
 
-  bakery.draw((50, 19), (50, 23))
+  draw_belt(edit bakery, (50, 19), (50, 23))
   bakery.undo()
   expect bakery.diary == before
   bakery.close_belts([cell(0, 0)])
@@ -671,10 +658,10 @@ test "Remove writes the diary afresh even on bare floor, and an undo that moves 
 }
 
 test "there's nothing to undo after any change that's made with Remove" {
-  var bakery = opening_bakery()
+  var bakery = first_visit_bakery()
   open = bakery.floor.open_stations(:bake)
   bakery.set_closed(open[0], true)
-  bakery.draw((74, 50), (86, 50))
+  draw_belt(edit bakery, (74, 50), (86, 50))
   match each(0..3) {
     0 => bakery.close_belts([cell(37, 2)])
     1 => bakery.set_closed(open[1], true)
@@ -685,8 +672,8 @@ test "there's nothing to undo after any change that's made with Remove" {
 }
 
 test "undoing the cold oven's belt out sends back just the batches that were to ride it" {
-  var bakery = opening_bakery()
-  bakery.join_spare_oven()
+  var bakery = first_visit_bakery()
+  join_cold_oven(edit bakery)
   bakery.run_until(175 * clock.minute)
   expect bakery.waiting_and_booked() == (642, 1488)
   before = copy bakery.schedule
@@ -700,9 +687,9 @@ test "undoing the cold oven's belt out sends back just the batches that were to 
 
 // The cold oven has its belts, but the one in stops just short of the belt that brings dough.
 fn nearly_joined() -> Bakery {
-  var bakery = opening_bakery()
-  bakery.draw((61, 23), (61, 26))
-  bakery.draw((70, 26), (70, 30))
+  var bakery = first_visit_bakery()
+  draw_belt(edit bakery, (61, 23), (61, 26))
+  draw_belt(edit bakery, (70, 26), (70, 30))
   bakery
 }
 
@@ -711,8 +698,8 @@ fn bakery_using(new_thing: Int) -> Bakery {
   var bakery = nearly_joined()
   match new_thing {
     0 => _ = bakery.build(Station.centered(:bake, 66, 6))
-    1 => bakery.draw((74, 50), (86, 45))
-    else => bakery.draw((61, 22), (61, 23))
+    1 => draw_belt(edit bakery, (74, 50), (86, 45))
+    else => draw_belt(edit bakery, (61, 22), (61, 23))
   }
 
   bakery.run_until(bakery.now() + clock.hour)
@@ -739,7 +726,7 @@ test "what mixed dough is counting on is taped off by an undo, and goes once tha
 }
 
 test "a rush order keeps the new oven that it's booked in, even before it's mixed" {
-  var bakery = opening_bakery()
+  var bakery = first_visit_bakery()
   oven = bakery.build(Station.centered(:bake, 66, 6)) else panic("there's no room")
   while not bakery.has_booking_at(oven) { _ = bakery.rush(:sourdough) else panic("refused") }
   before = copy bakery.schedule
@@ -749,12 +736,12 @@ test "a rush order keeps the new oven that it's booked in, even before it's mixe
 
 test "an oven that's been undone can be opened again before it goes, and keeps its doors" {
   var bakery = bakery_using(0)
-  oven = bakery.floor.tiles[cell(66, 6)].station else panic("there's no oven")
+  oven = station_at(bakery, 66, 6)
   bakery.undo()
   while not bakery.is_bare((61, 3), (61, 5)) { bakery.tick() }
   bakery.set_closed(oven, false)
-  bakery.draw((61, 2), (61, 6))
-  bakery.draw((70, 6), (73, 6))
+  draw_belt(edit bakery, (61, 2), (61, 6))
+  draw_belt(edit bakery, (70, 6), (73, 6))
   first_new = bakery.schedule.next_id
   bakery.watch(30 * clock.minute)
   expect bakery.schedule.batches.any(
@@ -796,19 +783,6 @@ fn Bakery.random_stroke(self, edit rng: random.Rng) -> List<Int> {
   grid.path_between(from, grid.cell_at(x, y) else from)
 }
 
-fn Bakery.build_at_random(edit self, edit rng: random.Rng) {
-  if rng.below(3) > 0 {
-    @lay_belt(@random_stroke(edit rng))
-    return
-  }
-
-  stage = Stage.all[rng.below(4)]
-  for _ in 0..200 {
-    station = Station.centered(stage, rng.below(grid.width), rng.below(grid.height))
-    if @floor.has_room_for(station) and @build(station) is not none { return }
-  }
-}
-
 fn Bakery.expect_undo_to_bring(edit self, wanted: OpenParts) {
   before = copy self
   @undo()
@@ -827,7 +801,7 @@ fn Bakery.expect_undo_to_bring(edit self, wanted: OpenParts) {
 test "whatever is done meanwhile, an undo brings back the floor as it was, and moves no other batch" {
   set_time_limit(300s)
   seed = each(0..8)
-  var rng = random.new(seed), bakery = opened(), earlier: OpenParts? = none, undone = 0
+  var rng = random.new(seed), bakery = midnight_bakery(), earlier: OpenParts? = none, undone = 0
 
   // The last two go through dawn, or through dusk.
   if seed >= 6 {
@@ -838,7 +812,12 @@ test "whatever is done meanwhile, an undo brings back the floor as it was, and m
     before = copy bakery
     match rng.below(13) {
       0..=3 => {
-        bakery.build_at_random(edit rng)
+        if rng.below(3) > 0 {
+          bakery.lay_belt(bakery.random_stroke(edit rng))
+        } else {
+          bakery.build_anywhere(edit rng)
+        }
+
         if bakery.floor != before.floor {
           earlier = open_parts(before.floor)
           var at_once = copy bakery
@@ -870,11 +849,7 @@ test "whatever is done meanwhile, an undo brings back the floor as it was, and m
     }
 
     expect bakery.can_undo() == (earlier is not none)
-    bakery.expect_journeys_on_belts()
-    bakery.expect_tape_is_needed()
-    expect Set.of(bakery.survey.loose_doors) == Set.of(connections.loose_doors(bakery.floor))
-    expect bakery.survey.bakeable == connections.bakeable_recipes(bakery.floor)
-    _ = trays.trays_of(bakery, F64(bakery.now()) + 0.5)
+    bakery.expect_sound_floor()
   }
 
   expect undone >= 5

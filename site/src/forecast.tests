@@ -1,26 +1,23 @@
 import tasks
+import ./bakeries { draw_belt, first_visit_bakery, join_cold_oven, moving_the_spirals }
 import ./bakery { Night }
 import ./floor/grid
 import ./floor/layout { cell }
 import ./floor/samples { joins_up, random_floor, rides_on }
 import ./floor/station { Station }
-import ./looking { moving_the_spirals, opening_bakery }
 
 type Change = nothing | new_oven | bypass | cold_oven | croissants | no_mixers
 
 fn changed(change: Change) -> Bakery {
-  var bakery = opening_bakery()
+  var bakery = first_visit_bakery()
   match change {
     :nothing => {}
     :new_oven => _ = bakery.build(Station.centered(:bake, 66, 6))
     :bypass => {
-      bakery.lay_belt(grid.path_between(cell(74, 50), cell(86, 50)))
-      bakery.lay_belt(grid.path_between(cell(86, 50), cell(86, 45)))
+      draw_belt(edit bakery, (74, 50), (86, 50))
+      draw_belt(edit bakery, (86, 50), (86, 45))
     }
-    :cold_oven => {
-      bakery.lay_belt(grid.path_between(cell(61, 22), cell(61, 26)))
-      bakery.lay_belt(grid.path_between(cell(70, 26), cell(70, 30)))
-    }
+    :cold_oven => join_cold_oven(edit bakery)
     :croissants => _ = bakery.rush(:croissant)
     :no_mixers => for id in bakery.floor.open_stations(:mix) { bakery.set_closed(id, true) }
   }
@@ -66,7 +63,7 @@ fn quick_forecast(bakery: Bakery) -> Int {
 
 test "when no spiral leads to a dock, the forecast is as quick as the first floor's" {
   set_time_limit(120s)
-  expect quick_forecast(opening_bakery()) == 426
+  expect quick_forecast(first_visit_bakery()) == 426
   expect quick_forecast(moving_the_spirals(has_more_belts: each(true, false))) == 7440
 }
 

@@ -2,33 +2,7 @@
 import test_tabs { BrowserTab, TestColor, css, open_blank_tab, wait }
 import ./bakery { Bakery }
 import ./drawing/paths
-import ./floor/grid { path_between }
-import ./floor/layout { cell }
 import ./rules/batch { Batch }
-
-// The bakery has no randomness, so this is the one that the page opens with, at 23:45.
-pub fn opening_bakery() -> Bakery {
-  var bakery = Bakery()
-  bakery.run_until(495)
-  bakery
-}
-
-// That bakery once no spiral leads to a dock. It may also have a mesh of belts round its ovens.
-pub fn moving_the_spirals(has_more_belts: Bool = false) -> Bakery {
-  var bakery = opening_bakery()
-  if has_more_belts {
-    for x in [37, 49, 71, 75] { bakery.lay_belt(path_between(cell(x, 1), cell(x, 51))) }
-    for x in [38, 60, 72] { bakery.lay_belt(path_between(cell(x, 51), cell(x, 1))) }
-    for y in 1..=51 by 10 { bakery.lay_belt(path_between(cell(34, y), cell(75, y))) }
-  }
-
-  for y in 5..=45 by 10 {
-    bakery.set_closed(bakery.floor.tiles[cell(91, y)].station else panic("there's no spiral"), true)
-  }
-
-  for y in 10..=40 by 10 { bakery.close_belts([cell(90, y)]) }
-  bakery
-}
 
 // The color of a batch's first tray, a little to the side of its middle, where a loaf is scored.
 pub fn tray_color(tab: BrowserTab, bakery: Bakery, batch: Batch, time: F64) -> TestColor {

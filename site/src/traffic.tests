@@ -1,21 +1,17 @@
 import random
+import ./bakeries { first_visit_bakery, station_at }
 import ./bakery { Bakery, Night }
 import ./floor/grid
 import ./floor/layout { cell }
 import ./floor/station { Station }
-import ./looking { opening_bakery }
 import ./rules/recipes { Recipe, Stage }
-
-fn station_at(bakery: Bakery, x: Int, y: Int) -> Int {
-  bakery.floor.tiles[cell(x, y)].station else panic("there's no station at ({x}, {y})")
-}
 
 fn kinds(bakery: Bakery) -> List<Int> {
   Stage.all.map(stage => bakery.stations_percent(bakery.floor.open_stations(stage)))
 }
 
 test "a first visit has its real last hour" {
-  bakery = opening_bakery()
+  bakery = first_visit_bakery()
   expect kinds(bakery) == [47, 70, 69, 24, 15]
   expect bakery.busiest_belt() == cell(74, 40) and bakery.belt_percent(cell(74, 40)) == 74
   expect [(55, 6), (44, 6), (66, 16), (66, 26)].map(((x, y)) => bakery.stations_percent([
@@ -36,7 +32,7 @@ test "halves round up" {
 }
 
 test "an oven and its belts start idle where others stood, but not if they never went" {
-  var bakery = opening_bakery()
+  var bakery = first_visit_bakery()
   (id, belt) = (station_at(bakery, 55, 6), grid.path_between(cell(50, 2), cell(50, 6)))
   (oven, before) = (bakery.floor.station(id), belt.map(it => bakery.belt_percent(it)))
   for is_gone in [false, true] {

@@ -1,6 +1,7 @@
 import shading { Vec2 }
 import test_tabs { BrowserTab, TestColor, wait }
-import ../looking { color_at, look, open_bakery, opening_bakery, tap_floor, tray_color }
+import ../bakeries { first_visit_bakery }
+import ../looking { color_at, look, open_bakery, tap_floor, tray_color }
 
 with test_tabs
 
@@ -11,7 +12,7 @@ fn color_of(tab: BrowserTab, point: Vec2) -> TestColor { color_at(tab, F64(point
 
 test "the moving things are drawn where they are, and a closing oven is taped off" {
   set_time_limit(10m)
-  bakery = opening_bakery()
+  bakery = first_visit_bakery()
   in_sight = trays.trays_of(bakery, opening).map(tray => tray.pose.at)
   tab = open_bakery()
   tab.click("Pause")

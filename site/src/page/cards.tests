@@ -1,16 +1,15 @@
 import test_tabs { css, wait }
+import ../bakeries { first_visit_bakery }
 import ../drawing/paths
 import ../drawing/places
 import ../drawing/trays { trays_of }
 import ../floor/layout { cell }
-import ../looking {
-  color_at, is_marker, look, open_bakery, opening_bakery, paused_bakery, tap_floor,
-}
+import ../looking { color_at, is_marker, look, open_bakery, paused_bakery, tap_floor }
 
 test "a tapped tray shows its ticket and its route, and the ticket leads to its oven"
     with test_tabs {
   set_time_limit(10m)
-  bakery = opening_bakery()
+  bakery = first_visit_bakery()
   batch = bakery.schedule.batches.values()
       .first_where(it => it.recipe == :sourdough and 520 < it.step(:rise).to < 600)
     else panic("no sourdough is rising")
@@ -58,7 +57,7 @@ test "a station's card says how busy it is, and so does an empty belt's until th
   }
 
   tap_floor(tab, 74.5, 43.5)
-  busy = opening_bakery().belt_percent(cell(74, 43))
+  busy = first_visit_bakery().belt_percent(cell(74, 43))
   expect busy > 0
   expect tab.texts(css(".subject h2, .subject p"))
     == ["Belt at (74, 43)", "{busy}% busy in the last hour"]

@@ -1,12 +1,13 @@
 import json
 import random
 import test_tabs { BrowserTab, becomes_true, css, open_tab, wait }
+import ../bakeries { moving_the_spirals }
 import ../bakery { Night }
 import ../floor/layout
 import ../floor/samples { joins_up, random_floor, rides_on }
 import ../looking {
-  close_up, door_labels, drag, dismiss_notices, draw, moving_the_spirals, large_window, open_bakery,
-  paused_bakery, run_to, tap_floor, use_tool,
+  close_up, dismiss_notices, door_labels, drag, draw, large_window, open_bakery, paused_bakery,
+  run_to, tap_floor, use_tool,
 }
 import ../rules/recipes { Recipe }
 import ../saving { Saved }

@@ -1,5 +1,6 @@
 import test_tabs { TestColor, css, open_tab }
-import ../looking { color_at, drag, is_rubber, look, opening_bakery, paused_bakery, tray_color }
+import ../bakeries { first_visit_bakery }
+import ../looking { color_at, drag, is_rubber, look, paused_bakery, tray_color }
 
 with test_tabs
 
@@ -30,7 +31,7 @@ fn tint_of(color: TestColor) -> Crowding? {
 
 test "Traffic tints ovens and belts by their figures, and trays and tools are as before" {
   set_time_limit(10m)
-  bakery = opening_bakery()
+  bakery = first_visit_bakery()
   rising = bakery.schedule.batches.values()
       .first_where(it => it.recipe == :sourdough and 510 < it.step(:rise).to < 570)
     else panic("none is rising")

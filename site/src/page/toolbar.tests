@@ -1,12 +1,13 @@
 import test_tabs { becomes_true, css, open_tab, wait }
+import ../bakeries { first_visit_bakery }
 import ../drawing/paths
-import ../looking { color_at, look, open_bakery, opening_bakery }
+import ../looking { color_at, look, open_bakery }
 import ../rules/clock { time_of_day }
 
 with test_tabs
 
 test "a rush order is counted, and its ticket and its promise are shown" {
-  var bakery = opening_bakery()
+  var bakery = first_visit_bakery()
   order = bakery.rush(:milk_bun) else panic("refused")
   finish = bakery.schedule.batches.get(order.id)?.finish() else panic("not booked")
 
@@ -22,7 +23,7 @@ test "a rush order is counted, and its ticket and its promise are shown" {
 
 test "a rush order that's refused says so, and isn't counted" {
   set_time_limit(2m)
-  var bakery = opening_bakery(), taken = 0
+  var bakery = first_visit_bakery(), taken = 0
   while bakery.rush(:sourdough) is not none { taken += 1 }
 
   tab = open_tab("/")
@@ -36,7 +37,7 @@ test "a rush order that's refused says so, and isn't counted" {
 
 test "a rush order's trays are pink" {
   set_time_limit(10m)
-  var bakery = opening_bakery()
+  var bakery = first_visit_bakery()
   order = bakery.rush(:sourdough) else panic("refused")
   batch = bakery.schedule.batches.get(order.id) else panic("not booked")
   resting = batch.step(:rise).from + 40
