@@ -1,7 +1,7 @@
 import shading { Vec2 }
 import test_tabs { BrowserTab, TestColor, wait }
 import ../bakeries { first_visit_bakery }
-import ../looking { color_at, look, open_bakery, tap_floor, tray_color }
+import ../looking { color_at, look, paused_bakery, tap_floor, tray_color, use_tool }
 
 with test_tabs
 
@@ -14,9 +14,7 @@ test "the moving things are drawn where they are, and a closing oven is taped of
   set_time_limit(10m)
   bakery = first_visit_bakery()
   in_sight = trays.trays_of(bakery, opening).map(tray => tray.pose.at)
-  tab = open_bakery()
-  tab.click("Pause")
-  wait(500ms)
+  tab = paused_bakery()
   look(tab)
 
   loaves = bakery.schedule.batches.values().filter(batch => batch.recipe == :sourdough)
@@ -56,13 +54,12 @@ test "the moving things are drawn where they are, and a closing oven is taped of
   // These are on the brick, just above the knobs.
   wall = [40.5, 40.75, 41.0, 41.25]
   expect wall.all(x => color_at(tab, x, 4.03).g < 110)
-  tab.click("Remove")
-  tap_floor(tab, 44.0, 4.5)
+  use_tool(tab, "Remove", 44, 4)
   look(tab)
   expect wall.any(x => color_at(tab, x, 4.03).g > 130)
 
   // A second tap takes the tape off again.
-  tap_floor(tab, 44.0, 4.5)
+  tap_floor(tab, 44.5, 4.5)
   look(tab)
   expect wall.all(x => color_at(tab, x, 4.03).g < 110)
 }

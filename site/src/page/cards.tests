@@ -4,7 +4,7 @@ import ../drawing/paths
 import ../drawing/places
 import ../drawing/trays { trays_of }
 import ../floor/layout { cell }
-import ../looking { color_at, is_marker, look, open_bakery, paused_bakery, tap_floor }
+import ../looking { color_at, is_marker, look, paused_bakery, tap_floor, use_tool }
 
 test "a tapped tray shows its ticket and its route, and the ticket leads to its oven"
     with test_tabs {
@@ -15,9 +15,7 @@ test "a tapped tray shows its ticket and its route, and the ticket leads to its 
     else panic("no sourdough is rising")
   pose = paths.pose_of(batch, 0, bakery.floor, 495.0) else panic("it isn't on the floor")
 
-  tab = open_bakery()
-  tab.click("Pause")
-  wait(500ms)
+  tab = paused_bakery()
   tap_floor(tab, F64(pose.at.x), F64(pose.at.y))
   expect tab.texts(css(".subject h2, .subject p")) == ["Sourdough", "6 pieces on 6 trays, at 240°C"]
   expect tab.texts(css(".ticket time")) == batch.steps.map(step => time_of_day(step.from))[..]
@@ -68,7 +66,6 @@ test "a station's card says how busy it is, and so does an empty belt's until th
     == ["Belt at (57, 2)", "0% busy in the last hour"]
   look(tab)
   expect [56.9, 57.0, 58.0, 58.1].any(x => is_marker(color_at(tab, x, 2.5)))
-  tab.click("Remove")
-  tap_floor(tab, 57.5, 2.5)
+  use_tool(tab, "Remove", 57, 2)
   expect tab.count(css(".subject")) == 0
 }

@@ -3,11 +3,13 @@ import random
 import test_tabs { BrowserTab, becomes_true, css, open_tab, wait }
 import ../bakeries { moving_the_spirals }
 import ../bakery { Night }
+import ../floor/floor { Floor }
 import ../floor/layout
 import ../floor/samples { joins_up, random_floor, rides_on }
 import ../looking {
-  close_up, dismiss_notices, door_labels, drag, draw, large_window, open_bakery, paused_bakery,
-  run_to, tap_floor, use_tool,
+  add_far_mixer, agree_to_start_over, close_up, dismiss_notices, door_labels, drag_tool, draw,
+  draw_cold_oven_belts, heading, large_window, open_bakery, paused_bakery, reload, reload_with,
+  remove_first_mixers, run_to, saved_text, saved_with, store, use_tool,
 }
 import ../rules/recipes { Recipe }
 import ../saving { Saved }
@@ -93,7 +95,7 @@ test "a saved floor opens at dusk, until the person agrees to start over" {
   tab.reload()
   expect door_labels(tab).size == 3 and tab.texts(css(".clock")) == ["21:00"]
 
-  for label in ["Help", "Start over", "Go back to the first floor"] { tab.click(label) }
+  agree_to_start_over(tab)
   expect door_labels(tab).size == 2
   tab.reload()
   expect door_labels(tab).size == 2 and tab.texts(css(".clock")) == ["23:45"]
@@ -114,12 +116,6 @@ test "a save that can't be read opens as a first visit does" {
 
 // ## Nights
 
-// The night, the time and the pieces ordered, as in "Night 2, 21:00, 876".
-fn heading(tab: BrowserTab) -> Text {
-  night = tab.texts(css("hgroup p"))[0].replace(" · dawn is at 06:00", "")
-  "{night}, {tab.texts(css(".clock"))[0]}, {tab.texts(css(".total b"))[0]}"
-}
-
 fn expect_dusk(tab: BrowserTab, night: Int, pieces: Str) {
   expect heading(tab) == "Night {night}, 21:00, {pieces}"
   expect tab.texts(css(".ledger li")) == [
@@ -132,19 +128,10 @@ fn expect_dusk(tab: BrowserTab, night: Int, pieces: Str) {
   ]
 }
 
-fn reload(tab: BrowserTab) {
-  tab.reload()
-  tab.set_gpu_drawing(false)
-}
-
 // Fills the first night's orders, by giving the cold oven its belts at 23:45.
 fn win_first_night() -> BrowserTab {
-  tab = open_bakery()
-  tab.click("Pause")
-  wait(500ms)
-  tab.click("Belt")
-  drag(tab, (61.5, 22.5), (61.5, 26.5))
-  drag(tab, (70.5, 26.5), (70.5, 30.5))
+  tab = paused_bakery()
+  draw_cold_oven_belts(tab)
   run_to(tab, "06:05")
   expect tab.has_text(css(".toast"), "none was missed")
   tab
@@ -204,25 +191,19 @@ test "a dawn in one tab leaves another alone, and a change to the floor brings t
 test "a floor that was saved with no night opens on night 1" {
   set_time_limit(2m)
   tab = open_tab("/")
-  tab.store(:unsent, "floor", saved_with_mixer(), is_heard: false)
+
+  // This is the text that the page saved before it kept nights.
+  old_text = "\{\"plan\":{json.encode(plan_of(floor_with_mixer()))}}"
+  tab.store(:unsent, "floor", old_text, is_heard: false)
   tab.reload()
   expect_dusk(tab, 1, "876")
   expect door_labels(tab).size == 3
 }
 
-// The first floor and a mixer, in the text that the page saved before it kept nights.
-fn saved_with_mixer() -> Text {
+fn floor_with_mixer() -> Floor {
   var floor = layout.first_floor()
   _ = floor.add(Station.centered(:mix, 53, 26)) else panic("there's no room")
-  "\{\"plan\":{json.encode(plan_of(floor))}}"
-}
-
-fn agree_to_start_over(tab: BrowserTab) {
-  for label in ["Help", "Start over"] { tab.click(label) }
-  expect tab.is_visible(
-    "All your changes to the floor will be lost, and your nights will be lost too."
-  )
-  tab.click("Go back to the first floor")
+  floor
 }
 
 test "Start over goes back to night 1, the usual orders and the first floor" {
@@ -245,15 +226,10 @@ fn saved_on(index: Size, demand_percent: Size) -> Saved {
   it
 }
 
-fn open_on(kept: Saved, take tab: BrowserTab) -> BrowserTab {
-  tab.store(:unsent, "floor", json.encode(kept), is_heard: false)
-  reload(tab)
-  tab
-}
-
 test "Start over reaches every tab each time, even if the floor has never been changed" {
   set_time_limit(2m)
-  first = open_on(saved_on(2, 120), open_tab("/"))
+  first = open_tab("/")
+  reload_with(first, saved_on(2, 120))
   second = open_tab("/")
   expect_dusk(second, 3, "1,038")
   for (asker, other) in [(first, second), (second, first), (second, first)] {
@@ -280,10 +256,11 @@ test "a Start over brings a notice in the other tab, and none in its own" {
 
 test "a tab that slept through a Start over doesn't bring back its nights or its floor" {
   set_time_limit(10m)
-  tab = open_on(saved_on(4, 100), open_bakery())
+  tab = open_bakery()
+  reload_with(tab, saved_on(4, 100))
   var fresh = saved_on(4, 100)
   fresh.start_over()
-  tab.store(:unsent, "floor", json.encode(fresh), is_heard: false)
+  store(tab, fresh, is_heard: false)
   if each(true, false) {
     tab.click("Ten times as fast")
     expect becomes_true(1m, () => heading(tab).starts_with("Night 1,"))
@@ -293,13 +270,13 @@ test "a tab that slept through a Start over doesn't bring back its nights or its
     expect heading(tab) == "Night 1, 23:45, 5,592"
   }
 
-  expect tab.stored(:unsent, "floor") == json.encode(fresh)
+  expect saved_text(tab) == json.encode(fresh)
 }
 
 test "a dawn and a change to the floor that its tab hadn't heard of are both kept" {
   set_time_limit(10m)
   tab = open_bakery()
-  tab.store(:unsent, "floor", saved_with_mixer(), is_heard: false)
+  store(tab, saved_with(floor_with_mixer()), is_heard: false)
   tab.click("Ten times as fast")
   expect becomes_true(35s, () => heading(tab).starts_with("Night 2,"))
   expect tab.has_text(css(".toasts"), "The floor was changed in another tab")
@@ -313,8 +290,9 @@ test "a dawn and a change to the floor that its tab hadn't heard of are both kep
 // A browser has no lock on its storage, so a tab may write over what it hasn't seen yet.
 test "a night that another tab's save has written over is saved again" {
   set_time_limit(2m)
-  tab = open_on(saved_on(2, 120), open_tab("/"))
-  tab.store(:unsent, "floor", each(saved_with_mixer(), json.encode(saved_on(1, 110))))
+  tab = open_tab("/")
+  reload_with(tab, saved_on(2, 120))
+  store(tab, each(saved_with(floor_with_mixer()), saved_on(1, 110)))
   wait(1s)
   expect_dusk(tab, 3, "1,038")
   tab.reload()
@@ -323,7 +301,8 @@ test "a night that another tab's save has written over is saved again" {
 
 test "tabs that reach dawn together grow the orders once" {
   set_time_limit(10m)
-  first = open_on(saved_on(1, 20), open_bakery())
+  first = open_bakery()
+  reload_with(first, saved_on(1, 20))
   second = open_bakery()
   for tab in [first, second] { tab.click("Ten times as fast") }
   wait(41s)
@@ -339,7 +318,7 @@ test "tabs that reach dawn together grow the orders once" {
 test "a tab that changes a floor that's out of date shows the one that's saved" {
   set_time_limit(2m)
   tab = open_tab("/")
-  tab.store(:unsent, "floor", saved_with_mixer(), is_heard: false)
+  store(tab, saved_with(floor_with_mixer()), is_heard: false)
   for key in ["x", "shift+right", "shift+right", "enter"] { tab.press(key) }
   wait(1s)
   shown = door_labels(tab)
@@ -349,9 +328,10 @@ test "a tab that changes a floor that's out of date shows the one that's saved" 
 
 test "a dawn that a crash had taken comes back after the page opens, and the page follows it" {
   set_time_limit(2m)
-  tab = open_on(saved_on(1, 110), open_tab("/"))
+  tab = open_tab("/")
+  reload_with(tab, saved_on(1, 110))
   expect_dusk(tab, 2, "972")
-  tab.store(:unsent, "floor", json.encode(saved_on(2, 120)))
+  store(tab, saved_on(2, 120))
   wait(250ms)
   expect_dusk(tab, 3, "1,038")
 
@@ -359,7 +339,7 @@ test "a dawn that a crash had taken comes back after the page opens, and the pag
   var later = saved_on(2, 120)
   later.keep_night(0, Night { index: 3, demand_percent: 130 }, Clock.now())
   wait(10s)
-  tab.store(:unsent, "floor", json.encode(later))
+  store(tab, later)
   wait(250ms)
   expect_dusk(tab, 3, "1,038")
 }
@@ -419,13 +399,13 @@ test "whatever was done earlier, a try that changes nothing saves nothing" {
     tab.set_storage_full(false)
     run_to(tab, hour)
 
-    before = tab.stored(:unsent, "floor")
+    before = saved_text(tab)
     saves.add(before)
     use_tool(tab, ["Oven", "Room", "Spiral"][rng.below(3)], 0, 0)
     draw(tab, (54, 2), (58, 2))
     draw(tab, (58, 2), (54, 2))
     for (x, y) in [(1, 1), (9, 6), (98, 5)] { use_tool(tab, "Remove", x, y) }
-    is_as_before = tab.stored(:unsent, "floor") == before
+    is_as_before = saved_text(tab) == before
     expect is_as_before
   }
 
@@ -466,8 +446,7 @@ test "at dusk, a rush order moves nothing, and its notice gives just the time" {
 test "with no mixer open, a refusal and the note at dawn both say so" {
   set_time_limit(10m)
   tab = paused_bakery()
-  tab.click("Remove")
-  for i in 0..9 { tap_floor(tab, 5.5, F64(6 + 5 * i) + 0.5) }
+  remove_first_mixers(tab)
   tab.click("Milk buns")
   expect tab.texts(css(".toast")) == ["There's no open mixer. ×"]
 
@@ -483,8 +462,7 @@ test "a refusal names the first kind on a tray's journey that has none open" {
   var floor = layout.first_floor()
   for i, kind in ["dock", "cooling spiral", "oven", "rising room", "mixer"] {
     for id in floor.open_stations(recipes.Stage.all[4 - i]) { floor.remove_station(id) }
-    tab.store(:unsent, "floor", "\{\"plan\":{json.encode(plan_of(floor))}}", is_heard: false)
-    tab.reload()
+    reload_with(tab, saved_with(floor))
     tab.click("Sourdough")
     expect tab.texts(css(".toast")) == ["There's no open {kind}. ×"]
   }
@@ -496,17 +474,16 @@ const about_dough = "There's no way to bake that soon without spoiling other dou
 // Expects a rush order to be refused in these words, and to change nothing.
 fn expect_refusal(tab: BrowserTab, recipe: Str, words: Str) {
   dismiss_notices(tab)
-  before = (tab.texts(css(".ledger li, .subject")), tab.stored(:unsent, "floor"))
+  before = (tab.texts(css(".ledger li, .subject")), saved_text(tab))
   tab.click(recipe)
   expect tab.texts(css(".toast")) == ["{words} ×"]
-  expect (tab.texts(css(".ledger li, .subject")), tab.stored(:unsent, "floor")) == before
+  expect (tab.texts(css(".ledger li, .subject")), saved_text(tab)) == before
 }
 
 test "with the mixers cut off, every refusal is about the belts, and still is after a reload" {
   set_time_limit(10m)
   tab = paused_bakery()
-  tab.click("Remove")
-  drag(tab, (10.5, 0.5), (10.5, 52.5))
+  drag_tool(tab, "Remove", (10, 0), (10, 52))
   for _ in 0..2 {
     for recipe in Recipe.all { expect_refusal(tab, recipe.title, about_belts) }
     reload(tab)
@@ -515,10 +492,8 @@ test "with the mixers cut off, every refusal is about the belts, and still is af
 
 test "when no spiral leads to a dock, a refusal is about the belts" {
   set_time_limit(2m)
-  var kept = Saved()
-  kept.keep_floor(0, plan_of(moving_the_spirals(has_more_belts: each(true, false)).floor))
   tab = open_tab("/")
-  tab.store(:unsent, "floor", json.encode(kept))
+  store(tab, saved_with(moving_the_spirals(has_more_belts: each(true, false)).floor))
   wait(1s)
   expect_refusal(tab, "Sourdough", about_belts)
 }
@@ -526,15 +501,11 @@ test "when no spiral leads to a dock, a refusal is about the belts" {
 test "a mixer that's 36 cells from a room takes rush orders for loaves, and no others" {
   set_time_limit(10m)
   tab = paused_bakery()
-  for y in 6..=46 by 5 { use_tool(tab, "Remove", 5, y) }
+  remove_first_mixers(tab)
   expect_refusal(tab, "Sourdough", "There's no open mixer.")
 
   dismiss_notices(tab)
-  use_tool(tab, "Mixer", 32, 50)
-  for (from, to) in [((35, 50), (35, 52)), ((35, 52), (11, 52)), ((11, 52), (11, 46))] {
-    draw(tab, from, to)
-  }
-
+  add_far_mixer(tab, 32)
   for recipe in ["Croissants", "Milk buns", "Cinnamon swirls"] {
     expect_refusal(tab, recipe, about_belts)
   }
@@ -558,12 +529,10 @@ test "the first floor takes 102 rush orders for sourdough, and then other dough 
 test "on any floor with nothing booked, a rush order is taken or its refusal gives the true reason" {
   set_time_limit(10m)
   tab = open_tab("/")
-  var kept = Saved(), outcomes = Set<Bool>()
+  var outcomes = Set<Bool>()
   for seed in 0..60 {
     (floor, recipe) = (random_floor(seed), Recipe.all[seed / 2 % 6])
-    kept.keep_floor(0, plan_of(floor))
-    tab.store(:unsent, "floor", json.encode(kept), is_heard: false)
-    tab.reload()
+    reload_with(tab, saved_with(floor))
     tab.click(recipe.title)
     is_taken = joins_up(floor, rides_on(floor), recipe)
     outcomes.add(is_taken)

@@ -1,6 +1,6 @@
 import test_tabs { TestColor, css, open_tab }
 import ../bakeries { first_visit_bakery }
-import ../looking { color_at, drag, is_rubber, look, paused_bakery, tray_color }
+import ../looking { color_at, draw, is_rubber, look, paused_bakery, tray_color }
 
 with test_tabs
 
@@ -52,8 +52,7 @@ test "Traffic tints ovens and belts by their figures, and trays and tools are as
   expect tint_of(color_at(tab, 57.5, 2.5)) == some(:quiet)
   expect tray_color(tab, bakery, rising, 495.0) == dough
 
-  tab.click("Belt")
-  drag(tab, (61.5, 22.5), (61.5, 26.5))
+  draw(tab, (61, 22), (61, 26))
   expect tab.texts(css(".door")) == ["Needs a belt out"]
   look(tab)
   expect tint_of(color_at(tab, 61.5, 24.5)) == some(:quiet)

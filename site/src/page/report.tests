@@ -1,5 +1,9 @@
 import test_tabs { BoundingBox, BrowserTab, css, open_tab, wait }
-import ../looking { drag, is_marker, look, paused_bakery, run_to, tap_floor }
+import ../floor/layout { cell }
+import ../looking {
+  draw_cold_oven_belts, is_marker, look, paused_bakery, remove_first_mixers, rings_at, run_to,
+  use_tool,
+}
 
 with test_tabs
 
@@ -66,8 +70,7 @@ test "a new oven makes it worse, and dawn misses just what the forecast showed" 
   set_time_limit(10m)
   tab = paused_bakery()
   expect tab.is_visible("On course to miss 426")
-  tab.click("Oven")
-  tap_floor(tab, 66.5, 6.5)
+  use_tool(tab, "Oven", 66, 6)
   tab.press("n")
   expect shorts(tab) == unknown and not tab.screen().contains("426")
   wait(500ms)
@@ -82,9 +85,7 @@ test "a new oven makes it worse, and dawn misses just what the forecast showed" 
 test "the cold oven's belts fill every order, and a reload has had an idle hour" {
   set_time_limit(10m)
   tab = paused_bakery()
-  tab.click("Belt")
-  drag(tab, (61.5, 22.5), (61.5, 26.5))
-  drag(tab, (70.5, 26.5), (70.5, 30.5))
+  draw_cold_oven_belts(tab)
   wait(500ms)
   expect tab.is_visible("On course to fill every order")
 
@@ -113,11 +114,10 @@ test "a rush order is counted and isn't short, but what it pushes aside may be" 
 test "what's taped off is left out of the report" {
   set_time_limit(10m)
   tab = paused_bakery()
-  tab.click("Remove")
 
   // Without the cold oven, the rest are 12/11 as busy.
-  tap_floor(tab, 66.5, 26.5)
-  for i in 0..9 { tap_floor(tab, 5.5, F64(6 + 5 * i) + 0.5) }
+  use_tool(tab, "Remove", 66, 26)
+  remove_first_mixers(tab)
   tab.press("n")
   wait(500ms)
   expect stations(tab)[0] == "Mixers None open" and stations(tab)[2] == "Ovens 11 open 75%"
@@ -159,19 +159,6 @@ test "the report keeps up with the clock, and a rush order that's due after dawn
 
 // ## Show me
 
-// Where a cell is in the window, with the ring that marks it. It goes by the signs at each end.
-fn ring_at(tab: BrowserTab, x: F64, y: F64) -> BoundingBox {
-  signs = tab.bounding_boxes(css(".sign"))
-  (mixers, vans) = (signs[0].x + signs[0].width / 2.0, signs[4].x + signs[4].width / 2.0)
-  scale = (vans - mixers) / 98.0
-  BoundingBox {
-    x: mixers + (x - 0.13 - 6.0) * scale,
-    y: signs[0].y + signs[0].height / 2.0 + (y - 0.13 + 0.35) * scale,
-    width: 1.26 * scale,
-    height: 1.26 * scale,
-  }
-}
-
 fn covers_of(tab: BrowserTab, ring: BoundingBox) -> List<BoundingBox> {
   tab.bounding_boxes(css(".bar, .hint, .report, .toast, .stage > :not(canvas)"))
     .filter(box => box.overlaps(ring))
@@ -190,7 +177,7 @@ test "Show me marks the busiest cell, on the screen and with nothing over it" {
     tab.press_in("Show me", "enter")
     look(tab)
     expect tab.texts(css(".subject h2")) == ["Belt at (74, 40)"] and tab.is_focused(css("canvas"))
-    (ring, canvas) = (ring_at(tab, 74.0, 40.0), tab.bounding_box(css("canvas")))
+    (ring, canvas) = (rings_at(tab, [cell(74, 40)])[0], tab.bounding_box(css("canvas")))
     expect ring.overlaps(canvas) and covers_of(tab, ring) == []
     (x, y) = (ring.x - canvas.x, ring.y - canvas.y + ring.height / 2.0)
     expect is_marker(tab.color_at(css("canvas"), x + 2.5, y))
@@ -200,9 +187,9 @@ test "Show me marks the busiest cell, on the screen and with nothing over it" {
 test "a door's label gives way to the cell that's marked" {
   set_time_limit(10m)
   tab = paused_bakery()
-  ring = ring_at(tab, 73.0, 26.0)
+  ring = rings_at(tab, [cell(73, 26)])[0]
   expect covers_of(tab, ring).size == 1
-  tap_floor(tab, 73.5, 26.5)
+  use_tool(tab, "Look", 73, 26)
   expect tab.texts(css(".subject h2")) == ["Belt at (73, 26)"] and covers_of(tab, ring) == []
   expect tab.texts(css(".door")) == ["Needs a belt in"]
 }

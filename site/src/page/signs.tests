@@ -1,4 +1,3 @@
-import json
 import random
 import test_tabs { BoundingBox, BrowserTab, becomes_true, css, wait }
 import ../floor/connections
@@ -8,27 +7,12 @@ import ../floor/plan { plan_of }
 import ../floor/samples { random_floor }
 import ../floor/station { Station }
 import ../looking {
-  color_at, door_labels, draw, large_window, look, open_bakery, paused_bakery, use_tool,
+  add_far_mixer, color_at, door_labels, draw, large_window, look, open_bakery, paused_bakery,
+  rings_at, saved_with, store, use_tool,
 }
 import ../rules/recipes { Stage }
 
 with test_tabs
-
-// Where these cells' rings are in the window. It goes by the signs at each end of the floor.
-fn rings_at(tab: BrowserTab, cells: [Int]) -> List<BoundingBox> {
-  middles =
-    tab.bounding_boxes(css(".sign")).map(box => (box.x + box.width / 2.0, box.y + box.height / 2.0))
-  (mixers, vans) = (middles[0], middles[4])
-  scale = (vans.0 - mixers.0) / 98.0
-
-  // A ring's outer edge is 0.63 cells from the middle of its own.
-  cells.map(it => BoundingBox {
-    x: mixers.0 + (F64(grid.column_of(it)) + 0.5 - 0.63 - 6.0) * scale,
-    y: mixers.1 + (F64(grid.row_of(it)) + 0.5 - 0.63 + 0.35) * scale,
-    width: 1.26 * scale,
-    height: 1.26 * scale,
-  })
-}
 
 fn expect_uncovered(labels: [BoundingBox], rings: [BoundingBox]) {
   for i, label in labels {
@@ -39,8 +23,7 @@ fn expect_uncovered(labels: [BoundingBox], rings: [BoundingBox]) {
 
 test "a mixer west of the cold oven leaves all three loose doors in view" {
   set_time_limit(5m)
-  tab = open_bakery()
-  tab.resize(1440, 900)
+  tab = open_bakery(size: large_window)
   wait(500ms)
   expect tab.texts(css(".door")) == ["Needs a belt in", "Needs a belt out"]
 
@@ -52,8 +35,7 @@ test "a mixer west of the cold oven leaves all three loose doors in view" {
 
 test "on any floor and at any zoom, each label is beside a loose door, and covers no label or ring" {
   set_time_limit(10m)
-  tab = open_bakery()
-  tab.click("Pause")
+  tab = paused_bakery()
   var rng = random.new(1), labels_seen = 0, words_seen = Set<Text>()
   for turn in 0..14 {
     // The first floor comes first. Some later ones have far more loose doors than labels.
@@ -71,7 +53,7 @@ test "on any floor and at any zoom, each label is beside a loose door, and cover
 
     // The last two have belts that are too long.
     if turn >= 12 { floor = random_floor(turn + 8) }
-    tab.store(:unsent, "floor", "\{\"plan\":{json.encode(plan_of(floor))}}")
+    store(tab, saved_with(floor))
     doors = connections.loose_doors(plan_of(floor).built())
     tab.resize(320 + rng.below(1200), 600)
     wait(500ms)
@@ -142,11 +124,7 @@ test "a mixer may be 36 cells from a room, and not 37" {
   set_time_limit(10m)
   (x, is_too_far) = each((32, false), (33, true))
   tab = paused_bakery()
-  use_tool(tab, "Mixer", x, 50)
-  for (from, to) in [((x + 3, 50), (x + 3, 52)), ((x + 3, 52), (11, 52)), ((11, 52), (11, 46))] {
-    draw(tab, from, to)
-  }
-
+  add_far_mixer(tab, x)
   expect door_labels(tab) == if is_too_far { ["Belt too long"] + cold_oven } else { cold_oven }
   look(tab)
   expect has_ring(tab, x + 3, 50) == is_too_far
@@ -155,11 +133,7 @@ test "a mixer may be 36 cells from a room, and not 37" {
 test "a long belt's label follows a cut, a mend and an undo" {
   set_time_limit(10m)
   tab = paused_bakery(size: large_window)
-  use_tool(tab, "Mixer", 33, 50)
-  for (from, to) in [((36, 50), (36, 52)), ((36, 52), (11, 52)), ((11, 52), (11, 46))] {
-    draw(tab, from, to)
-  }
-
+  add_far_mixer(tab, 33)
   expect door_labels(tab) == ["Belt too long"] + cold_oven
   use_tool(tab, "Remove", 20, 52)
   expect door_labels(tab) == ["Needs a belt out"] + cold_oven

@@ -1,7 +1,8 @@
 import random
 import test_tabs { BoundingBox, BrowserTab, css, open_tab, wait }
 import ../looking {
-  color_at, door_labels, drag, is_marker, large_window, look, open_bakery, paused_bakery,
+  color_at, door_labels, drag_tool, is_marker, large_window, look, open_bakery, paused_bakery,
+  saved_text,
 }
 import ./tools { Tool }
 
@@ -52,18 +53,14 @@ fn said_by(tab: BrowserTab) -> List<Text> {
 
 test "every tool does the same by the keyboard as by the pointer" {
   set_time_limit(10m)
-  (by_pointer, by_keys) = (open_bakery(), open_tab("/", browser: "another"))
-  by_pointer.click("Pause")
-  wait(500ms)
-
+  (by_pointer, by_keys) = (paused_bakery(), open_tab("/", browser: "another"))
   var at = middle
   for tool in Tool.all {
-    by_pointer.click(tool.label)
     by_keys.press(tool.shortcut)
     for gesture in gestures_for(tool) {
       Gesture { from, to } = gesture
       before = said_by(by_pointer)
-      drag(by_pointer, (F64(from.0) + 0.5, F64(from.1) + 0.5), (F64(to.0) + 0.5, F64(to.1) + 0.5))
+      drag_tool(by_pointer, tool.label, from, to)
       expect said_by(by_pointer) != before
 
       walk(by_keys, at, from)
@@ -211,5 +208,5 @@ test "with Belt in hand, two fingers that spread zoom in, and lay and save nothi
   for finger in [1, 2] { tab.finger_up(finger: finger) }
   wait(500ms)
   expect tab.is_enabled("Show all") and tab.is_disabled("Undo")
-  expect tab.stored(:unsent, "floor") is none
+  expect saved_text(tab) is none
 }

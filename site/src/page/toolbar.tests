@@ -1,7 +1,7 @@
 import test_tabs { becomes_true, css, open_tab, wait }
 import ../bakeries { first_visit_bakery }
 import ../drawing/paths
-import ../looking { color_at, look, open_bakery }
+import ../looking { color_at, look, paused_bakery }
 import ../rules/clock { time_of_day }
 
 with test_tabs
@@ -43,8 +43,7 @@ test "a rush order's trays are pink" {
   resting = batch.step(:rise).from + 40
   pose = paths.pose_of(batch, 0, bakery.floor, F64(resting)) else panic("it isn't on the floor")
 
-  tab = open_bakery()
-  tab.click("Pause")
+  tab = paused_bakery()
   tab.click("Sourdough")
   tab.click("Close")
   tab.click("Normal speed")

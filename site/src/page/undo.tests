@@ -1,10 +1,12 @@
 import json
-import test_tabs { BrowserTab, becomes_true, css, open_tab, wait }
+import test_tabs { BrowserTab, css, open_tab, wait }
 import ../floor/floor { Floor }
 import ../floor/grid
 import ../floor/layout { cell }
-import ../floor/plan
-import ../looking { color_at, draw, is_rubber, look, paused_bakery, run_to, use_tool }
+import ../looking {
+  agree_to_start_over, color_at, draw, draw_cold_oven_belts, expect_forecast, is_rubber, look,
+  paused_bakery, reload, run_to, saved_text, saved_with, store, use_tool,
+}
 import ../saving { Saved }
 
 with test_tabs
@@ -23,16 +25,11 @@ fn is_bare(tab: BrowserTab, from: (Int, Int), to: (Int, Int)) -> Bool {
 }
 
 fn saved_floor(tab: BrowserTab) -> Floor {
-  saved = json.decode<Saved>(tab.stored(:unsent, "floor") else panic("nothing is saved"))
+  saved = json.decode<Saved>(saved_text(tab) else panic("nothing is saved"))
   (saved.plan else panic("no floor is saved")).built()
 }
 
 fn has_first_floor(tab: BrowserTab) -> Bool { saved_floor(tab) == layout.first_floor() }
-
-fn expect_forecast(tab: BrowserTab, missed: Int) {
-  expect tab.is_visible("Working it out")
-  expect becomes_true(1s, () => tab.is_visible("On course to miss {missed}"))
-}
 
 fn waiting_and_booked(tab: BrowserTab) -> List<Text> { tab.texts(css(".ledger li b"))[..2] }
 
@@ -49,12 +46,12 @@ test "an oven that's undone takes its belts with it, and dawn is as it would hav
   tab = paused_bakery()
   expect tab.is_disabled("Undo")
   use_tool(tab, "Oven", 66, 6)
-  expect_forecast(tab, 504)
+  expect_forecast(tab, "On course to miss 504")
   expect not is_bare(tab, (61, 4), (61, 4)) and not has_first_floor(tab)
 
   tab.click("Undo")
   expect tab.is_disabled("Undo") and tab.is_focused(css("canvas"))
-  expect_forecast(tab, 426)
+  expect_forecast(tab, "On course to miss 426")
   expect is_bare(tab, (61, 3), (61, 6)) and is_bare(tab, (66, 6), (72, 6))
   expect not is_bare(tab, (61, 2), (61, 2)) and not is_bare(tab, (73, 6), (73, 6))
   expect has_first_floor(tab) and ovens_in_report(tab) == "Ovens 12 open 69%"
@@ -68,11 +65,11 @@ test "the key takes back the last of two belts, and then does nothing" {
   draw(tab, (74, 50), (86, 50))
   with_first = saved_floor(tab)
   draw(tab, (86, 50), (86, 45))
-  expect_forecast(tab, 354)
+  expect_forecast(tab, "On course to miss 354")
 
   key = each("ctrl+z", "meta+z")
   tab.press(key)
-  expect_forecast(tab, 426)
+  expect_forecast(tab, "On course to miss 426")
   before = tab.screen()
   tab.press(key)
   expect tab.screen() == before and saved_floor(tab) == with_first
@@ -109,8 +106,7 @@ test "tries that change nothing, the report, Traffic and a rush order all leave 
 test "the batches that were to ride an undone belt go back to waiting" {
   set_time_limit(10m)
   tab = paused_bakery()
-  draw(tab, (61, 22), (61, 26))
-  draw(tab, (70, 26), (70, 30))
+  draw_cold_oven_belts(tab)
   use_tool(tab, "Look", 66, 26)
   tab.click("Normal speed")
   while tab.texts(css(".clock")) != ["23:55"] { wait(250ms) }
@@ -144,8 +140,7 @@ test "an undo is saved, and Remove, a reload, Start over and another tab each en
   tab = paused_bakery()
   use_tool(tab, "Oven", 66, 6)
   tab.click("Undo")
-  tab.reload()
-  tab.set_gpu_drawing(false)
+  reload(tab)
   tab.click("Pause")
   expect tab.has_text(css("hgroup"), "Night 1") and tab.texts(css(".clock")) == ["21:00"]
   expect ovens_in_report(tab) == "Ovens 12 open 0%"
@@ -156,7 +151,7 @@ test "an undo is saved, and Remove, a reload, Start over and another tab each en
   match each(0..4) {
     0 => use_tool(tab, "Remove", 66, 26)
     1 => tab.reload()
-    2 => for label in ["Help", "Start over", "Go back to the first floor"] { tab.click(label) }
+    2 => agree_to_start_over(tab)
     else => {
       other = paused_bakery()
       expect tab.is_enabled("Undo")
@@ -184,10 +179,9 @@ test "an undo in a tab that has missed another's change doesn't write over that"
   set_time_limit(2m)
   tab = open_tab("/")
   for key in ["m", "left", "enter"] { tab.press(key) }
-  var floor = saved_floor(tab), theirs = Saved()
+  var floor = saved_floor(tab)
   floor.lay_belt([cell(0, 0), cell(1, 0)])
-  theirs.keep_floor(0, plan.plan_of(floor))
-  tab.store(:unsent, "floor", json.encode(theirs), is_heard: false)
+  store(tab, saved_with(floor), is_heard: false)
   tab.click("Undo")
   wait(1s)
   expect saved_floor(tab) == floor and tab.is_disabled("Undo")
