@@ -144,6 +144,18 @@ pub fn heading(tab: BrowserTab) -> Text {
   "{night}, {tab.texts(css(".clock"))[0]}, {tab.texts(css(".total b"))[0]}"
 }
 
+pub fn expect_dusk(tab: BrowserTab, night: Int, pieces: Str) {
+  expect heading(tab) == "Night {night}, 21:00, {pieces}"
+  expect tab.texts(css(".ledger li")) == [
+    "{pieces} waiting for an oven",
+    "0 booked",
+    "0 dough",
+    "0 baking or cooling",
+    "0 in the vans",
+    "{pieces} pieces ordered",
+  ]
+}
+
 pub fn forecast_shown(tab: BrowserTab) -> Text { tab.texts(css(".forecast"))[0] }
 
 // Expects the top bar to go from "Working it out" straight to this.

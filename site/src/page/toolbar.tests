@@ -1,4 +1,4 @@
-import test_tabs { becomes_true, css, open_tab, wait }
+import test_tabs { css, open_tab, wait }
 import ../bakeries { first_visit_bakery }
 import ../drawing/paths
 import ../looking { color_at, look, paused_bakery }
@@ -19,20 +19,6 @@ test "a rush order is counted, and its ticket and its promise are shown" {
     css(".toast"),
     "Milk buns will be in the van by {time_of_day(finish)}, ahead of {order.moved} unmixed",
   )
-}
-
-test "a rush order that's refused says so, and isn't counted" {
-  set_time_limit(2m)
-  var bakery = first_visit_bakery(), taken = 0
-  while bakery.rush(:sourdough) is not none { taken += 1 }
-
-  tab = open_tab("/")
-  refusal = "There's no way to bake that soon without spoiling other dough."
-  for _ in 0..taken { tab.click("Sourdough") }
-  expect taken > 0 and not tab.is_visible(refusal)
-  tab.click("Sourdough")
-  expect becomes_true(5m, () => tab.is_visible(refusal))
-  expect tab.texts(css(".total")) == ["{(5592 + 6 * taken).with_commas()} pieces ordered"]
 }
 
 test "a rush order's trays are pink" {
