@@ -27,7 +27,7 @@ pub type Bakery {
   pub readonly survey: Survey,
   pub readonly yard: Yard,
   pub readonly demand_percent: Size,
-  pub readonly recent_bookings: List<Booking> = [],
+  pub readonly recent_bookings: List<RecentBooking> = [],
   traffic: Traffic = Traffic(),
   diary: Diary = Diary(),
   thermometers: Thermometers = Thermometers(),

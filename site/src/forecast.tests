@@ -3,7 +3,7 @@ import ./bakeries { draw_belt, first_visit_bakery, join_cold_oven, moving_the_sp
 import ./bakery { Night }
 import ./floor/grid
 import ./floor/layout { cell }
-import ./floor/samples { joins_up, random_floor, rides_on }
+import ./floor/samples { has_whole_journey, random_floor, rides_on }
 import ./floor/station { Station }
 
 type Change = nothing | new_oven | bypass | cold_oven | croissants | no_mixers
@@ -80,7 +80,7 @@ test "on any floor that gives no recipe a whole journey, a whole night's forecas
     }
 
     rides = rides_on(floor)
-    if Recipe.all.any(recipe => joins_up(floor, rides, recipe)) { continue }
+    if Recipe.all.any(recipe => has_whole_journey(floor, rides, recipe)) { continue }
     expect quick_forecast(Bakery.at_dusk(floor, Night {})) == 10_632
     tried += 1
   }

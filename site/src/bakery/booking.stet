@@ -9,7 +9,7 @@ const diary_life = 30 * clock.minute
 // A booking counts as recent for this long.
 const recent_ticks = 24
 
-pub data Booking { id: Int, time: Int }
+pub data RecentBooking { id: Int, time: Int }
 
 // The ovens take turns, one to a tick, so that no frame has much planning to do.
 fn Bakery.fill_next_oven(edit self) {
@@ -27,7 +27,7 @@ fn Bakery.fill_next_oven(edit self) {
     }
 
     @diary.add(batch)
-    @recent_bookings.push(Booking { id, time: @now() })
+    @recent_bookings.push(RecentBooking { id, time: @now() })
   }
 }
 

@@ -31,7 +31,7 @@ pub fn draw(
   var frame = Frame.new(canvas)
   blank = Ink { pixel: camera.size.y / F32(frame.height) }
   ticks = F32(time.floor_mod(F64(clock.day)))
-  traffic = vans.traffic_of(bakery, time)
+  fleet = vans.fleet_of(bakery, time)
   heat_map = heat.draw_map(edit frame, bakery, time)
   frame.render_to_screen(black, (edit pass) => {
     pass.camera = camera
@@ -42,8 +42,8 @@ pub fn draw(
     draw_all(edit pass, threads.sparks_of(bakery, time) + overlay.stitches, blank, ticks)
     draw_all(edit pass, machines.machines_of(bakery, overlay.shows_traffic), blank, ticks)
     draw_all(edit pass, trays.bowls_of(bakery, time), blank, ticks)
-    draw_all(edit pass, traffic.trucks, blank, ticks)
-    draw_all(edit pass, trays.trays_of(bakery, time) + traffic.loads, blank, ticks)
+    draw_all(edit pass, fleet.trucks, blank, ticks)
+    draw_all(edit pass, trays.trays_of(bakery, time) + fleet.loads, blank, ticks)
     draw_all(edit pass, vans.awnings_of(bakery), blank, ticks)
     draw_all(edit pass, steam.puffs_of(bakery, time), blank, ticks)
     draw_light(edit pass, sky_at(ticks), heat_map)

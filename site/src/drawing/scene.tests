@@ -45,7 +45,7 @@ test "the moving things are drawn where they are, and a closing oven is taped of
   expect color_of(tab, baker.at).b > color_at(tab, 1.5, 24.5).b + 15
 
   // A van's bare planks are much darker than the bread on them.
-  loaded = vans.traffic_of(bakery, opening).loads.filter(tray => tray.pose.at.x < 104)
+  loaded = vans.fleet_of(bakery, opening).loads.filter(tray => tray.pose.at.x < 104)
   expect loaded[..3].any(tray => color_of(tab, tray.pose.at + 0.2).r > 135)
 
   // Every heat ends in a zero, whose sides are here on the first oven's panel.

@@ -16,23 +16,24 @@ const driving_distance: F32 = 22
 // `away` is 0 for a van that's at its dock, and 1 for one that's out of sight.
 pub data Truck { center: Vec2, color: Rgb, away: F32 }
 
-pub data Traffic { trucks: List<Truck> = [], loads: List<Tray> = [] }
+// All the vans that are in sight, and the trays on them.
+pub data Fleet { trucks: List<Truck> = [], loads: List<Tray> = [] }
 
-pub fn traffic_of(bakery: Bakery, time: F64) -> Traffic {
-  var traffic = Traffic {}
+pub fn fleet_of(bakery: Bakery, time: F64) -> Fleet {
+  var fleet = Fleet {}
   for _, van in bakery.yard.waiting {
-    traffic.add(bakery, van, F32(2.0 - (time - F64(van.called)) / F64(driving_ticks)))
+    fleet.add(bakery, van, F32(2.0 - (time - F64(van.called)) / F64(driving_ticks)))
   }
 
   for departure in bakery.yard.leaving {
-    traffic.add(bakery, departure.van, F32((time - F64(departure.time)) / F64(driving_ticks)))
+    fleet.add(bakery, departure.van, F32((time - F64(departure.time)) / F64(driving_ticks)))
   }
 
-  traffic
+  fleet
 }
 
 // Each batch is a stack of trays, of which only the top one shows.
-fn Traffic.add(edit self, bakery: Bakery, van: Van, driven: F32) {
+fn Fleet.add(edit self, bakery: Bakery, van: Van, driven: F32) {
   away = saturate(driven).powi(2)
   center = places.center_of(bakery.floor.station(van.dock)) + vec2(5 + away * driving_distance, 0)
   @trucks.push(Truck { center, color: paints[(van.dock / 2 + van.number) % paints.size], away })

@@ -1,7 +1,7 @@
 import ./layout { cell, first_floor }
-import ./samples { joins_up, random_floor, rides_on }
+import ./samples { has_whole_journey, random_floor, rides_on }
 
-test "at first, only the spare oven's doors are loose" {
+test "at first, only the cold oven's doors are loose" {
   expect loose_doors(first_floor()) == [
     LooseDoor { cell: cell(61, 26), is_inlet: true },
     LooseDoor { cell: cell(70, 26), is_inlet: false },
@@ -68,7 +68,8 @@ test "on any floor, a recipe can be baked if a chain of rides within its limits 
   for seed in 0..300 {
     floor = random_floor(seed)
     rides = rides_on(floor)
-    expect bakeable_recipes(floor) == Recipe.all.filter(recipe => joins_up(floor, rides, recipe))
+    expect bakeable_recipes(floor)
+      == Recipe.all.filter(recipe => has_whole_journey(floor, rides, recipe))
     counts_seen.add(bakeable_recipes(floor).size)
   }
 

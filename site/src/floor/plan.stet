@@ -11,13 +11,14 @@ type Cell = Int where 0 <= it < grid.cell_count
 // `corner` is the station's north-west cell.
 data Site { stage: Stage, corner: Cell }
 
-// A belt between two neighboring cells.
-data Link { from: Cell, to: Cell }
+// A belt between two neighboring cells. Unlike a floor's Link, it can't be read with an end that's
+// off the floor.
+data SavedLink { from: Cell, to: Cell }
 
-pub type Plan { sites: List<Site>, links: List<Link> }
+pub type Plan { sites: List<Site>, links: List<SavedLink> }
 
 Site is Json
-Link is Json
+SavedLink is Json
 pub Plan is Json
 
 // What's taped off is left out, since it was only waiting for dough that isn't saved.
@@ -32,7 +33,7 @@ pub fn plan_of(floor: Floor) -> Plan {
     if not tile.is_belt() or tile.is_closed { continue }
     for direction in Direction.all {
       to = floor.follow(from, direction, :downstream) else continue
-      if floor.tiles[to].is_belt() { plan.links.push(Link { from, to }) }
+      if floor.tiles[to].is_belt() { plan.links.push(SavedLink { from, to }) }
     }
   }
 

@@ -80,7 +80,7 @@ pub fn rides_on(floor: Floor) -> List<Ride> {
 }
 
 // Whether there's a chain of rides from a mixer to a dock, each within a recipe's limit.
-pub fn joins_up(floor: Floor, rides: [Ride], recipe: Recipe) -> Bool {
+pub fn has_whole_journey(floor: Floor, rides: [Ride], recipe: Recipe) -> Bool {
   floor.open_stations(:mix).any(mixer => leads_to_dock(floor, rides, recipe, mixer))
 }
 

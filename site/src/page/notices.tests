@@ -1,7 +1,7 @@
 import test_tabs { BrowserTab, css, open_tab, wait }
 import ../bakeries { first_visit_bakery, moving_the_spirals }
 import ../floor/layout
-import ../floor/samples { joins_up, random_floor, rides_on }
+import ../floor/samples { has_whole_journey, random_floor, rides_on }
 import ../looking {
   add_far_mixer, dismiss_notices, drag_tool, draw, expect_forecast, heading, large_window,
   paused_bakery, reload, reload_with, remove_first_mixers, run_to, saved_text, saved_with, store,
@@ -135,7 +135,7 @@ test "on any floor with nothing booked, a rush order is taken or its refusal giv
     (floor, recipe) = (random_floor(seed), Recipe.all[seed / 2 % 6])
     reload_with(tab, saved_with(floor))
     tab.click(recipe.title)
-    is_taken = joins_up(floor, rides_on(floor), recipe)
+    is_taken = has_whole_journey(floor, rides_on(floor), recipe)
     outcomes.add(is_taken)
     wanted = if is_taken {
       "{recipe.title} will be in the van by"

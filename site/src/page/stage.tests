@@ -19,7 +19,7 @@ fn walk(tab: BrowserTab, from: (Int, Int), to: (Int, Int)) {
   }
 }
 
-test "the spare oven can be given a belt with the keyboard alone" {
+test "the cold oven can be given a belt with the keyboard alone" {
   set_time_limit(2m)
   tab = open_tab("/")
   tab.press("b")

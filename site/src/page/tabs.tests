@@ -66,7 +66,7 @@ test "two tabs build on each other's belts and removals" {
   add_mixer(first)
   wait(1s)
 
-  // This belt goes from the spare oven to the one that takes bread away.
+  // This belt goes from the cold oven to the one that takes bread away.
   for key in [
     "b", "shift+right", "shift+right", "enter", "shift+right", "right", "shift+down", "up", "enter",
   ] {

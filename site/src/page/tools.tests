@@ -6,7 +6,7 @@ import ../looking {
 
 with test_tabs
 
-test "drawing its two belts lights the spare oven" {
+test "drawing its two belts lights the cold oven" {
   set_time_limit(10m)
   tab = open_bakery()
   wait(500ms)

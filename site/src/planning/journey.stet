@@ -15,15 +15,15 @@ pub data Planner {
   is_hasty: Bool = false,
 }
 
-// Always taking the nearest station would crowd a few and leave the rest empty, so the planner
-// looks for a quiet one first.
-type Choice = quiet | crowded
+// Always taking the nearest station would fill a few and leave the rest empty, so the planner
+// looks for a roomy one first.
+type Fullness = roomy | filling
 
-// Slots are filled in order, so the first that's free shows how busy a station is.
-table crowding(stage: Stage, slot: Int) -> Choice {
-  :rise | 6..=99 => :crowded
-  :cool | 4..=99 => :crowded
-  _     | _      => :quiet
+// Slots are filled in order, so the first that's free shows how full a station is.
+table fullness_of(stage: Stage, slot: Int) -> Fullness {
+  :rise | 6..=99 => :filling
+  :cool | 4..=99 => :filling
+  _     | _      => :roomy
 }
 
 // How a batch gets to its oven.
@@ -49,13 +49,13 @@ pub fn Planner.journey(self, oven: Int, from: Int, edit dead_ends: DeadEnds) -> 
 
   if @deck(oven, from, from + @least(:bake)) is none { fail Obstacle.no_deck }
   if not @reaches_room(oven, from) { fail Obstacle.no_room }
-  approach = @approach(oven, from, :quiet, edit dead_ends)
-    else @approach(oven, from, :crowded, edit dead_ends)
+  approach = @approach(oven, from, :roomy, edit dead_ends)
+    else @approach(oven, from, :filling, edit dead_ends)
   Approach { mix, rise, route } = approach else fail Obstacle.no_mixer
   for to in from + @least(:bake)..=from + @most(:bake) {
     slot = @deck(oven, from, to) else break
     if dead_ends.no_way_out.has((oven, to)) { continue }
-    cooling = @cooling(oven, to, :quiet) else @cooling(oven, to, :crowded)
+    cooling = @cooling(oven, to, :roomy) else @cooling(oven, to, :filling)
     (cool, ship) = cooling else {
       dead_ends.no_way_out.add((oven, to))
       continue
@@ -85,7 +85,7 @@ fn Planner.approach(
   self,
   oven: Int,
   baking_from: Int,
-  choice: Choice,
+  wanted: Fullness,
   edit dead_ends: DeadEnds,
 ) -> Approach? {
   (try @search_before(oven, :bake, baking_from)).first(@floor, @diary, way => {
@@ -93,7 +93,10 @@ fn Planner.approach(
     for rising in @least(:rise)..=@most(:rise) by (if @is_hasty { 6 } else { 1 }) {
       from = to - rising
       slot = try @free_slot(way.station, from, to)
-      if crowding(:rise, slot) != choice or dead_ends.no_dough.has((way.station, from)) { continue }
+      if fullness_of(:rise, slot) != wanted or dead_ends.no_dough.has((way.station, from)) {
+        continue
+      }
+
       (mix, route) = @mixing(way.station, from) else {
         dead_ends.no_dough.add((way.station, from))
         continue
@@ -122,10 +125,10 @@ fn Planner.mixing(self, room: Int, rising_from: Int) -> (Step, List<Int>)? {
 }
 
 // Returns the steps to a spiral and to a van.
-fn Planner.cooling(self, oven: Int, leaving: Int, choice: Choice) -> (Step, Step)? {
+fn Planner.cooling(self, oven: Int, leaving: Int, wanted: Fullness) -> (Step, Step)? {
   (try @search_after(oven, :cool, leaving)).first(@floor, @diary, way => {
     cool = try @arrive(way, :cool, leaving)
-    if crowding(:cool, cool.slot) != choice { return none }
+    if fullness_of(:cool, cool.slot) != wanted { return none }
     search = try @search_after(way.station, :ship, cool.to)
     (cool, try search.first(@floor, @diary, to_van => @arrive(to_van, :ship, cool.to)))
   })
