@@ -32,12 +32,16 @@ pub view Card() {
   </aside>
 }
 
-// The card keeps to the other side of the floor from what it describes.
+// The column just past the first floor's ovens, where the bread comes out of the last of them.
+const east_of_the_ovens = 70
+
+// The card keeps to the other side of the floor from what it describes. The west is as far as the
+// ovens, so a batch is there until it has baked.
 fn is_in_the_west(subject: Subject) -> Bool {
   match subject {
     :batch(id) => game.bakery.now() < (game.bakery.schedule.batches.get(id)?.step(:bake).to else 0)
-    :station(id) => (game.bakery.floor.stations.get(id)?.left else 0) < 70
-    :belt(cell) => grid.column_of(cell) < 70
+    :station(id) => (game.bakery.floor.stations.get(id)?.left else 0) < east_of_the_ovens
+    :belt(cell) => grid.column_of(cell) < east_of_the_ovens
   }
 }
 

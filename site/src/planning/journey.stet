@@ -29,8 +29,16 @@ table fullness_of(stage: Stage, slot: Int) -> Fullness {
 // How a batch gets to its oven.
 data Approach { mix: Step, rise: Step, route: List<Int> }
 
-// Dough that's mixed right now couldn't be in any oven sooner than this.
-pub fn Planner.earliest_bake(self) -> Int { @now + 1 + @least(:mix) + @least(:rise) + 2 }
+// Every ride has at least one cell, which takes a tick.
+const shortest_ride = 1
+
+// The schedule only takes a batch whose mixing is still to come.
+fn Planner.earliest_mix(self) -> Int { @now + 1 }
+
+// No dough could be in an oven sooner than this, even if its stations stood door to door.
+pub fn Planner.earliest_bake(self) -> Int {
+  @earliest_mix() + @least(:mix) + shortest_ride + @least(:rise) + shortest_ride
+}
 
 // With :no_mixer, a rising room could be reached, but no dough could be got to it.
 pub type Obstacle = no_deck | no_room | no_mixer | no_way_out
@@ -72,7 +80,7 @@ pub fn Planner.journey(self, oven: Int, from: Int, edit dead_ends: DeadEnds) -> 
 fn Planner.reaches_room(self, oven: Int, baking_from: Int) -> Bool {
   search = @search_before(oven, :bake, baking_from) else return false
   nearest = search.first(@floor, @diary, way => some(way.route.size)) else return false
-  baking_from - nearest >= @earliest_bake() - 1
+  baking_from - nearest >= @earliest_bake() - shortest_ride
 }
 
 fn Planner.deck(self, oven: Int, from: Int, to: Int) -> Int? {
@@ -115,7 +123,7 @@ fn Planner.mixing(self, room: Int, rising_from: Int) -> (Step, List<Int>)? {
   var search = try @search_before(room, :rise, rising_from)
 
   // A longer ride would have had to leave a mixer that started in the past.
-  search.longest = min(search.longest, rising_from - @least(:mix) - @now - 1)
+  search.longest = min(search.longest, rising_from - @least(:mix) - @earliest_mix())
   search.first(@floor, @diary, way => {
     to = rising_from - way.route.size
     from = to - @least(:mix)

@@ -16,6 +16,18 @@ const rush_horizon = 150 * minute
 // How many slow searches may fail for one oven and recipe, before the rest are hasty.
 const patience = 6
 
+// The next two aren't derived from anything, so only a trial can judge them. A small change moves
+// every later booking. As they are, the first night misses 426 pieces.
+
+// A search's stride grows by a tick after this many failures in a row at a free deck, so that an
+// oven with jammed belts costs little. With 2 that night misses 336, with 8 it's 660, and with no
+// growth it's 60.
+const failures_per_stride = 4
+
+// A changeover wastes oven time, so the heat that an oven already has counts this many times over.
+// With 1 that night misses 828, with 2 it's 306, and with 4 it's 900.
+const loyalty = 3
+
 // An oven with nothing booked beyond this will take any heat, sooner than stand idle.
 const idle_within = 70 * minute
 
@@ -80,11 +92,11 @@ fn heats_by_need(schedule: Schedule, floor: Floor, diary: Diary, oven: Int) -> L
     others = floor.stations.count(
       (id, station) => station.stage == :bake and id != oven and diary.last_stay(id)?.heat == heat
     )
-    loyalty = if diary.last_stay(oven)?.heat == heat { 3 } else { 1 }
+    weight = if diary.last_stay(oven)?.heat == heat { loyalty } else { 1 }
 
     // A small backlog isn't worth a changeover while it may yet grow, but it mustn't be left out.
     is_stranded = others == 0 and work > 0 and demand.has_closed(schedule.now)
-    (not is_stranded, -(work * loyalty / (others + 1)))
+    (not is_stranded, -(work * weight / (others + 1)))
   })
 }
 
@@ -102,7 +114,9 @@ fn earliest(planner: Planner, oven: Int, latest: Int) -> Batch? {
     return attempt.journey(oven, from, edit dead_ends) catch obstacle {
       failures = if obstacle == :no_deck { 0 } else { failures + 1 }
       if obstacle == :no_mixer { slow_failures += 1 }
-      from += 1 + failures / 4 + (if obstacle == :no_mixer { haste * haste } else { 0 })
+      from += 1
+        + failures / failures_per_stride
+        + (if obstacle == :no_mixer { haste * haste } else { 0 })
       continue
     }
   }
