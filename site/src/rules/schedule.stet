@@ -32,6 +32,8 @@ pub type Schedule {
   // These bind any method that's added later, too.
   claim every method { spares_firm_batches(old self, self) }
   claim every method { mixes_only_what_was_booked(old self, self) }
+  // A firm batch may only go once the clock has passed its finish, so only a tick can end one.
+  claim every method except [tick] { @now == old @now }
 
 // Dough that's mixed, and any rush order, keeps every booking until its last tray is in the van.
 pub spec fn spares_firm_batches(before: Schedule, after: Schedule) -> Bool {
@@ -138,11 +140,6 @@ pub fn Schedule.rush(edit self, batch: Batch) -> Int {
     if can_coexist(batch, other) { @batches.get(id) == other }
   }
 
-  // Dough that's already mixed keeps every one of its bookings, and so does an earlier rush order.
-  claim every id, other in old @batches {
-    if other.start() <= old @now or other.is_rush { @batches.get(id) == other }
-  }
-
   @check(batch)
   if @batches.any((_, other) => @is_firm(other) and not can_coexist(batch, other)) {
     fail Refusal.clashes
@@ -165,10 +162,6 @@ pub fn Schedule.release(edit self, id: Int) {
   claim every other_id, other in old @batches {
     @batches.get(other_id)
       == (if other_id == id and not old @is_firm(other) { none } else { some(other) })
-  }
-
-  claim every other_id, other in old @batches {
-    if other.start() <= old @now or other.is_rush { @batches.get(other_id) == other }
   }
 
   batch = @batches.get(id) else return
