@@ -1,13 +1,49 @@
 import shading { vec2 }
-import test_tabs { BrowserTab, css, open_tab, wait }
+import test_tabs { BrowserTab, becomes_true, css, open_tab, wait }
 import ./bakeries { first_visit_bakery }
 import ./drawing/trays { trays_of }
 import ./ledger { ledger_of }
-import ./looking { color_at, drag, is_cream, is_rubber, look, open_bakery, tray_color }
+import ./looking {
+  color_at, drag, draw_cold_oven_belts, heading, is_cream, is_rubber, large_window, look,
+  open_bakery, tray_color,
+}
 import ./rules/clock
 import ./rules/recipes { Recipe }
 
 with test_tabs
+
+const readme: Str = embed "../../README.md"
+
+// Expects the page to show these words, and the README to quote them.
+fn expect_as_quoted(tab: BrowserTab, words: Str) {
+  expect becomes_true(1s, () => tab.is_visible(words))
+  expect readme.words().list().join(" ").contains("\"{words}\"")
+}
+
+test "the README's first night goes as it says, however long the reader takes to pause" {
+  set_time_limit(10m)
+  tab = open_bakery(size: large_window)
+  wait(each(1250ms, 20s))
+  for key in ["p", "?"] { tab.press(key) }
+  for label in ["Start over", "Go back to the first floor"] {
+    expect_as_quoted(tab, label)
+    tab.click(label)
+  }
+
+  for words in ["On course to miss 426", "Needs a belt in", "Needs a belt out"] {
+    expect_as_quoted(tab, words)
+  }
+
+  expect heading(tab) == "Night 1, 23:45, 5,592"
+  draw_cold_oven_belts(tab)
+  expect_as_quoted(tab, "On course to fill every order")
+  tab.click("Ten times as fast")
+  wait(29s)
+  expect_as_quoted(
+    tab,
+    "Dawn. 10,632 pieces are on their way, and none was missed. Tomorrow's orders will be larger.",
+  )
+}
 
 test "belts are drawn on a cream floor, and dragging moves the view" {
   set_time_limit(10m)

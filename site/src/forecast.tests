@@ -50,6 +50,14 @@ test "the forecast is the same at every hour of the night, and is what dawn brin
   }
 }
 
+test "the cold oven's belts can leave 48 short if they come a minute later, as the README says" {
+  set_time_limit(120s)
+  var bakery = first_visit_bakery()
+  bakery.run_until(bakery.now() + clock.minute + 1)
+  join_cold_oven(edit bakery)
+  expect clock.time_of_day(bakery.now()) == "23:46" and forecast_of(bakery).total() == 48
+}
+
 expect Shortfall { counts: [0, 54, 0, 12, 168, 192] }.shortest() == :swirl
 expect Shortfall { counts: [6, 72, 72, 0, 72, 24] }.shortest() == :baguette
 
