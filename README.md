@@ -16,8 +16,8 @@ tap in rush orders, and try to fill every order by dawn.
     stet test    # runs the tests, many of them in Chromium
 
 ## Your first night
-The page opens at 23:45 with its clock already running, and what a change achieves depends on the moment
-when you make it. So this example begins by stopping the clock and setting it back.
+A first visit opens at 23:45 with its clock already running, and what a change achieves depends on the
+moment when you make it. So this example begins by stopping the clock and setting it back.
 
 1. Press P to pause. Press ? for the help, choose "Start over", and then "Go back to the first floor".
    This also wipes any game that you had saved. The clock now stands at 23:45, and the top bar soon says
@@ -167,8 +167,8 @@ show that the belts and slots in a booking are really there.
 - **A rush order that's taken** is booked as the recipe that was asked for, reaches an oven in the time
   allowed, and moves only what's in its way. One that's refused changes nothing.
 - **An undo works once,** and changes nothing if there's nothing to undo. No tick or rush order uses it up.
-  It leaves the clock alone, tapes off just what's new or had tape before, and sends back just the unmixed
-  standing orders that are found to need what goes.
+  It leaves the clock alone, and sends back just the unmixed standing orders that are found to need what
+  goes. Of its work on the floor, one step is proved: it tapes off just what's new or had tape before.
 - **Every piece is accounted for.** The ledger's six figures add up to the pieces ordered tonight, and each
   is just the pieces of the batches that stand there. A change to the floor leaves the counts of what's
   ordered, in the vans and missed as they were. In each row of the report and in its total, what's ordered
@@ -177,13 +177,14 @@ show that the belts and slots in a booking are really there.
   nothing is missed at any other time. The next night's number, the size of its orders and its ledger follow
   the rules above. Nothing but dawn changes that number or size, so a night grows the orders once at most.
 - **Only Start over goes back to an earlier saved night,** and the right one of two nights is kept. Except
-  on a first visit, it opens at dusk with its first orders waiting and nothing else in its ledger.
+  on a first visit, the saved night opens at dusk, with its first orders waiting and nothing else in its
+  ledger.
 - **The forecast is just what dawn misses,** recipe by recipe. It's worked out on a copy, so it can't change
   the bakery.
 - **The busiest belt is open, and no open one is busier.** Ties between cells, ties for the recipe that fell
   shortest, and the rounding of percents all follow the rules above.
-- **The boxes for the doors' labels cover nothing that they shouldn't,** and a label is left out only for
-  that reason, or because six are shown already.
+- **The doors' labels keep clear of each other and the rings,** and one is left out only for that reason, or
+  because six are shown already. That's proved of the boxes that are worked out for them.
 
 One thing is checked as the program runs. The schedule checks each batch that the planner offers, and is
 proved to accept just those that keep its rules. The bakery panics if one is refused.
@@ -194,8 +195,8 @@ Every other rule is only tested. That matters most in these places.
 **The planner.** One that found nothing would keep every proved rule. Tests show that it finds journeys,
 fills most of the orders, and never offers a batch that's refused. They check against a slow model that a
 rush order gets the soonest place and is refused only if there's none, and that with nothing booked it's
-taken just when its recipe has a whole journey. Checksums of three nights would show any change in what it
-books.
+taken just when its recipe has a whole journey. They also show that measuring the traffic and forecasting
+change no booking.
 
 **The floor.** Tests change it at random through night, dawn and dusk. They show that each route follows
 real belts to a station of the right kind, that no station takes more batches than it has slots, and that

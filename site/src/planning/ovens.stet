@@ -16,8 +16,9 @@ const rush_horizon = 150 * minute
 // How many slow searches may fail for one oven and recipe, before the rest are hasty.
 const patience = 6
 
-// The next two aren't derived from anything, so only a trial can judge them. A small change moves
-// every later booking. As they are, the first night misses 426 pieces.
+// The next two are tuning values. Nothing derives them, so they can only be judged by trial. As
+// they are, the first night misses 426 pieces if it's left alone, and neither is the best for that
+// night.
 
 // A search's stride grows by a tick after this many failures in a row at a free deck, so that an
 // oven with jammed belts costs little. With 2 that night misses 336, with 8 it's 660, and with no
